@@ -1,0 +1,23 @@
+# Notes
+
+## Open questions about the spec
+- **Does thinning change a label's total?** Here it doesn't. An event is added to the total once,
+  at the weight that it had when it was chosen, so totals never shrink and keep their early
+  precision. The price is that after a thinning, the live estimate of a label that releases little
+  can come out above its total, by sampling error.
+- **Does the cap on memory cover labels?** The spec only caps events, but a total outlives its
+  events, so endless labels would take endless memory. Labels get a cap of their own, `max_labels`,
+  and those that come after it's reached are pooled.
+- **Does the rate become finer again when storage empties?** Here it never does, since the events
+  that were thinned away can't be brought back.
+
+## Rules that must always hold
+1. An event's chance depends only on its size and the current rate: not on its label, and not on
+   the events around it.
+2. Releasing a stored event removes exactly its present weight from the live total. Releasing any
+   other event changes nothing.
+3. The sampler never stores more events than its cap, or more labels than its cap for those.
+4. A large event isn't missed, and no event is counted as less than its size.
+5. Estimates are right on average, however often the events were thinned, and their ranges hold the
+   truth about 95 times in 100, or more.
+6. A label with no activity between two snapshots shows no growth, even if events were thinned.
