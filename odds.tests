@@ -1,0 +1,49 @@
+import random
+
+test whole_bytes {
+  0.0  => 0
+  2.99 => 2
+  1e19 => 10_000_000_000_000_000_000
+  1e30 => 1_000_000_000_000_000_019_884_624_838_656
+}
+
+// The chance that some byte is marked, worked out a byte at a time.
+fn plain_chance(size: Int, rate: Int) -> F64 {
+  var unmarked = 1.0
+  for _ in 0..size { unmarked *= 1.0 - 1.0 / F64(rate) }
+  1.0 - unmarked
+}
+
+test "an event's chance is that of any of its bytes being marked" {
+  size = each(1, 2, 7, 100, 5000)
+  rate = each(1, 2, 3, 100, 1 << 19)
+  expect chance(size, rate).is_near(plain_chance(size, rate), 1e-12)
+}
+
+test "a weight is, on average, the size divided by the chance" {
+  size = each(1, 2, 7, 100, 5000)
+  rate = each(1, 2, 3, 100, 1 << 19)
+  weights = List.filled_by(1000, i => F64(weight(size, rate, (F64(i) + 0.5) / 1000.0)))
+  expect (weights.sum() / 1000.0).is_near(F64(size) / plain_chance(size, rate), 0.001)
+}
+
+test "an event far above the rate is certain, and weighs exactly its size" {
+  size = each(100 << 19, (1 << 56) - 1, 1 << 56)
+  rate = each(1, 2, 1 << 19)
+  expect chance(size, rate) == 1.0
+  expect weight(size, rate, each(0.0, 0.999)) == size
+}
+
+test "one byte stands for the whole rate, even one that's beyond an Int" {
+  rate = i128(1) << each(0, 1, 30, 70, 110)
+  expect (F64(weight(1, rate, 0.5)) / F64(rate)).is_near(1.0, 1e-12)
+}
+
+test "an event outlasts a gap as often as its chance says" {
+  (size, rate) = each((1, 1), (1, 2), (2, 2), (3, 10), (1000, 1000), (100, 1 << 12))
+  var rng = random.new(1), outlasted = 0
+  for _ in 0..20_000 { outlasted += Int(size > draw_gap(edit rng, rate)) }
+  expected = plain_chance(size, rate)
+  deviation = (expected * (1.0 - expected) / 20_000.0).sqrt()
+  expect (F64(outlasted) / 20_000.0).is_near(expected, 4.0 * deviation)
+}
