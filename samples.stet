@@ -1,0 +1,122 @@
+// Stores the chosen events that are still live, and thins them to stay within a cap.
+import random { Rng }
+import ./odds { ChosenSize, Rate, Volume }
+
+pub type Cap = Size where it >= 1
+
+// A chosen event. Its random numbers are drawn once, so its fate at every coarser rate is settled
+// from the start, and an old copy of a store can be thinned just as the store itself was.
+pub data Event {
+  size: ChosenSize,
+  draw: F64,  // The event is kept for as long as its chance is at least this.
+  rounding: F64,
+}
+
+pub data Sample { event: Event, weight: Volume }
+
+// Draws the random numbers for an event that has been chosen at this rate.
+pub fn Event.chosen(size: ChosenSize, rate: Rate, edit rng: Rng) -> Event {
+  claim result.size == size
+
+  // The draw is above 0, so some rate is coarse enough to drop any event.
+  draw = (1.0 - rng.float()) * odds.chance(size, rate)
+  Event { size, draw, rounding: rng.float() }
+}
+
+// Returns the event with its weight at this rate, or none if the rate is too coarse to keep it.
+pub fn Event.sample_at(self, rate: Rate) -> Sample? {
+  claim if result is some(sample) { identical(sample.event, self) and sample.weight >= @size }
+
+  if odds.chance(@size, rate) < @draw { return none }
+  Sample { event: self, weight: odds.weight(@size, rate, @rounding) }
+}
+
+pub type Store {
+  pub readonly cap: Cap,
+  pub readonly rate: Rate,
+  pub readonly samples: Map<Int, Sample>,  // The keys are serial numbers, which are never reused.
+  pub readonly next_serial: Int,
+  pub readonly live: Volume,
+}
+  claim @samples.size <= @cap
+  claim @live == @samples.values().sum(sample => sample.weight)
+  claim every serial, _ in @samples { serial < @next_serial }
+  claim every _, sample in @samples { sample.weight >= sample.event.size }
+  // Every weight is the one for the current rate.
+  claim every _, sample in @samples { identical(sample.event.sample_at(@rate), some(sample)) }
+
+pub fn Store.new(cap: Cap, rate: Rate, first_serial: Int) -> Store {
+  Store { cap, rate, samples: Map(), next_serial: first_serial, live: 0 }
+}
+
+// Stores an event and returns its serial number. A full store is thinned first, and the event has
+// to survive that like any other, so that its chance is the one for the rate at the end.
+pub fn Store.offer(edit self, event: Event) -> Int? {
+  claim @cap == old @cap and @rate >= old @rate
+  claim (result is not none) == (event.sample_at(@rate) is not none)
+  claim if result is some(serial) {
+    serial == old @next_serial
+      and @next_serial == serial + 1
+      and identical(@samples.get(serial), event.sample_at(@rate))
+  } else {
+    @next_serial == old @next_serial
+  }
+
+  claim every serial, _ in @samples { result == serial or (old @samples).has(serial) }
+  claim if old @samples.size < @cap {
+    @rate == old @rate
+      and every serial, sample in old @samples { identical(@samples.get(serial), some(sample)) }
+  }
+
+  var sample = try event.sample_at(@rate)
+  while @samples.size == @cap {
+    invariant identical(event.sample_at(@rate), some(sample))
+    invariant every serial, _ in @samples { (old @samples).has(serial) }
+
+    @thin()
+    sample = try event.sample_at(@rate)
+  }
+
+  serial = @next_serial
+  @next_serial += 1
+  @samples[serial] = sample
+  @live += sample.weight
+  serial
+}
+
+// Doubles the rate, and leaves the samples that there would be if it had always been so.
+fn Store.thin(edit self) {
+  claim @rate == 2 * old @rate and @cap == old @cap and @next_serial == old @next_serial
+  claim every serial, _ in @samples { (old @samples).has(serial) }
+  claim every serial, before in old @samples {
+    identical(@samples.get(serial), before.event.sample_at(@rate))
+  }
+
+  rate: Rate = @rate * 2
+  var kept = Map<Int, Sample>(), live: Volume = 0
+  for serial, before in @samples {
+    invariant live == kept.values().sum(sample => sample.weight)
+    invariant every key, _ in kept { @samples.has(key) and not _rest.has(key) }
+
+    sample = before.event.sample_at(rate) else continue
+    kept[serial] = sample
+    live += sample.weight
+  }
+
+  self = Store { cap: @cap, rate, samples: kept, next_serial: @next_serial, live }
+}
+
+// Removes a sample and returns its weight, or returns none if it isn't stored.
+pub fn Store.remove(edit self, serial: Int) -> Volume? {
+  claim result == (old @samples).get(serial)?.weight
+  claim not @samples.has(serial) and @live == old @live - (result else 0)
+  claim if result is none { identical(self, old self) }
+  claim identical(self, Store { ..old self, samples: @samples, live: @live })
+  claim every other: Int {
+    other == serial or identical(@samples.get(other), (old @samples).get(other))
+  }
+
+  sample = try @samples.swap_remove(serial)
+  @live -= sample.weight
+  sample.weight
+}
