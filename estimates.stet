@@ -1,0 +1,74 @@
+// Adds up samples, and puts an error range around the sum.
+import ./odds { Rate, Volume }
+import ./samples { Sample }
+
+// 95% of a normal distribution is within this many standard deviations of its mean.
+const deviations = 1.96
+
+// A number of bytes, and a range that holds the true number about 95 times in 100, or more.
+pub data Estimate { value: Volume, low: Volume, high: Volume } where low <= value <= high
+
+pub Estimate is Shown {
+  fn text(self) -> Text { "{@value} ({@low} to {@high})" }
+}
+
+// The sums over some samples.
+pub data Tally {
+  weight: Volume = 0,
+  seen: Volume = 0,  // The samples' own sizes, which are known to have occurred.
+  variance: F64 = 0.0,
+}
+
+pub fn Tally.of(sample: Sample) -> Tally {
+  // An event of size s and chance p has a variance of s^2 (1 - p) / p. It's only counted when it's
+  // chosen, so that's divided by p again, which gives weight * (weight - s).
+  variance = F64(sample.weight) * F64(sample.weight - sample.event.size)
+  Tally { weight: sample.weight, seen: sample.event.size, variance }
+}
+
+pub fn Tally.add(edit self, other: Tally) {
+  @weight += other.weight
+  @seen += other.seen
+  @variance += other.variance
+}
+
+// Estimates the volume that the samples came from. None was taken at a coarser rate than `rate`.
+pub fn Tally.estimate(self, rate: Rate) -> Estimate {
+  claim result.value == @weight and result.low >= min(@seen, @weight)
+
+  within(@weight, @margin_below(), @margin_above(rate))
+}
+
+// Estimates how much larger one volume is than another, where no event is in both.
+pub fn difference(more: Tally, less: Tally, rate: Rate) -> Estimate {
+  claim result.value == more.weight - less.weight
+
+  // The two errors are independent, so their squares add up.
+  below = F64(more.margin_below()).hypot(F64(less.margin_above(rate)))
+  above = F64(more.margin_above(rate)).hypot(F64(less.margin_below()))
+  within(more.weight - less.weight, round_up(below), round_up(above))
+}
+
+fn within(value: Volume, below: Volume, above: Volume) -> Estimate {
+  Estimate { value, low: value - below, high: value + above }
+}
+
+// The truth can't be less than what was seen.
+fn Tally.margin_below(self) -> Volume {
+  min(round_up(deviations * @variance.sqrt()), @weight - @seen)
+}
+
+// With few samples, or none, the variance that they show is too low. So, as in Fay and Feuer's
+// interval (1997), this supposes that one more small event was only just missed, and takes the
+// unseen volume to have a gamma distribution. Its quantile is the normal one plus a term for skew.
+fn Tally.margin_above(self, rate: Rate) -> Volume {
+  missed = F64(rate - 1)
+  unseen = F64(@weight - @seen) + missed
+  if unseen == 0.0 { return 0 }
+
+  variance = @variance + missed * missed
+  skew = (deviations * deviations - 1.0) / 3.0 * variance / unseen
+  round_up(missed + deviations * variance.sqrt() + skew)
+}
+
+fn round_up(bytes: F64) -> Volume { odds.whole_bytes(bytes.ceil()) }
