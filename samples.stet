@@ -10,17 +10,18 @@ pub data Event {
   size: ChosenSize,
   draw: F64,  // The event is kept for as long as its chance is at least this.
   rounding: F64,
+  row: Size,  // Where its label is counted.
 }
 
 pub data Sample { event: Event, weight: Volume }
 
 // Draws the random numbers for an event that has been chosen at this rate.
-pub fn Event.chosen(size: ChosenSize, rate: Rate, edit rng: Rng) -> Event {
-  claim result.size == size
+pub fn Event.chosen(size: ChosenSize, row: Size, rate: Rate, edit rng: Rng) -> Event {
+  claim result.size == size and result.row == row
 
   // The draw is above 0, so some rate is coarse enough to drop any event.
   draw = (1.0 - rng.float()) * odds.chance(size, rate)
-  Event { size, draw, rounding: rng.float() }
+  Event { size, draw, rounding: rng.float(), row }
 }
 
 // Returns the event with its weight at this rate, or none if the rate is too coarse to keep it.

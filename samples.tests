@@ -1,7 +1,7 @@
 import random
 
 // At a rate of R, such an event is kept if 1/R is at least its draw, and then it weighs R.
-fn one_byte(draw: F64) -> Event { Event { size: 1, draw, rounding: 0.5 } }
+fn one_byte(draw: F64) -> Event { Event { size: 1, draw, rounding: 0.5, row: 0 } }
 
 fn weights(store: Store) -> List<(Int, Volume)> {
   store.samples.map((serial, sample) => (serial, sample.weight))
@@ -44,7 +44,7 @@ test "a removal takes off the present weight, once, and makes room" {
 test "a chosen event survives a coarser rate by the ratio of its two chances" {
   var rng = random.new(1), survivors = 0
   for _ in 0..20_000 {
-    event = Event.chosen(1000, 1000, edit rng)
+    event = Event.chosen(size: 1000, row: 0, rate: 1000, edit rng)
     expect event.sample_at(1000) is not none
     survivors += Int(event.sample_at(4000) is not none)
   }

@@ -1,0 +1,17 @@
+fn add_up(max_labels: Size, events: [(Str, Int)]) -> (List<Text>, List<i128>) {
+  var totals = Totals.new(max_labels)
+  for (label, weight) in events { totals.add(label, Tally { weight }) }
+  (totals.labels.keys(), totals.rows.map(row => row.weight))
+}
+
+test "each label has its own total, and nothing is pooled while there's room" {
+  expect add_up(2, [("a", 1), ("b", 10), ("a", 100)]) == (["a", "b"], [101, 10, 0])
+}
+
+test "labels past the cap are pooled, and the earlier ones keep counting" {
+  expect add_up(1, [("a", 1), ("b", 10), ("c", 100), ("a", 1000)]) == (["a"], [1001, 110])
+}
+
+test "with a cap of 0, everything is pooled" {
+  expect add_up(0, [("a", 1), ("b", 10)]) == ([], [11])
+}
