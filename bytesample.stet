@@ -4,6 +4,7 @@
 //     var sampler = Sampler.new(seed)
 //     ticket = sampler.record(4096, "cache")
 //     sampler.release(ticket)
+//     for label, usage in sampler.snapshot().report().labels { … }
 
 pub module
 
@@ -12,6 +13,7 @@ import random { Rng }
 import ./countdown { Countdown }
 import ./estimates { Tally }
 import ./odds
+import ./reports
 import ./samples { Event, Store }
 import ./totals { Totals }
 
@@ -24,6 +26,12 @@ pub type Volume = odds.Volume
 // The mean number of bytes between samples. An event of s bytes is chosen with a chance of
 // 1 - (1 - 1/rate)^s, so a rate of 1 chooses every event that isn't empty.
 pub type Rate = odds.Rate
+
+pub type Snapshot = reports.Snapshot
+pub type Report = reports.Report
+pub type Usage = reports.Usage
+pub type Estimate = estimates.Estimate
+pub type LabelPooled = reports.LabelPooled
 
 pub data Options {
   // The rate at the start. Each thinning doubles it.
@@ -103,6 +111,9 @@ pub inline fn Sampler.release(edit self, ticket: Ticket) -> ignorable Volume {
   if not ticket.was_chosen() { return 0 }
   @store.remove(ticket.serial) else 0
 }
+
+// Copies the stored events and the labels' totals, to report on now or later.
+pub fn Sampler.snapshot(self) -> Snapshot { reports.snapshot(@store, @totals) }
 
 // Returns the volume that an event stands for at present, or none if it isn't stored.
 pub fn Sampler.weight(self, ticket: Ticket) -> Volume? { @store.samples.get(ticket.serial)?.weight }
