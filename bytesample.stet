@@ -32,6 +32,7 @@ pub type Report = reports.Report
 pub type Usage = reports.Usage
 pub type Estimate = estimates.Estimate
 pub type LabelPooled = reports.LabelPooled
+pub type NotEarlier = reports.NotEarlier
 
 pub data Options {
   // The rate at the start. Each thinning doubles it.

@@ -32,6 +32,17 @@ pub fn Tally.add(edit self, other: Tally) {
   @variance += other.variance
 }
 
+// Returns what's been added to an earlier tally, or none if this one can't have grown from it.
+pub fn Tally.since(self, earlier: Tally) -> Tally? {
+  added = Tally {
+    weight: @weight - earlier.weight,
+    seen: @seen - earlier.seen,
+    variance: @variance - earlier.variance,
+  }
+
+  if added.weight >= added.seen >= 0 and added.variance >= 0.0 { added } else { none }
+}
+
 // Estimates the volume that the samples came from. None was taken at a coarser rate than `rate`.
 pub fn Tally.estimate(self, rate: Rate) -> Estimate {
   claim result.value == @weight and result.low >= min(@seen, @weight)

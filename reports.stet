@@ -5,7 +5,8 @@ import ./samples { Sample, Store }
 import ./totals { Totals }
 
 // `total` is all that was recorded, and `live` is the part that hasn't been released. They're
-// estimated separately, so after a thinning `live` can come out above `total`.
+// estimated separately, so after a thinning `live` can come out above `total`. In a report of
+// growth, each is the change between two snapshots, and `live` may be negative.
 pub data Usage { total: Estimate, live: Estimate }
 
 pub type Report {
@@ -59,6 +60,38 @@ pub fn Snapshot.report(self) -> Report {
 
 fn usage_of(total: Tally, live: Tally, rate: Rate) -> Usage {
   Usage { total: total.estimate(rate), live: live.estimate(rate) }
+}
+
+// A snapshot that should be the earlier of two was taken later, or from another sampler.
+pub data NotEarlier {}
+
+pub NotEarlier is Shown {
+  fn text(self) -> Text { "growth needs an earlier snapshot of the same sampler" }
+}
+
+// Reports how much each label's total and live volume have changed since an earlier snapshot.
+//
+// Both snapshots are weighed at the later one's rate, so an event that was live all along adds
+// neither growth nor error. Subtracting two reports would show each thinning as growth.
+pub fn Snapshot.growth_since(self, earlier: Snapshot) -> Report fails NotEarlier {
+  if not @store.can_follow(earlier.store) { fail NotEarlier {} }
+  recorded = @totals.since(earlier.totals) else fail NotEarlier {}
+
+  rate = @store.rate
+  added = tally_by_row(@store.added_since(earlier.store), recorded.size)
+  released = tally_by_row(@store.released_since(earlier.store), recorded.size)
+  @arrange(
+    all: growth_of(sum(recorded), sum(added), sum(released), rate),
+    rows: List.filled_by(
+      added.size,
+      row => growth_of(recorded[row], added[row], released[row], rate),
+    ),
+    unseen: growth_of(Tally {}, Tally {}, Tally {}, rate),
+  )
+}
+
+fn growth_of(recorded: Tally, added: Tally, released: Tally, rate: Rate) -> Usage {
+  Usage { total: recorded.estimate(rate), live: estimates.difference(added, released, rate) }
 }
 
 // Names each row's usage, and puts the largest first.

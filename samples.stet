@@ -36,6 +36,7 @@ pub type Store {
   pub readonly cap: Cap,
   pub readonly rate: Rate,
   pub readonly samples: Map<Int, Sample>,  // The keys are serial numbers, which are never reused.
+  pub readonly first_serial: Int,
   pub readonly next_serial: Int,
   pub readonly live: Volume,
 }
@@ -47,7 +48,7 @@ pub type Store {
   claim every _, sample in @samples { identical(sample.event.sample_at(@rate), some(sample)) }
 
 pub fn Store.new(cap: Cap, rate: Rate, first_serial: Int) -> Store {
-  Store { cap, rate, samples: Map(), next_serial: first_serial, live: 0 }
+  Store { cap, rate, samples: Map(), first_serial, next_serial: first_serial, live: 0 }
 }
 
 // Stores an event and returns its serial number. A full store is thinned first, and the event has
@@ -104,7 +105,9 @@ fn Store.thin(edit self) {
     live += sample.weight
   }
 
-  self = Store { cap: @cap, rate, samples: kept, next_serial: @next_serial, live }
+  @rate = rate
+  @samples = kept
+  @live = live
 }
 
 // Removes a sample and returns its weight, or returns none if it isn't stored.
@@ -120,4 +123,26 @@ pub fn Store.remove(edit self, serial: Int) -> Volume? {
   sample = try @samples.swap_remove(serial)
   @live -= sample.weight
   sample.weight
+}
+
+// Whether this could be what `earlier` has become.
+pub fn Store.can_follow(self, earlier: Store) -> Bool {
+  @first_serial == earlier.first_serial
+    and @next_serial >= earlier.next_serial
+    and @rate >= earlier.rate
+    and @samples.all((serial, _) => serial >= earlier.next_serial or earlier.samples.has(serial))
+}
+
+// Returns the samples that are here and weren't in an earlier copy of this store.
+pub fn Store.added_since(self, earlier: Store) -> List<Sample> {
+  @samples.filter_map((serial, sample) => if earlier.samples.has(serial) { none } else { sample })
+}
+
+// Returns the samples of an earlier copy of this store that have been released, weighed at today's
+// rate. Those that today's rate wouldn't keep are left out, so that thinning isn't taken for
+// release.
+pub fn Store.released_since(self, earlier: Store) -> List<Sample> {
+  earlier.samples.filter_map((serial, sample) => {
+    if @samples.has(serial) { none } else { sample.event.sample_at(@rate) }
+  })
 }

@@ -34,3 +34,14 @@ pub fn Totals.add(edit self, label: Str, tally: Tally) {
     @rows.push(Tally {})
   }
 }
+
+// Returns what each row has gained, or none if these totals can't have grown from `earlier`.
+pub fn Totals.since(self, earlier: Totals) -> List<Tally>? {
+  if not earlier.labels.all(label => @labels.position(label) == earlier.labels.position(label)) {
+    return none
+  }
+
+  var gains = copy @rows
+  for row, before in earlier.rows { gains[row] = try gains[row].since(before) }
+  gains
+}

@@ -14,6 +14,7 @@ data Entry {
   label: Label,
   first_weight: Volume,  // This is 0 if it wasn't chosen.
   weight: Volume,        // This is 0 once it's thinned away or released.
+  is_released: Bool = false,
 }
 
 type Model { options: Options, entries: List<Entry> = [] }
@@ -47,6 +48,7 @@ fn Model.release(edit self, edit sampler: Sampler, pick: Int) {
   rate = sampler.rate()
   expect sampler.release(entry.ticket) == entry.weight and sampler.rate() == rate
   entry.weight = 0
+  entry.is_released = true
 }
 
 fn Model.step(edit self, edit sampler: Sampler, step: Step) {
@@ -70,21 +72,30 @@ fn Model.named_labels(self) -> List<Label> {
   labels
 }
 
-fn Model.check_report(self, report: Report, total: fn(Entry) -> Volume, live: fn(Entry) -> Volume) {
-  expect report.all.total.value == @entries.sum(total)
-  expect report.all.live.value == @entries.sum(live)
+// `totals` and `lives` are what each entry should add to the report.
+fn Model.check_report(self, report: Report, totals: [Volume], lives: [Volume]) {
+  expect report.all.total.value == totals.sum() and report.all.live.value == lives.sum()
 
   named = @named_labels()
   expect report.labels.size == named.size
   for label in named {
-    own = @entries.filter(entry => entry.label == label)
-    expect report.labels[label.name].total.value == own.sum(total)
-    expect report.labels[label.name].live.value == own.sum(live)
+    expect report.labels[label.name].total.value == @sum_for([label], totals)
+    expect report.labels[label.name].live.value == @sum_for([label], lives)
   }
 
-  rest = @entries.filter(entry => entry.first_weight > 0 and not named.has(entry.label))
-  expect report.pooled?.total.value == if rest.is_empty() { none } else { some(rest.sum(total)) }
-  expect report.pooled?.live.value == if rest.is_empty() { none } else { some(rest.sum(live)) }
+  rest = Label.all.filter(label => not named.has(label))
+  any_pooled = @entries.any(entry => entry.first_weight > 0 and rest.has(entry.label))
+  expect report.pooled?.total.value == if any_pooled { some(@sum_for(rest, totals)) } else { none }
+  expect report.pooled?.live.value == if any_pooled { some(@sum_for(rest, lives)) } else { none }
+}
+
+fn Model.sum_for(self, labels: [Label], volumes: [Volume]) -> Volume {
+  var sum: Volume = 0
+  for at, entry in @entries {
+    if labels.has(entry.label) { sum += volumes[at] }
+  }
+
+  sum
 }
 
 fn Model.check(self, sampler: Sampler) {
@@ -97,7 +108,8 @@ fn Model.check(self, sampler: Sampler) {
     expect entry.weight >= entry.size and F64(entry.weight).is_near(fair, 1.0 + fair * 1e-12)
   }
 
-  @check_report(sampler.snapshot().report(), entry => entry.first_weight, entry => entry.weight)
+  totals = @entries.map(entry => entry.first_weight)
+  @check_report(sampler.snapshot().report(), totals, @entries.map(entry => entry.weight))
 }
 
 test "a sampler agrees with a plain list of events" (
@@ -112,5 +124,40 @@ test "a sampler agrees with a plain list of events" (
   for step in steps {
     model.step(edit sampler, step)
     model.check(sampler)
+  }
+}
+
+test "growth agrees with a plain list of events" (
+  seed: Int,
+  cap: Small,
+  label_cap: Small,
+  first_steps: List<Step>,
+  later_steps: List<Step>,
+) {
+  options = Options { rate: 8, max_events: cap * 2, max_labels: label_cap - 1 }
+  var sampler = Sampler.new(seed, options), model = Model { options }
+  for step in first_steps { model.step(edit sampler, step) }
+  before = sampler.snapshot()
+  rate_before = sampler.rate()
+  old_entries = copy model.entries
+
+  for step in later_steps {
+    model.step(edit sampler, step)
+    var totals = List<Volume>(), lives = List<Volume>()
+    for at, entry in model.entries {
+      if at >= old_entries.size {
+        totals.push(entry.first_weight)
+        lives.push(entry.weight)
+        continue
+      }
+
+      // What a released event would weigh after a thinning is up to chance, so the model can't say.
+      lost = if entry.is_released { old_entries[at].weight } else { 0 }
+      if lost > 0 and sampler.rate() != rate_before { return }
+      totals.push(0)
+      lives.push(-lost)
+    }
+
+    model.check_report(sampler.snapshot().growth_since(before), totals, lives)
   }
 }

@@ -1,0 +1,68 @@
+import bytesample { NotEarlier, Options, Sampler, Ticket }
+
+test "growth is what was recorded and released between two snapshots" {
+  var sampler = Sampler.new(1, Options { rate: 1 })
+  _ = sampler.record(1000, "steady")
+  shrinking = sampler.record(50, "shrinking")
+  before = sampler.snapshot()
+
+  sampler.release(shrinking)
+  sampler.release(sampler.record(300, "brief"))
+  _ = sampler.record(7, "leak")
+
+  growth = sampler.snapshot().growth_since(before)
+  expect growth.labels.map((label, usage) => (Text(label), usage.total.value, usage.live.value))
+    == [("leak", 7, 7), ("brief", 300, 0), ("steady", 0, 0), ("shrinking", 0, -50)]
+  expect "{growth.all.total}, {growth.all.live}" == "307 (307 to 307), -43 (-43 to -43)"
+}
+
+test "thinning isn't taken for growth" (seed: Int) {
+  var sampler = Sampler.new(seed, Options { rate: 10, max_events: 50 })
+  for n in 0..100 { _ = sampler.record(1 + n, "steady") }
+  before = sampler.snapshot()
+  for _ in 0..500 { _ = sampler.record(100, "leak") }
+
+  growth = sampler.snapshot().growth_since(before)
+  expect growth.rate > before.report().rate
+  expect growth.usage("steady").live.value == 0 and growth.usage("steady").total.value == 0
+  expect growth.labels.keys()[0] == "leak"
+}
+
+test "a large steady volume doesn't widen the range of its growth" {
+  var sampler = Sampler.new(1, Options { rate: 1001 })
+  for _ in 0..10_000 { _ = sampler.record(100, "steady") }
+  growth = sampler.snapshot().growth_since(sampler.snapshot())
+  expect "{growth.usage("steady").live}" == "0 (-3908 to 3908)"
+  expect growth.usage("never used") == growth.usage("steady")
+}
+
+test "labels that were pooled between the snapshots grow together" {
+  var sampler = Sampler.new(1, Options { rate: 1, max_labels: 1 })
+  before = sampler.snapshot()
+  for (size, label) in [(1, "a"), (20, "b"), (300, "c")] { _ = sampler.record(size, label) }
+  growth = sampler.snapshot().growth_since(before)
+  expect growth.usage("a").live.value == 1 and growth.pooled?.live.value == 320
+}
+
+test "snapshots in the wrong order are refused" {
+  var sampler = Sampler.new(1, Options { rate: 1 })
+  empty = sampler.snapshot()
+  ticket = sampler.record(10, "a")
+  recorded = sampler.snapshot()
+  sampler.release(ticket)
+  expect empty.growth_since(recorded) fails NotEarlier {}
+  expect recorded.growth_since(sampler.snapshot()) fails NotEarlier {}
+  expect "{NotEarlier {}}".contains("earlier snapshot")
+}
+
+test "another sampler's snapshot is refused" {
+  expect Sampler.new(1).snapshot().growth_since(Sampler.new(2).snapshot()) fails NotEarlier {}
+}
+
+test "a snapshot with the same seed is refused if its totals don't fit" {
+  var ours = Sampler.new(1, Options { rate: 1 }), theirs = Sampler.new(1, Options { rate: 1 })
+  (size, label) = each((10, "other label"), (11, "a"))
+  _ = ours.record(10, "a")
+  _ = theirs.record(size, label)
+  expect ours.snapshot().growth_since(theirs.snapshot()) fails NotEarlier {}
+}
