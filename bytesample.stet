@@ -114,7 +114,7 @@ pub inline fn Sampler.release(edit self, ticket: Ticket) -> ignorable Volume {
 }
 
 // Copies the stored events and the labels' totals, to report on now or later.
-pub fn Sampler.snapshot(self) -> Snapshot { reports.snapshot(copy @store, copy @totals) }
+pub fn Sampler.snapshot(self) -> Snapshot { reports.snapshot(@store, @totals) }
 
 // Returns the volume that an event stands for at present, or none if it isn't stored.
 pub fn Sampler.weight(self, ticket: Ticket) -> Volume? { @store.samples.get(ticket.serial)?.weight }
