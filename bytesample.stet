@@ -58,6 +58,11 @@ pub fn Ticket.was_chosen(self) -> Bool { @serial != not_chosen }
 
 pub type Sampler { countdown: Countdown, rng: Rng, store: Store, totals: Totals }
   claim @store.next_serial > not_chosen and not @store.samples.has(not_chosen)
+  claim every pub method {
+    @max_events() == (old self).max_events()
+      and @totals.max_labels == old @totals.max_labels
+      and @rate() >= (old self).rate()
+  }
 
 // The same seed and events give the same results. Give each sampler its own seed, since that's also
 // how it tells its own tickets from another's.
@@ -81,6 +86,11 @@ pub fn Sampler.new(seed: i128, options: Options = Options {}) -> Sampler {
 
 // Reports an event. Unless it's chosen, that costs a comparison and a subtraction.
 pub inline fn Sampler.record(edit self, size: Size, label: Str) -> Ticket {
+  claim counted_down(old self, self, size, result)
+  claim thinned_only_if_full(old self, self, result)
+  claim issued(old self, self, size, result)
+  claim added_to_total(old self, self, label, result)
+
   if @countdown.skip(size) { return Ticket { serial: not_chosen } }
   @choose(size, label)
 }
@@ -88,6 +98,10 @@ pub inline fn Sampler.record(edit self, size: Size, label: Str) -> Ticket {
 // Like `record`, for a label that's costly to make, such as a call stack. `make_label` is only
 // called if the countdown ends in this event.
 pub inline fn Sampler.record_by(edit self, size: Size, make_label: fn() -> Text) -> Ticket {
+  claim counted_down(old self, self, size, result)
+  claim thinned_only_if_full(old self, self, result)
+  claim issued(old self, self, size, result)
+
   if @countdown.skip(size) { return Ticket { serial: not_chosen } }
   @choose(size, make_label())
 }
@@ -109,6 +123,25 @@ fn Sampler.choose(edit self, size: odds.ChosenSize, label: Str) -> Ticket {
 // Reports that an event is no longer live, and returns the weight that this took off the live
 // total. That's 0 for one that wasn't chosen, was thinned away or has been released already.
 pub inline fn Sampler.release(edit self, ticket: Ticket) -> ignorable Volume {
+  claim if (old self).weight(ticket) is some(weight) {
+    result == weight
+      and @live() == (old self).live() - weight
+      and @stored() == (old self).stored() - 1
+  } else {
+    result == 0 and identical(self, old self)
+  }
+
+  claim @weight(ticket) is none
+  claim every other: Ticket {
+    other == ticket or @weight(other) == (old self).weight(other)
+  }
+
+  claim identical(self, Sampler { ..old self, store: @store }) and @rate() == (old self).rate()
+  claim if (old self).weight(ticket) is not none { @has_ended(ticket) }
+  claim every other: Ticket {
+    if (old self).has_ended(other) { @has_ended(other) }
+  }
+
   if not ticket.was_chosen() { return 0 }
   @store.remove(ticket.serial) else 0
 }
@@ -128,3 +161,49 @@ pub fn Sampler.rate(self) -> Rate { @store.rate }
 pub fn Sampler.stored(self) -> Size { @store.samples.size }
 
 pub fn Sampler.max_events(self) -> Size { @store.cap }
+
+// The claims above are written in terms of these definitions, which are never compiled.
+
+// An event that ends inside the gap does nothing but shorten it.
+spec fn counted_down(before: Sampler, after: Sampler, size: Size, ticket: Ticket) -> Bool {
+  gap = before.countdown.remaining()
+  if size <= gap {
+    not ticket.was_chosen()
+      and after.countdown.remaining() == gap - size
+      and identical(after, Sampler { ..before, countdown: after.countdown })
+  }
+}
+
+spec fn thinned_only_if_full(before: Sampler, after: Sampler, ticket: Ticket) -> Bool {
+  if before.stored() < before.max_events() {
+    after.rate() == before.rate() and every other: Ticket {
+      other == ticket or after.weight(other) == before.weight(other)
+    }
+  }
+}
+
+// A chosen event gets an unused ticket and weighs at least its size, and no other event comes back.
+spec fn issued(before: Sampler, after: Sampler, size: Size, ticket: Ticket) -> Bool {
+  is_fresh = before.weight(ticket) is none and not before.has_ended(ticket)
+  (if ticket.was_chosen() {
+    is_fresh and after.weight(ticket) is some(weight) and weight >= size
+  })
+    and every other: Ticket {
+      if before.has_ended(other) { after.has_ended(other) }
+    }
+}
+
+// The label's total gains the event's weight, if it has one, and the other totals stay as they are.
+spec fn added_to_total(before: Sampler, after: Sampler, label: Str, ticket: Ticket) -> Bool {
+  own_row = after.totals.row_for(label)
+  gain = after.weight(ticket) else 0
+  own_row < before.totals.rows.size <= after.totals.rows.size
+    and every row, tally in before.totals.rows {
+      after.totals.rows[row].weight == tally.weight + if row == own_row { gain } else { 0 }
+    }
+}
+
+// Whether an event isn't stored, and its ticket won't be given out again.
+pub spec fn Sampler.has_ended(self, ticket: Ticket) -> Bool {
+  ticket.serial < @store.next_serial and @weight(ticket) is none
+}

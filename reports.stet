@@ -49,6 +49,9 @@ pub type Snapshot { store: Store, totals: Totals }
 pub fn snapshot(take store: Store, take totals: Totals) -> Snapshot { Snapshot { store, totals } }
 
 pub fn Snapshot.report(self) -> Report {
+  claim result.all.live.value == @store.live
+  claim result.all.total.value == @totals.rows.sum(row => row.weight)
+
   rate = @store.rate
   live = tally_by_row(@store.samples.values(), @totals.rows.size)
   @arrange(
@@ -104,12 +107,20 @@ fn Snapshot.arrange(self, all: Usage, rows: [Usage], unseen: Usage) -> Report {
 }
 
 fn tally_by_row(samples: [Sample], row_count: Size) -> List<Tally> {
+  claim result.size == row_count
+  claim result.sum(tally => tally.weight) == samples.sum(sample => sample.weight)
+  claim every row, tally in result {
+    tally.weight == samples.sum(sample => if sample.event.row == row { sample.weight } else { 0 })
+  }
+
   var rows = List.filled(row_count, Tally {})
   for sample in samples { rows[sample.event.row].add(Tally.of(sample)) }
   rows
 }
 
 fn sum(tallies: [Tally]) -> Tally {
+  claim result.weight == tallies.sum(tally => tally.weight)
+
   var all = Tally {}
   for tally in tallies { all.add(tally) }
   all

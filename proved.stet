@@ -1,0 +1,41 @@
+// Rules about several calls. This file is only here for its proofs, and users can't import it.
+import ./bytesample { Options, Sampler, Ticket }
+
+pub type Step = record(Size, Text) | release(Ticket)
+
+// Whatever happens to a sampler, it stores no more than the cap that it was made with.
+pub fn stored_after(seed: Int, options: Options, steps: [Step]) -> Size {
+  claim result <= options.max_events
+
+  var sampler = Sampler.new(seed, options)
+  for step in steps {
+    invariant sampler.max_events() == options.max_events
+
+    take_step(edit sampler, step)
+  }
+
+  sampler.stored()
+}
+
+// An event can't be taken off the live total twice, whatever happens in between.
+pub fn release_again_later(edit sampler: Sampler, ticket: Ticket, steps: [Step]) -> Bool {
+  claim result
+
+  if sampler.weight(ticket) is none { return true }
+  sampler.release(ticket)
+  for step in steps {
+    invariant sampler.has_ended(ticket)
+
+    take_step(edit sampler, step)
+  }
+
+  live = sampler.live()
+  sampler.release(ticket) == 0 and sampler.live() == live
+}
+
+fn take_step(edit sampler: Sampler, step: Step) {
+  match step {
+    :record(size, label) => _ = sampler.record(size, label)
+    :release(ticket) => sampler.release(ticket)
+  }
+}
