@@ -8,7 +8,6 @@
 
 pub module
 
-import hint
 import random { Rng }
 import ./countdown { Countdown }
 import ./estimates { Tally }
@@ -107,8 +106,6 @@ pub inline fn Sampler.record_by(edit self, size: Size, make_label: fn() -> Text)
 }
 
 fn Sampler.choose(edit self, size: odds.ChosenSize, label: Str) -> Ticket {
-  hint.no_inline()
-
   event = Event.chosen(size, @totals.row_for(label), @store.rate, edit @rng)
   stored = @store.offer(event)
 
