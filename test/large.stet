@@ -1,0 +1,45 @@
+// Runs the package at sizes that the other tests don't reach.
+import bytesample { Options, Sampler }
+
+fn check(is_true: Bool, what: Str) {
+  if not is_true { panic("expected that {what}") }
+}
+
+// Nothing is released and no label repeats, so only the caps keep memory down.
+fn endless_labels() {
+  events = 50_000_000
+  var sampler = Sampler.new(1, Options { rate: 1 })
+  for n in 0..events {
+    _ = sampler.record_by(1000, () => "connection {n}")
+    check(sampler.stored() <= 10_000, "the events keep to their cap")
+  }
+
+  report = sampler.snapshot().report()
+  check(report.labels.size == 10_000 and report.pooled is not none, "the labels keep to their cap")
+  for estimate in [report.all.total, report.all.live] {
+    check(estimate.low <= events * 1000 <= estimate.high, "a range holds the truth")
+    check(estimate.high - estimate.low < events * 100, "a range is within 5% each way")
+  }
+}
+
+// Anything quadratic in the number of stored events or labels would take hours here.
+fn large_caps() {
+  cap = 500_000
+  var sampler = Sampler.new(1, Options { rate: 1, max_events: cap, max_labels: cap })
+  tickets = List.filled_by(cap, n => sampler.record(10, "site {n}"))
+  before = sampler.snapshot()
+  check(before.report().all.live.value == cap * 10, "a rate of 1 is exact")
+
+  for _ in 0..cap { _ = sampler.record(10, "site 7") }
+  growth = sampler.snapshot().growth_since(before)
+  check(growth.rate > 1, "the events were thinned")
+  check(growth.labels.count((_, usage) => usage.live.value != 0) == 1, "only one label grew")
+
+  for ticket in tickets { sampler.release(ticket) }
+  check(sampler.live() == growth.usage("site 7").live.value, "only the later events are live")
+}
+
+fn main() {
+  endless_labels()
+  large_caps()
+}
