@@ -16,9 +16,6 @@ import ./reports
 import ./samples { Event, Store }
 import ./totals { Totals }
 
-// How many events may be stored, which is at least 1.
-pub type Cap = samples.Cap
-
 // A number of bytes, as an i128.
 pub type Volume = odds.Volume
 
@@ -35,14 +32,14 @@ pub type NotEarlier = reports.NotEarlier
 
 pub data Options {
   // The rate at the start. Each thinning doubles it.
-  rate: Rate = 512 << 10,
+  rate: Int = 512 << 10,
 
   // The most events that are stored at once.
-  max_events: Cap = 10_000,
+  max_events: Size = 10_000,
 
   // The most labels that are told apart. Those that are first chosen after that are pooled.
   max_labels: Size = 10_000,
-}
+} where rate >= 1 and max_events >= 1
 
 // Stands for a recorded event, so that it can be released. It takes eight bytes.
 pub type Ticket { serial: Int }

@@ -101,3 +101,10 @@ test "labels have no say in what's chosen" (seed: Int, events: List<(u8, u8)>) {
     expect varied.live() == uniform.live()
   }
 }
+
+test "the coarsest starting rate works with the largest events" {
+  var sampler = Sampler.new(each(0..20), Options { rate: Int.max_value(), max_events: 1 })
+  for _ in 0..5000 { _ = sampler.record(1 << 56, "a") }
+  total = sampler.snapshot().report().all.total
+  expect 0 < total.low < total.value < total.high
+}
