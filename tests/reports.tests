@@ -51,3 +51,22 @@ test "a total can go beyond an Int" {
   usage = sampler.snapshot().report().usage("huge")
   expect usage.total.value == i128(1) << 66 and usage.live.value == i128(1) << 66
 }
+
+test "one label's ranges are the same alone, pooled or as the whole" (seed: Int) {
+  var named = Sampler.new(seed, Options { rate: 100, max_events: 20 })
+  var pooling = Sampler.new(seed, Options { rate: 100, max_events: 20, max_labels: 0 })
+  tickets = List.filled_by(100, _ => (named.record(50, "a"), pooling.record(50, "a")))
+  (named_before, pooling_before) = (named.snapshot(), pooling.snapshot())
+  for (ours, theirs) in tickets[..50] {
+    named.release(ours)
+    pooling.release(theirs)
+    _ = (named.record(200, "a"), pooling.record(200, "a"))
+  }
+
+  report = named.snapshot().report()
+  expect report.all == report.usage("a") and pooling.snapshot().report().pooled == report.all
+
+  growth = named.snapshot().growth_since(named_before)
+  expect growth.all == growth.usage("a")
+  expect pooling.snapshot().growth_since(pooling_before).pooled == growth.all
+}
