@@ -21,3 +21,16 @@
 5. Estimates are right on average, however often the events were thinned, and their ranges hold the
    truth about 95 times in 100, or more.
 6. A label with no activity between two snapshots shows no growth, even if events were thinned.
+
+## Other rules
+- An event of 0 bytes is never chosen, and adds nothing to any estimate.
+- A weight is a whole number of bytes, rounded up or down at random so that it's right on average.
+- An event that's dropped by the thinning that it set off counts as not chosen, and adds nothing to
+  its label's total.
+- A label takes up one of `max_labels` when its first event is chosen, and keeps it for good. Labels
+  are compared byte for byte, and their length isn't limited.
+- A label that's never had an event chosen is left out of a report's `labels`. `usage` gives it
+  estimates of 0, whose ranges reach about 4 times the rate. But once any label has been pooled,
+  `usage` fails for it, since it can't be told from a pooled one.
+- Labels with equal live volumes are listed by total, and then in the order they were first chosen.
+- The range of a total or a live volume never starts below the bytes that were actually sampled.
