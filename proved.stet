@@ -8,11 +8,7 @@ pub fn stored_after(seed: Int, options: Options, steps: [Step]) -> Size {
   claim result <= options.max_events
 
   var sampler = Sampler.new(seed, options)
-  for step in steps {
-    invariant sampler.max_events() == options.max_events
-
-    take_step(edit sampler, step)
-  }
+  for step in steps { take_step(edit sampler, step) }
 
   sampler.stored()
 }

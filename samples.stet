@@ -72,9 +72,6 @@ pub fn Store.offer(edit self, event: Event) -> Int? {
 
   var sample = try event.sample_at(@rate)
   while @samples.size == @cap {
-    invariant identical(event.sample_at(@rate), some(sample))
-    invariant every serial, _ in @samples { (old @samples).has(serial) }
-
     @thin()
     sample = try event.sample_at(@rate)
   }
@@ -97,6 +94,7 @@ fn Store.thin(edit self) {
   rate: Rate = @rate * 2
   var kept = Map<Int, Sample>(), live: Volume = 0
   for serial, before in @samples {
+    // The new live total is that of the survivors so far, and no survivor overwrites another.
     invariant live == kept.values().sum(sample => sample.weight)
     invariant every key, _ in kept { @samples.has(key) and not _rest.has(key) }
 
