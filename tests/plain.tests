@@ -1,0 +1,200 @@
+// The sampler as it was before it was tuned. The real one has to give exactly the same answers, so
+// this shares no code with it, and a change to a rule has to be made in both.
+import bytesample { Estimate, Options, Usage, Volume }
+import random { Rng }
+
+fn decay(rate: Volume) -> F64 { -(-1.0 / F64(rate)).log1p() }
+
+fn chance(size: Size, rate: Volume) -> F64 { -(-F64(size) * decay(rate)).expm1() }
+
+fn whole_bytes(bytes: F64) -> Volume {
+  unit = 1 << 62
+  high = (bytes / F64(unit)).to_int(low: 0) else panic("a volume is from 0 to 2^125 bytes")
+  low = (bytes - F64(high) * F64(unit)).to_int(low: 0) else panic("a volume isn't negative")
+  i128(high) * unit + low
+}
+
+fn draw_gap(edit rng: Rng, rate: Volume) -> Volume {
+  whole_bytes(-(1.0 - rng.float()).ln() / decay(rate))
+}
+
+data Event { size: Size, draw: F64, rounding: F64, row: Size }
+data Sample { event: Event, weight: Volume }
+
+fn Event.sample_at(self, rate: Volume) -> Sample? {
+  if chance(@size, rate) < @draw { return none }
+  unseen = F64(@size) / (F64(@size) * decay(rate)).expm1()
+  Sample { event: self, weight: @size + whole_bytes(unseen + @rounding) }
+}
+
+data Tally { weight: Volume = 0, seen: Volume = 0, variance: F64 = 0.0 }
+
+fn Tally.of(sample: Sample) -> Tally {
+  variance = F64(sample.weight) * F64(sample.weight - sample.event.size)
+  Tally { weight: sample.weight, seen: sample.event.size, variance }
+}
+
+fn Tally.add(edit self, other: Tally) {
+  @weight += other.weight
+  @seen += other.seen
+  @variance += other.variance
+}
+
+fn Tally.since(self, earlier: Tally) -> Tally? {
+  added = Tally {
+    weight: @weight - earlier.weight,
+    seen: @seen - earlier.seen,
+    variance: @variance - earlier.variance,
+  }
+
+  if added.weight >= added.seen >= 0 and added.variance >= 0.0 { added } else { none }
+}
+
+fn sum(tallies: [Tally]) -> Tally {
+  var all = Tally {}
+  for tally in tallies { all.add(tally) }
+  all
+}
+
+const deviations = 1.96
+
+fn round_up(bytes: F64) -> Volume { whole_bytes(bytes.ceil()) }
+
+fn Tally.margin_below(self) -> Volume {
+  min(round_up(deviations * @variance.sqrt()), @weight - @seen)
+}
+
+fn Tally.margin_above(self, rate: Volume) -> Volume {
+  missed = F64(rate - 1)
+  unseen = F64(@weight - @seen) + missed
+  if unseen == 0.0 { return 0 }
+
+  variance = @variance + missed * missed
+  skew = (deviations * deviations - 1.0) / 3.0 * variance / unseen
+  round_up(missed + deviations * variance.sqrt() + skew)
+}
+
+fn Tally.estimate(self, rate: Volume) -> Estimate {
+  Estimate { value: @weight, low: @weight - @margin_below(), high: @weight + @margin_above(rate) }
+}
+
+fn difference(more: Tally, less: Tally, rate: Volume) -> Estimate {
+  below = F64(more.margin_below()).hypot(F64(less.margin_above(rate)))
+  above = F64(more.margin_above(rate)).hypot(F64(less.margin_below()))
+  value = more.weight - less.weight
+  Estimate { value, low: value - round_up(below), high: value + round_up(above) }
+}
+
+// A copy of one of these serves as its snapshot. A ticket is a serial number, or 0.
+pub data PlainSampler {
+  options: Options,
+  rng: Rng,
+  gap: Volume,
+  rate: Volume,
+  first_serial: Int,
+  next_serial: Int,
+  samples: Map<Int, Sample> = Map(),
+  labels: Set<Text> = Set(),
+  totals: List<Tally> = [Tally {}],
+}
+
+pub fn PlainSampler.new(seed: Int, options: Options) -> PlainSampler {
+  var rng = random.new(seed)
+  first_serial = 1 + rng.below(1 << 62)
+  gap = draw_gap(edit rng, options.rate)
+  PlainSampler { options, rng, gap, rate: options.rate, first_serial, next_serial: first_serial }
+}
+
+pub fn PlainSampler.record(edit self, size: Size, label: Str) -> Int {
+  if size <= @gap {
+    @gap -= size
+    return 0
+  }
+
+  row = @labels.position(label) else @labels.size
+  draw = (1.0 - @rng.float()) * chance(size, @rate)
+  event = Event { size, draw, rounding: @rng.float(), row }
+  while @samples.size == @options.max_events and event.sample_at(@rate) is not none { @thin() }
+  @gap = draw_gap(edit @rng, @rate)
+
+  sample = event.sample_at(@rate) else return 0
+  @totals[row].add(Tally.of(sample))
+  if row == @labels.size and row < @options.max_labels {
+    @labels.add(label)
+    @totals.push(Tally {})
+  }
+
+  @samples[@next_serial] = sample
+  @next_serial += 1
+  @next_serial - 1
+}
+
+fn PlainSampler.thin(edit self) {
+  @rate *= 2
+  var kept = Map<Int, Sample>()
+  for serial, before in @samples { kept[serial] = before.event.sample_at(@rate) else continue }
+  @samples = kept
+}
+
+pub fn PlainSampler.release(edit self, ticket: Int) -> Volume {
+  @samples.swap_remove(ticket)?.weight else 0
+}
+
+pub fn PlainSampler.weight(self, ticket: Int) -> Volume? { @samples.get(ticket)?.weight }
+
+pub fn PlainSampler.live(self) -> Volume { @samples.values().sum(sample => sample.weight) }
+
+pub data PlainReport { all: Usage, labels: List<(Text, Usage)>, pooled: Usage?, unseen: Usage }
+
+pub fn PlainSampler.report(self) -> PlainReport {
+  live = @tally_by_row(@samples.values())
+  @arrange(@totals, live, live, (total, now, _) => {
+    Usage { total: total.estimate(@rate), live: now.estimate(@rate) }
+  })
+}
+
+// Returns none where the real one fails.
+pub fn PlainSampler.growth_since(self, earlier: PlainSampler) -> PlainReport? {
+  can_follow = @first_serial == earlier.first_serial
+    and @next_serial >= earlier.next_serial
+    and @rate >= earlier.rate
+    and @samples.all((serial, _) => serial >= earlier.next_serial or earlier.samples.has(serial))
+    and earlier.labels.all(label => @labels.position(label) == earlier.labels.position(label))
+  if not can_follow { return none }
+
+  var recorded = copy @totals
+  for row, before in earlier.totals { recorded[row] = try recorded[row].since(before) }
+
+  added = @samples.filter((serial, _) => not earlier.samples.has(serial)).values()
+  released = earlier.samples.filter_map((serial, sample) => {
+    if @samples.has(serial) { none } else { sample.event.sample_at(@rate) }
+  })
+
+  @arrange(recorded, @tally_by_row(added), @tally_by_row(released), (total, more, less) => {
+    Usage { total: total.estimate(@rate), live: difference(more, less, @rate) }
+  })
+}
+
+fn PlainSampler.tally_by_row(self, samples: [Sample]) -> List<Tally> {
+  var rows = List.filled(@totals.size, Tally {})
+  for sample in samples { rows[sample.event.row].add(Tally.of(sample)) }
+  rows
+}
+
+fn PlainSampler.arrange(
+  self,
+  totals: [Tally],
+  more: [Tally],
+  less: [Tally],
+  usage_of: fn(Tally, Tally, Tally) -> Usage,
+) -> PlainReport {
+  rows = List.filled_by(totals.size, row => usage_of(totals[row], more[row], less[row]))
+  var labels = List.filled_by(@labels.size, row => (Text(@labels.key_at(row)), rows[row]))
+  labels.sort_by(((_, usage)) => (-usage.live.value, -usage.total.value))
+  PlainReport {
+    all: usage_of(sum(totals), sum(more), sum(less)),
+    labels,
+    pooled: if @totals[@labels.size].weight > 0 { some(rows[@labels.size]) } else { none },
+    unseen: usage_of(Tally {}, Tally {}, Tally {}),
+  }
+}
