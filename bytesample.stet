@@ -71,7 +71,7 @@ pub fn Sampler.new(seed: i128, options: Options = Options {}) -> Sampler {
 
   // Serial numbers start at random, so that those of two samplers are all but sure not to overlap.
   first_serial = not_chosen + 1 + rng.below(1 << 62)
-  countdown = Countdown.new(odds.draw_gap(edit rng, options.rate))
+  countdown = Countdown.new(odds.Odds(options.rate).draw_gap(edit rng))
   Sampler {
     countdown,
     rng,
@@ -103,11 +103,11 @@ pub inline fn Sampler.record_by(edit self, size: Size, make_label: fn() -> Text)
 }
 
 fn Sampler.choose(edit self, size: odds.ChosenSize, label: Str) -> Ticket {
-  event = Event.chosen(size, @totals.row_for(label), @store.rate, edit @rng)
+  event = Event.chosen(size, @totals.row_for(label), @store.odds, edit @rng)
   stored = @store.offer(event)
 
   // This has to follow the offer, which may have changed the rate.
-  @countdown = Countdown.new(odds.draw_gap(edit @rng, @store.rate))
+  @countdown = Countdown.new(@store.odds.draw_gap(edit @rng))
 
   serial = stored else return Ticket { serial: not_chosen }
   @totals.add(label, Tally.of(@store.samples[serial]))
@@ -149,7 +149,7 @@ pub fn Sampler.weight(self, ticket: Ticket) -> Volume? { @store.samples.get(tick
 // Returns the estimate of all the volume that's live, which is the sum of the stored weights.
 pub fn Sampler.live(self) -> Volume { @store.live }
 
-pub fn Sampler.rate(self) -> Rate { @store.rate }
+pub fn Sampler.rate(self) -> Rate { @store.odds.rate }
 
 // Returns how many events are stored.
 pub fn Sampler.stored(self) -> Size { @store.samples.size }

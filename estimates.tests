@@ -35,10 +35,10 @@ const test_rate = 1000
 
 // Tosses a coin for each of `count` events.
 fn sampled(edit rng: Rng, count: Int, size: odds.ChosenSize) -> Tally {
-  chance = odds.chance(size, test_rate)
+  chance = odds.Odds(test_rate).chance(size)
   var chosen = 0
   for _ in 0..count { chosen += Int(rng.chance(chance)) }
-  repeated(chosen, size, odds.weight(size, test_rate, rng.float()))
+  repeated(chosen, size, odds.Odds(test_rate).weight(size, rng.float()))
 }
 
 // These run from events that are seldom chosen to ones that are seldom missed. Both ends are far

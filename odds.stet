@@ -1,5 +1,6 @@
 // The odds of sampling. At a rate of R, each byte is marked with a chance of 1 in R, independently
 // of every other byte, and an event is chosen if any of its bytes is marked.
+import arrays
 import random { Rng }
 
 // A number of bytes. It's wider than an Int so that no run is long enough to overflow a total.
@@ -11,32 +12,100 @@ pub type Rate = Volume where it >= 1
 // The size of an event that can be chosen. An empty one has no byte to mark.
 pub type ChosenSize = Size where it >= 1
 
+// A rate, and what's worked out from it once.
+pub type Odds {
+  pub readonly rate: Rate,
+
+  // A run of n bytes has no mark with a chance of exp(-n * decay). It's infinite at a rate of 1.
+  decay: F64,
+
+  // This is 1 / decay, which is about the rate.
+  scale: F64,
+}
+
+pub fn Odds.new(rate: Rate) -> Odds {
+  claim result.rate == rate
+
+  decay = -(-1.0 / F64(rate)).log1p()
+  Odds { rate, decay, scale: 1.0 / decay }
+}
+
 // Returns the chance that an event of this size is chosen.
-pub fn chance(size: ChosenSize, rate: Rate) -> F64 { -(-F64(size) * decay(rate)).expm1() }
+pub fn Odds.chance(self, size: ChosenSize) -> F64 { -(-F64(size) * @decay).expm1() }
 
 // Returns the volume that a chosen event stands for, which is its size divided by its chance.
 // `rounding` is a random number from 0 up to 1. Rounding to the nearest byte instead would be
 // unfair to small events, by as much as 12% at a rate of 2.
-pub fn weight(size: ChosenSize, rate: Rate, rounding: F64) -> Volume {
+pub inline fn Odds.weight(self, size: ChosenSize, rounding: F64) -> Volume {
   claim result >= size
 
-  // The size is kept out of the floats, which would round a large one.
-  unseen = F64(size) / (F64(size) * decay(rate)).expm1()
+  // The size is kept out of the floats, which would round a large one. A close figure for the rest
+  // gives the exact answer, unless it's so near a whole number that its error could matter.
+  close = @scale * curve(F64(size) * @decay) + rounding
+  whole = close.floor()
+  if (close - whole - 0.5).abs() < 0.5 - @scale * curve_error and whole.to_int(low: 0) is some(n) {
+    return i128(size) + n
+  }
+
+  @slow_weight(size, rounding)
+}
+
+fn Odds.slow_weight(self, size: ChosenSize, rounding: F64) -> Volume {
+  claim result >= size
+
+  unseen = F64(size) / (F64(size) * @decay).expm1()
   size + whole_bytes(unseen + rounding)
 }
 
-// Draws the number of unmarked bytes before the next mark.
-pub fn draw_gap(edit rng: Rng, rate: Rate) -> Volume {
-  claim result >= 0
+// `curve` is made of cubic pieces. It's all but 0 from the start of the last one.
+const pieces_per_unit = 8.0
+const last_piece = 255
+const pieces: List<[F64; 4]> = List.filled_by(last_piece + 1, fit_piece)
 
-  whole_bytes(-(1.0 - rng.float()).ln() / decay(rate))
+// `curve` is never out by this much. A cubic through four points that are h apart is out by at most
+// h^4 / 24 times the fourth derivative, which here is 1/30 at most. That comes to 4.2e-9.
+const curve_error = 1e-8
+
+// Returns about x / (exp(x) - 1). Unlike `expm1`, it has no branch that depends on x.
+inline fn curve(x: F64) -> F64 {
+  position = min(x * pieces_per_unit, F64(last_piece))
+  piece = position.to_int_clamped(0, last_piece)
+  t = position - F64(piece)
+  [a, b, c, d] = pieces[piece]
+  a + t * (b + t * (c + t * d))
 }
 
-// A run of n bytes has no mark with a chance of exp(-n * decay). It's infinite at a rate of 1.
-fn decay(rate: Rate) -> F64 { -(-1.0 / F64(rate)).log1p() }
+// Returns the coefficients of the cubic that meets the curve at a piece's ends and thirds.
+fn fit_piece(piece: Int) -> [F64; 4] {
+  [p, q, r, s] = arrays.map([0.0, 1.0, 2.0, 3.0], third => {
+    x = (F64(piece) + third / 3.0) / pieces_per_unit
+    if x == 0.0 { 1.0 } else { x / x.expm1() }
+  })
 
-// Rounds down a number that isn't negative. It goes in two halves, as a float only converts to Int.
-pub fn whole_bytes(bytes: F64) -> Volume {
+  [
+    p,
+    -5.5 * p + 9.0 * q - 4.5 * r + s,
+    9.0 * p - 22.5 * q + 18.0 * r - 4.5 * s,
+    -4.5 * p + 13.5 * q - 13.5 * r + 4.5 * s,
+  ]
+}
+
+// Draws the number of unmarked bytes before the next mark.
+pub inline fn Odds.draw_gap(self, edit rng: Rng) -> Volume {
+  claim result >= 0
+
+  whole_bytes(-(1.0 - rng.float()).ln() / @decay)
+}
+
+// Rounds down a number that isn't negative.
+pub inline fn whole_bytes(bytes: F64) -> Volume {
+  claim result >= 0
+
+  bytes.to_int(low: 0) else return beyond_int(bytes)
+}
+
+// This goes in two halves, as a float only converts to Int.
+fn beyond_int(bytes: F64) -> Volume {
   claim result >= 0
 
   unit = 1 << 62

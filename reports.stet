@@ -52,7 +52,7 @@ pub fn Snapshot.report(self) -> Report {
   claim result.all.live.value == @store.live
   claim result.all.total.value == @totals.rows.sum(row => row.weight)
 
-  rate = @store.rate
+  rate = @store.odds.rate
   live = tally_by_row(@store.samples.values(), @totals.rows.size)
   @arrange(
     all: usage_of(sum(@totals.rows), sum(live), rate),
@@ -80,7 +80,7 @@ pub fn Snapshot.growth_since(self, earlier: Snapshot) -> Report fails NotEarlier
   if not @store.can_follow(earlier.store) { fail NotEarlier {} }
   recorded = @totals.since(earlier.totals) else fail NotEarlier {}
 
-  rate = @store.rate
+  rate = @store.odds.rate
   added = tally_by_row(@store.added_since(earlier.store), recorded.size)
   released = tally_by_row(@store.released_since(earlier.store), recorded.size)
   @arrange(
@@ -103,7 +103,7 @@ fn Snapshot.arrange(self, all: Usage, rows: [Usage], unseen: Usage) -> Report {
   var named = List.filled_by(labels.size, row => (Text(labels.key_at(row)), rows[row]))
   named.sort_by(((_, usage)) => (-usage.live.value, -usage.total.value))
   pooled = if @totals.rows[labels.size].weight > 0 { some(rows[labels.size]) } else { none }
-  Report { rate: @store.rate, all, labels: Map.of_pairs(named), pooled, unseen }
+  Report { rate: @store.odds.rate, all, labels: Map.of_pairs(named), pooled, unseen }
 }
 
 fn tally_by_row(samples: [Sample], row_count: Size) -> List<Tally> {
