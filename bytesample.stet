@@ -13,7 +13,8 @@ import ./countdown { Countdown }
 import ./estimates { Tally }
 import ./odds
 import ./reports
-import ./samples { Event, Store }
+import ./samples { Store }
+import ./events { Event }
 import ./totals { Totals }
 
 // A number of bytes, as an i128.
@@ -53,7 +54,8 @@ const not_chosen = 0
 pub fn Ticket.was_chosen(self) -> Bool { @serial != not_chosen }
 
 pub type Sampler { countdown: Countdown, rng: Rng, store: Store, totals: Totals }
-  claim @store.next_serial > not_chosen and not @store.samples.has(not_chosen)
+  claim @store.samples.ledger.next_serial > not_chosen
+    and @store.samples.ledger.get(not_chosen) is none
   claim every pub method {
     @max_events() == (old self).max_events()
       and @totals.max_labels == old @totals.max_labels
@@ -82,10 +84,10 @@ pub fn Sampler.new(seed: i128, options: Options = Options {}) -> Sampler {
 
 // Reports an event. Unless it's chosen, that costs a comparison and a subtraction.
 pub inline fn Sampler.record(edit self, size: Size, label: Str) -> Ticket {
-  claim counted_down(old self, self, size, result)
-  claim thinned_only_if_full(old self, self, result)
-  claim issued(old self, self, size, result)
-  claim added_to_total(old self, self, label, result)
+  tested claim counted_down(old self, self, size, result)
+  tested claim thinned_only_if_full(old self, self, result)
+  tested claim issued(old self, self, size, result)
+  tested claim added_to_total(old self, self, label, result)
 
   if @countdown.skip(size) { return Ticket { serial: not_chosen } }
   @choose(size, label)
@@ -94,30 +96,30 @@ pub inline fn Sampler.record(edit self, size: Size, label: Str) -> Ticket {
 // Like `record`, for a label that's costly to make, such as a call stack. `make_label` is only
 // called if the countdown ends in this event.
 pub inline fn Sampler.record_by(edit self, size: Size, make_label: fn() -> Text) -> Ticket {
-  claim counted_down(old self, self, size, result)
-  claim thinned_only_if_full(old self, self, result)
-  claim issued(old self, self, size, result)
+  tested claim counted_down(old self, self, size, result)
+  tested claim thinned_only_if_full(old self, self, result)
+  tested claim issued(old self, self, size, result)
 
   if @countdown.skip(size) { return Ticket { serial: not_chosen } }
   @choose(size, make_label())
 }
 
 fn Sampler.choose(edit self, size: odds.ChosenSize, label: Str) -> Ticket {
-  event = Event.chosen(size, @totals.row_for(label), @store.odds, edit @rng)
+  event = Event.chosen(size, @totals.row_for(label), edit @rng)
   stored = @store.offer(event)
 
   // This has to follow the offer, which may have changed the rate.
-  @countdown = Countdown.new(@store.odds.draw_gap(edit @rng))
+  @countdown = Countdown.new(@store.samples.odds.draw_gap(edit @rng))
 
-  serial = stored else return Ticket { serial: not_chosen }
-  @totals.add(label, Tally.of(@store.samples[serial]))
+  (serial, weight) = stored else return Ticket { serial: not_chosen }
+  @totals.add(label, Tally.of(size, weight))
   Ticket { serial }
 }
 
 // Reports that an event is no longer live, and returns the weight that this took off the live
 // total. That's 0 for one that wasn't chosen, was thinned away or has been released already.
 pub inline fn Sampler.release(edit self, ticket: Ticket) -> ignorable Volume {
-  claim if (old self).weight(ticket) is some(weight) {
+  tested claim if (old self).weight(ticket) is some(weight) {
     result == weight
       and @live() == (old self).live() - weight
       and @stored() == (old self).stored() - 1
@@ -125,14 +127,15 @@ pub inline fn Sampler.release(edit self, ticket: Ticket) -> ignorable Volume {
     result == 0 and identical(self, old self)
   }
 
-  claim @weight(ticket) is none
-  claim every other: Ticket {
+  tested claim @weight(ticket) is none
+  tested claim every other: Ticket {
     other == ticket or @weight(other) == (old self).weight(other)
   }
 
-  claim identical(self, Sampler { ..old self, store: @store }) and @rate() == (old self).rate()
-  claim if (old self).weight(ticket) is not none { @has_ended(ticket) }
-  claim every other: Ticket {
+  tested claim identical(self, Sampler { ..old self, store: @store })
+    and @rate() == (old self).rate()
+  tested claim if (old self).weight(ticket) is not none { @has_ended(ticket) }
+  tested claim every other: Ticket {
     if (old self).has_ended(other) { @has_ended(other) }
   }
 
@@ -141,18 +144,18 @@ pub inline fn Sampler.release(edit self, ticket: Ticket) -> ignorable Volume {
 }
 
 // Copies the stored events and the labels' totals, to report on now or later.
-pub fn Sampler.snapshot(self) -> Snapshot { reports.snapshot(@store, @totals) }
+pub fn Sampler.snapshot(self) -> Snapshot { reports.snapshot(@store.samples, @totals) }
 
 // Returns the volume that an event stands for at present, or none if it isn't stored.
-pub fn Sampler.weight(self, ticket: Ticket) -> Volume? { @store.samples.get(ticket.serial)?.weight }
+pub fn Sampler.weight(self, ticket: Ticket) -> Volume? { @store.samples.weight(ticket.serial) }
 
 // Returns the estimate of all the volume that's live, which is the sum of the stored weights.
-pub fn Sampler.live(self) -> Volume { @store.live }
+pub fn Sampler.live(self) -> Volume { @store.samples.live }
 
-pub fn Sampler.rate(self) -> Rate { @store.odds.rate }
+pub fn Sampler.rate(self) -> Rate { @store.samples.odds.rate }
 
 // Returns how many events are stored.
-pub fn Sampler.stored(self) -> Size { @store.samples.size }
+pub fn Sampler.stored(self) -> Size { @store.count() }
 
 pub fn Sampler.max_events(self) -> Size { @store.cap }
 
@@ -199,5 +202,5 @@ spec fn added_to_total(before: Sampler, after: Sampler, label: Str, ticket: Tick
 
 // Whether an event isn't stored, and its ticket won't be given out again.
 pub spec fn Sampler.has_ended(self, ticket: Ticket) -> Bool {
-  ticket.serial < @store.next_serial and @weight(ticket) is none
+  ticket.serial < @store.samples.ledger.next_serial and @weight(ticket) is none
 }

@@ -1,6 +1,5 @@
 // Adds up samples, and puts an error range around the sum.
 import ./odds { Rate, Volume }
-import ./samples { Sample }
 
 // 95% of a normal distribution is within this many standard deviations of its mean.
 const deviations = 1.96
@@ -19,11 +18,11 @@ pub data Tally {
   variance: F64 = 0.0,
 }
 
-pub fn Tally.of(sample: Sample) -> Tally {
+pub inline fn Tally.of(size: Size, weight: Volume) -> Tally {
   // An event of size s and chance p has a variance of s^2 (1 - p) / p. It's only counted when it's
   // chosen, so that's divided by p again, which gives weight * (weight - s).
-  variance = F64(sample.weight) * F64(sample.weight - sample.event.size)
-  Tally { weight: sample.weight, seen: sample.event.size, variance }
+  variance = odds.to_float(weight) * odds.to_float(weight - size)
+  Tally { weight, seen: size, variance }
 }
 
 pub fn Tally.add(edit self, other: Tally) {

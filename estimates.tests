@@ -1,10 +1,8 @@
 import random { Rng }
-import ./samples { Event }
 
 fn repeated(count: Int, size: odds.ChosenSize, weight: Volume) -> Tally {
   var tally = Tally {}
-  sample = Sample { event: Event { size, draw: 0.0, rounding: 0.0, row: 0 }, weight }
-  for _ in 0..count { tally.add(Tally.of(sample)) }
+  for _ in 0..count { tally.add(Tally.of(size, weight)) }
   tally
 }
 

@@ -113,3 +113,8 @@ fn beyond_int(bytes: F64) -> Volume {
   low = (bytes - F64(high) * F64(unit)).to_int(low: 0) else panic("a volume isn't negative")
   i128(high) * unit + low
 }
+
+// This is the same as F64(volume), and faster for one that fits in an Int.
+pub inline fn to_float(volume: Volume) -> F64 {
+  if Int.of(volume) is some(small) { F64(small) } else { F64(volume) }
+}

@@ -1,7 +1,7 @@
 // Turns a copy of a sampler's state into estimates for each label.
 import ./estimates { Estimate, Tally }
 import ./odds { Rate }
-import ./samples { Sample, Store }
+import ./samples { Samples }
 import ./totals { Totals }
 
 // `total` is all that was recorded, and `live` is the part that hasn't been released. They're
@@ -44,16 +44,17 @@ pub fn Report.usage(self, label: Str) -> Usage fails LabelPooled {
 }
 
 // A sampler's state at one moment, which later events don't change.
-pub type Snapshot { store: Store, totals: Totals }
+pub type Snapshot { samples: Samples, totals: Totals }
 
-pub fn snapshot(take store: Store, take totals: Totals) -> Snapshot { Snapshot { store, totals } }
+pub fn snapshot(take samples: Samples, take totals: Totals) -> Snapshot {
+  Snapshot { samples, totals }
+}
 
 pub fn Snapshot.report(self) -> Report {
-  claim result.all.live.value == @store.live
   claim result.all.total.value == @totals.rows.sum(row => row.weight)
 
-  rate = @store.odds.rate
-  live = tally_by_row(@store.samples.values(), @totals.rows.size)
+  rate = @samples.odds.rate
+  live = @samples.live_by_row(@totals.rows.size)
   @arrange(
     all: usage_of(sum(@totals.rows), sum(live), rate),
     rows: List.filled_by(live.size, row => usage_of(@totals.rows[row], live[row], rate)),
@@ -77,12 +78,11 @@ pub NotEarlier is Shown {
 // Both snapshots are weighed at the later one's rate, so an event that was live all along adds
 // neither growth nor error. Subtracting two reports would show each thinning as growth.
 pub fn Snapshot.growth_since(self, earlier: Snapshot) -> Report fails NotEarlier {
-  if not @store.can_follow(earlier.store) { fail NotEarlier {} }
   recorded = @totals.since(earlier.totals) else fail NotEarlier {}
 
-  rate = @store.odds.rate
-  added = tally_by_row(@store.added_since(earlier.store), recorded.size)
-  released = tally_by_row(@store.released_since(earlier.store), recorded.size)
+  rate = @samples.odds.rate
+  samples.Changes { added, released } = @samples.changes_since(earlier.samples, recorded.size)
+    else fail NotEarlier {}
   @arrange(
     all: growth_of(sum(recorded), sum(added), sum(released), rate),
     rows: List.filled_by(
@@ -103,19 +103,7 @@ fn Snapshot.arrange(self, all: Usage, rows: [Usage], unseen: Usage) -> Report {
   var named = List.filled_by(labels.size, row => (Text(labels.key_at(row)), rows[row]))
   named.sort_by(((_, usage)) => (-usage.live.value, -usage.total.value))
   pooled = if @totals.rows[labels.size].weight > 0 { some(rows[labels.size]) } else { none }
-  Report { rate: @store.odds.rate, all, labels: Map.of_pairs(named), pooled, unseen }
-}
-
-fn tally_by_row(samples: [Sample], row_count: Size) -> List<Tally> {
-  claim result.size == row_count
-  claim result.sum(tally => tally.weight) == samples.sum(sample => sample.weight)
-  claim every row, tally in result {
-    tally.weight == samples.sum(sample => if sample.event.row == row { sample.weight } else { 0 })
-  }
-
-  var rows = List.filled(row_count, Tally {})
-  for sample in samples { rows[sample.event.row].add(Tally.of(sample)) }
-  rows
+  Report { rate: @samples.odds.rate, all, labels: Map.of_pairs(named), pooled, unseen }
 }
 
 fn sum(tallies: [Tally]) -> Tally {

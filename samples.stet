@@ -1,146 +1,224 @@
 // Stores the chosen events that are still live, and thins them to stay within a cap.
-import random { Rng }
-import ./odds { ChosenSize, Odds, Rate, Volume }
+import ./estimates { Tally }
+import ./events { Event }
+import ./ledger { Ledger }
+import ./odds { Odds, Rate, Volume }
+import ./sums { Sums }
 
 pub type Cap = Size where it >= 1
 
-// A chosen event. Its random numbers are drawn once, so its fate at every coarser rate is settled
-// from the start, and an old copy of a store can be thinned just as the store itself was.
-pub data Event {
-  size: ChosenSize,
-  draw: F64,  // The event is kept for as long as its chance is at least this.
-  rounding: F64,
-  row: Size,  // Where its label is counted.
-}
+// The events from a serial number on were chosen at these odds, up to the next era.
+data Era { first_serial: Int, odds: Odds }
 
-pub data Sample { event: Event, weight: Volume }
-
-// Draws the random numbers for an event that has been chosen at this rate.
-pub fn Event.chosen(size: ChosenSize, row: Size, odds: Odds, edit rng: Rng) -> Event {
-  claim result.size == size and result.row == row
-
-  // The draw is above 0, so some rate is coarse enough to drop any event.
-  draw = (1.0 - rng.float()) * odds.chance(size)
-  Event { size, draw, rounding: rng.float(), row }
-}
-
-// Returns the event with its weight at this rate, or none if the rate is too coarse to keep it.
-pub fn Event.sample_at(self, odds: Odds) -> Sample? {
-  claim if result is some(sample) { identical(sample.event, self) and sample.weight >= @size }
-
-  if odds.chance(@size) < @draw { return none }
-  Sample { event: self, weight: odds.weight(@size, @rounding) }
-}
-
-pub type Store {
-  pub readonly cap: Cap,
+// The stored events, and all else that a snapshot needs of a store.
+pub type Samples {
   pub readonly odds: Odds,
-  pub readonly samples: Map<Int, Sample>,  // The keys are serial numbers, which are never reused.
-  pub readonly first_serial: Int,
-  pub readonly next_serial: Int,
+  pub readonly ledger: Ledger,
   pub readonly live: Volume,
+  sums: Sums,
+  eras: List<Era>,
 }
-  claim @samples.size <= @cap
-  claim @live == @samples.values().sum(sample => sample.weight)
-  claim every serial, _ in @samples { serial < @next_serial }
-  claim every _, sample in @samples { sample.weight >= sample.event.size }
-  // Every weight is the one for the current rate.
-  claim every _, sample in @samples { identical(sample.event.sample_at(@odds), some(sample)) }
+
+// `order` has the stored events' serial numbers, and an event's rank is its place there. Sums that
+// are too large to be exact are added up in this order, which decides how they're rounded.
+pub type Store { pub readonly cap: Cap, pub readonly samples: Samples, order: List<Int> }
+  claim @order.size <= @cap
+  claim @samples.live == @order.sum(serial => @samples.weight(serial) else 0)
+  claim every rank, serial in @order { @samples.ledger.get(serial)?.rank == rank }
+  claim every serial: Int {
+    if @samples.ledger.get(serial) is some(entry) { @order.get(entry.rank) == serial }
+  }
 
 pub fn Store.new(cap: Cap, rate: Rate, first_serial: Int) -> Store {
-  Store { cap, odds: Odds(rate), samples: Map(), first_serial, next_serial: first_serial, live: 0 }
+  odds = Odds(rate)
+  eras: List<Era> = [Era { first_serial, odds }]
+  samples = Samples { odds, ledger: Ledger(first_serial), live: 0, sums: Sums(), eras }
+  Store { cap, samples, order: [] }
 }
 
-// Stores an event and returns its serial number. A full store is thinned first, and the event has
-// to survive that like any other, so that its chance is the one for the rate at the end.
-pub fn Store.offer(edit self, event: Event) -> Int? {
-  claim @cap == old @cap and @odds.rate >= old @odds.rate
-  claim (result is not none) == (event.sample_at(@odds) is not none)
-  claim if result is some(serial) {
-    serial == old @next_serial
-      and @next_serial == serial + 1
-      and identical(@samples.get(serial), event.sample_at(@odds))
+pub fn Store.count(self) -> Size { @order.size }
+
+// Returns an event's weight at the current rate, or none if it isn't stored.
+pub fn Samples.weight(self, serial: Int) -> Volume? {
+  entry = try @ledger.get(serial)
+  entry.event.weight(@odds)
+}
+
+// Whether a stored event would be kept at these odds.
+fn Samples.survives(self, serial: Int, event: Event, odds: Odds) -> Bool {
+  era = @eras.partition_point(era => era.first_serial <= serial) - 1
+  event.survives(@eras[era].odds, odds)
+}
+
+// Adds an event to the live volumes, and returns its weight.
+inline fn Samples.weigh_in(edit self, event: Event) -> ignorable Volume {
+  weight = event.weight(@odds)
+  @live += weight
+  @sums.add(event.row, event.size, weight)
+  weight
+}
+
+// Stores an event and returns its serial number and weight. A full store is thinned first, and the
+// event has to survive that like any other, so that its chance is the one for the rate at the end.
+pub inline fn Store.offer(edit self, event: Event) -> (Int, Volume)? {
+  spec before = old @samples
+
+  tested claim @cap == old @cap and @samples.odds.rate >= before.odds.rate
+  tested claim if result is some((serial, weight)) {
+    serial == before.ledger.next_serial
+      and @samples.ledger.next_serial == serial + 1
+      and identical(@samples.ledger.get(serial)?.event, some(event))
+      and @samples.weight(serial) == weight
   } else {
-    @next_serial == old @next_serial
+    @samples.ledger.next_serial == before.ledger.next_serial
   }
 
-  claim every serial, _ in @samples { result == serial or (old @samples).has(serial) }
-  claim if old @samples.size < @cap {
-    @odds.rate == old @odds.rate
-      and every serial, sample in old @samples { identical(@samples.get(serial), some(sample)) }
+  tested claim every serial in @order { result?.0 == serial or before.weight(serial) is not none }
+  tested claim if old @order.size < @cap {
+    result is not none
+      and identical(@samples.odds, before.odds)
+      and every serial in old @order { @samples.weight(serial) == before.weight(serial) }
   }
 
-  var sample = try event.sample_at(@odds)
-  while @samples.size == @cap {
+  if @order.size == @cap and not @make_room(event) { return none }
+
+  serial = @samples.ledger.next_serial
+  @samples.ledger.add(event, @order.size)
+  @order.push(serial)
+  (serial, @samples.weigh_in(event))
+}
+
+// Thins until there's room for a newcomer, or it's dropped itself. Returns whether it survived.
+fn Store.make_room(edit self, newcomer: Event) -> Bool {
+  chosen_at = @samples.odds
+  var survives = true
+  while survives and @order.size == @cap {
     @thin()
-    sample = try event.sample_at(@odds)
+    survives = newcomer.survives(chosen_at, @samples.odds)
   }
 
-  serial = @next_serial
-  @next_serial += 1
-  @samples[serial] = sample
-  @live += sample.weight
-  serial
+  // A newcomer that survives is the last event of the era that it was chosen in.
+  first_serial = @samples.ledger.next_serial + Int(survives)
+  @samples.eras.push(Era { first_serial, odds: @samples.odds })
+  survives
 }
 
 // Doubles the rate, and leaves the samples that there would be if it had always been so.
 fn Store.thin(edit self) {
-  claim @odds.rate == 2 * old @odds.rate and @cap == old @cap and @next_serial == old @next_serial
-  claim every serial, _ in @samples { (old @samples).has(serial) }
-  claim every serial, before in old @samples {
-    identical(@samples.get(serial), before.event.sample_at(@odds))
+  @samples.odds = Odds(@samples.odds.rate * 2)
+  @samples.live = 0
+  @samples.sums = Sums()
+
+  var kept = 0
+  for rank in 0..@order.size {
+    serial = @order[rank]
+    event = @samples.ledger.get(serial)?.event else panic("a ranked event is in the ledger")
+    if not @samples.survives(serial, event, @samples.odds) {
+      @samples.ledger.remove(serial)
+      continue
+    }
+
+    @samples.ledger.lower_rank(serial, kept)
+    @samples.weigh_in(event)
+    @order[kept] = serial
+    kept += 1
   }
 
-  odds = Odds(@odds.rate * 2)
-  var kept = Map<Int, Sample>(), live: Volume = 0
-  for serial, before in @samples {
-    // The new live total is that of the survivors so far, and no survivor overwrites another.
-    invariant live == kept.values().sum(sample => sample.weight)
-    invariant every key, _ in kept { @samples.has(key) and not _rest.has(key) }
-
-    sample = before.event.sample_at(odds) else continue
-    kept[serial] = sample
-    live += sample.weight
-  }
-
-  @odds = odds
-  @samples = kept
-  @live = live
+  @order.truncate(kept)
 }
 
-// Removes a sample and returns its weight, or returns none if it isn't stored.
+// Removes an event and returns its weight, or returns none if it isn't stored.
 pub fn Store.remove(edit self, serial: Int) -> Volume? {
-  claim result == (old @samples).get(serial)?.weight
-  claim not @samples.has(serial) and @live == old @live - (result else 0)
-  claim if result is none { identical(self, old self) }
-  claim identical(self, Store { ..old self, samples: @samples, live: @live })
-  claim every other: Int {
-    other == serial or identical(@samples.get(other), (old @samples).get(other))
+  spec before = old @samples
+
+  tested claim result == before.weight(serial)
+  tested claim @samples.weight(serial) is none and @samples.live == before.live - (result else 0)
+  tested claim if result is none { identical(self, old self) }
+  tested claim every other: Int {
+    other == serial or @samples.weight(other) == before.weight(other)
   }
 
-  sample = try @samples.swap_remove(serial)
-  @live -= sample.weight
-  sample.weight
+  entry = try @samples.ledger.remove(serial)
+  last = @order.pop() else panic("an event in the ledger is ranked")
+  if last != serial {
+    @order[entry.rank] = last
+    @samples.ledger.lower_rank(last, entry.rank)
+  }
+
+  weight = entry.event.weight(@samples.odds)
+  @samples.live -= weight
+  @samples.sums.remove(entry.event.row, entry.event.size, weight)
+  weight
 }
 
-// Whether this could be what `earlier` has become.
-pub fn Store.can_follow(self, earlier: Store) -> Bool {
-  @first_serial == earlier.first_serial
-    and @next_serial >= earlier.next_serial
+pub fn Samples.live_by_row(self, row_count: Size) -> List<Tally> {
+  if @sums.is_exact { return @sums.tallies(row_count) }
+  tally_by_row(@ledger.ranked(), @odds, row_count)
+}
+
+// Each row's samples that weren't in an earlier copy of the store, and those that have left it.
+pub data Changes { added: List<Tally>, released: List<Tally> }
+
+// Returns none if these samples can't be what `earlier` has become. Released events are weighed at
+// today's rate, and those that it wouldn't keep are left out, so thinning isn't taken for release.
+pub fn Samples.changes_since(self, earlier: Samples, row_count: Size) -> Changes? {
+  can_follow = @eras[0].first_serial == earlier.eras[0].first_serial
+    and @ledger.next_serial >= earlier.ledger.next_serial
     and @odds.rate >= earlier.odds.rate
-    and @samples.all((serial, _) => serial >= earlier.next_serial or earlier.samples.has(serial))
+  if not can_follow { return none }
+
+  if @sums.is_exact and earlier.sums.is_exact and @odds.rate == earlier.odds.rate {
+    @changes_by_sums(earlier, row_count)
+  } else {
+    @changes_by_events(earlier, row_count)
+  }
 }
 
-// Returns the samples that are here and weren't in an earlier copy of this store.
-pub fn Store.added_since(self, earlier: Store) -> List<Sample> {
-  @samples.filter_map((serial, sample) => if earlier.samples.has(serial) { none } else { sample })
-}
-
-// Returns the samples of an earlier copy of this store that have been released, weighed at today's
-// rate. Those that today's rate wouldn't keep are left out, so that thinning isn't taken for
-// release.
-pub fn Store.released_since(self, earlier: Store) -> List<Sample> {
-  earlier.samples.filter_map((serial, sample) => {
-    if @samples.has(serial) { none } else { sample.event.sample_at(@odds) }
+// Takes the events that the two have in common out of each one's sums, and visits no others.
+fn Samples.changes_by_sums(self, earlier: Samples, row_count: Size) -> Changes? {
+  var added = copy @sums, released = copy earlier.sums, can_follow = true
+  @ledger.each_before(earlier.ledger.next_serial, (serial, entry) => {
+    // These are only different events if they're from copies of a sampler that went separate ways.
+    now = entry.event
+    if earlier.ledger.get(serial)?.event is some(before) {
+      added.remove(now.row, now.size, now.weight(@odds))
+      released.remove(before.row, before.size, before.weight(@odds))
+    } else {
+      can_follow = false
+    }
   })
+
+  if not can_follow { return none }
+  Changes { added: added.tallies(row_count), released: released.tallies(row_count) }
+}
+
+fn Samples.changes_by_events(self, earlier: Samples, row_count: Size) -> Changes? {
+  added = @ledger.ranked().into_filtered(((serial, _)) => earlier.ledger.get(serial) is none)
+  if added.any(((serial, _)) => serial < earlier.ledger.next_serial) { return none }
+
+  released = earlier.ledger.ranked().into_filtered(((serial, event)) => {
+    @ledger.get(serial) is none
+      and (@odds.rate == earlier.odds.rate or earlier.survives(serial, event, @odds))
+  })
+
+  Changes {
+    added: tally_by_row(added, @odds, row_count),
+    released: tally_by_row(released, @odds, row_count),
+  }
+}
+
+fn tally_by_row(samples: [(Int, Event)], odds: Odds, row_count: Size) -> List<Tally> {
+  claim result.size == row_count
+  claim result.sum(tally => tally.weight) == samples.sum(((_, event)) => event.weight(odds))
+  claim every row, tally in result {
+    tally.weight
+      == samples.sum(((_, event)) => if event.row == row { event.weight(odds) } else { 0 })
+  }
+
+  var rows = List.filled(row_count, Tally {})
+  for (_, event) in samples {
+    rows[event.row].add(Tally.of(event.size, event.weight(odds)))
+  }
+
+  rows
 }
