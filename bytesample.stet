@@ -104,7 +104,7 @@ pub inline fn Sampler.record_by(edit self, size: Size, make_label: fn() -> Text)
   @choose(size, make_label())
 }
 
-fn Sampler.choose(edit self, size: odds.ChosenSize, label: Str) -> Ticket {
+simd fn Sampler.choose(edit self, size: odds.ChosenSize, label: Str) -> Ticket {
   event = Event.chosen(size, @totals.row_for(label), edit @rng)
   stored = @store.offer(event)
 
@@ -112,7 +112,7 @@ fn Sampler.choose(edit self, size: odds.ChosenSize, label: Str) -> Ticket {
   @countdown = Countdown.new(@store.samples.odds.draw_gap(edit @rng))
 
   (serial, weight) = stored else return Ticket { serial: not_chosen }
-  @totals.add(label, Tally.of(size, weight))
+  @totals.add(label, event.row, Tally.of(size, weight))
   Ticket { serial }
 }
 

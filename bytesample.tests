@@ -42,7 +42,7 @@ test "record_by chooses as record does, and makes no label for a skipped event" 
   }
 
   expect made == lazy.stored() and 0 < made < 30
-  expect lazy.totals.labels == eager.totals.labels
+  expect lazy.totals.labels.names == eager.totals.labels.names
 }
 
 test "the largest events keep to the smallest cap" {

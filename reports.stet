@@ -2,7 +2,8 @@
 import ./estimates { Estimate, Tally }
 import ./odds { Rate }
 import ./samples { Samples }
-import ./totals { Totals }
+import ./labels { Names }
+import ./totals
 
 // `total` is all that was recorded, and `live` is the part that hasn't been released. They're
 // estimated separately, so after a thinning `live` can come out above `total`. In a report of
@@ -44,20 +45,21 @@ pub fn Report.usage(self, label: Str) -> Usage fails LabelPooled {
 }
 
 // A sampler's state at one moment, which later events don't change.
-pub type Snapshot { samples: Samples, totals: Totals }
+pub type Snapshot { samples: Samples, names: Names, totals: List<Tally> }
+  claim @totals.size == @names.count() + 1
 
-pub fn snapshot(take samples: Samples, take totals: Totals) -> Snapshot {
-  Snapshot { samples, totals }
+pub fn snapshot(take samples: Samples, totals: totals.Totals) -> Snapshot {
+  Snapshot { samples, names: totals.labels.names, totals: totals.rows }
 }
 
 pub fn Snapshot.report(self) -> Report {
-  claim result.all.total.value == @totals.rows.sum(row => row.weight)
+  claim result.all.total.value == @totals.sum(row => row.weight)
 
   rate = @samples.odds.rate
-  live = @samples.live_by_row(@totals.rows.size)
+  live = @samples.live_by_row(@totals.size)
   @arrange(
-    all: usage_of(sum(@totals.rows), sum(live), rate),
-    rows: List.filled_by(live.size, row => usage_of(@totals.rows[row], live[row], rate)),
+    all: usage_of(sum(@totals), sum(live), rate),
+    rows: List.filled_by(live.size, row => usage_of(@totals[row], live[row], rate)),
     unseen: usage_of(Tally {}, Tally {}, rate),
   )
 }
@@ -78,7 +80,8 @@ pub NotEarlier is Shown {
 // Both snapshots are weighed at the later one's rate, so an event that was live all along adds
 // neither growth nor error. Subtracting two reports would show each thinning as growth.
 pub fn Snapshot.growth_since(self, earlier: Snapshot) -> Report fails NotEarlier {
-  recorded = @totals.since(earlier.totals) else fail NotEarlier {}
+  if not @names.starts_with(earlier.names) { fail NotEarlier {} }
+  recorded = totals.gains(@totals, earlier.totals) else fail NotEarlier {}
 
   rate = @samples.odds.rate
   samples.Changes { added, released } = @samples.changes_since(earlier.samples, recorded.size)
@@ -99,10 +102,10 @@ fn growth_of(recorded: Tally, added: Tally, released: Tally, rate: Rate) -> Usag
 
 // Names each row's usage, and puts the largest first.
 fn Snapshot.arrange(self, all: Usage, rows: [Usage], unseen: Usage) -> Report {
-  labels = @totals.labels
-  var named = List.filled_by(labels.size, row => (Text(labels.key_at(row)), rows[row]))
+  count = @names.count()
+  var named = List.filled_by(count, row => (Text(@names.at(row)), rows[row]))
   named.sort_by(((_, usage)) => (-usage.live.value, -usage.total.value))
-  pooled = if @totals.rows[labels.size].weight > 0 { some(rows[labels.size]) } else { none }
+  pooled = if @totals[count].weight > 0 { some(rows[count]) } else { none }
   Report { rate: @samples.odds.rate, all, labels: Map.of_pairs(named), pooled, unseen }
 }
 

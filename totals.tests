@@ -1,7 +1,8 @@
 fn add_up(max_labels: Size, events: [(Str, Int)]) -> (List<Text>, List<i128>) {
   var totals = Totals.new(max_labels)
-  for (label, weight) in events { totals.add(label, Tally { weight }) }
-  (totals.labels.keys(), totals.rows.map(row => row.weight))
+  for (label, weight) in events { totals.add(label, totals.row_for(label), Tally { weight }) }
+  names = totals.labels.names
+  (List.filled_by(names.count(), row => Text(names.at(row))), totals.rows.map(row => row.weight))
 }
 
 test "each label has its own total, and nothing is pooled while there's room" {
