@@ -1,5 +1,5 @@
 // Adds up samples, and puts an error range around the sum.
-import ./odds { Rate, Volume }
+import ./odds { Rate, Volume, to_float }
 
 // 95% of a normal distribution is within this many standard deviations of its mean.
 const deviations = 1.96
@@ -21,9 +21,11 @@ pub data Tally {
 pub inline fn Tally.of(size: Size, weight: Volume) -> Tally {
   // An event of size s and chance p has a variance of s^2 (1 - p) / p. It's only counted when it's
   // chosen, so that's divided by p again, which gives weight * (weight - s).
-  variance = odds.to_float(weight) * odds.to_float(weight - size)
+  variance = to_float(weight) * to_float(weight - size)
   Tally { weight, seen: size, variance }
 }
+
+pub inline fn Tally.is_empty(self) -> Bool { self == Tally {} }
 
 pub fn Tally.add(edit self, other: Tally) {
   @weight += other.weight
@@ -54,8 +56,8 @@ pub fn difference(more: Tally, less: Tally, rate: Rate) -> Estimate {
   claim result.value == more.weight - less.weight
 
   // The two errors are independent, so their squares add up.
-  below = F64(more.margin_below()).hypot(F64(less.margin_above(rate)))
-  above = F64(more.margin_above(rate)).hypot(F64(less.margin_below()))
+  below = to_float(more.margin_below()).hypot(to_float(less.margin_above(rate)))
+  above = to_float(more.margin_above(rate)).hypot(to_float(less.margin_below()))
   within(more.weight - less.weight, round_up(below), round_up(above))
 }
 
@@ -72,8 +74,8 @@ fn Tally.margin_below(self) -> Volume {
 // interval (1997), this supposes that one more small event was only just missed, and takes the
 // unseen volume to have a gamma distribution. Its quantile is the normal one plus a term for skew.
 fn Tally.margin_above(self, rate: Rate) -> Volume {
-  missed = F64(rate - 1)
-  unseen = F64(@weight - @seen) + missed
+  missed = to_float(rate - 1)
+  unseen = to_float(@weight - @seen) + missed
   if unseen == 0.0 { return 0 }
 
   variance = @variance + missed * missed

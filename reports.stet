@@ -3,6 +3,7 @@ import ./estimates { Estimate, Tally }
 import ./odds { Rate }
 import ./samples { Samples }
 import ./labels { Names }
+import ./ranking
 import ./totals
 
 // `total` is all that was recorded, and `live` is the part that hasn't been released. They're
@@ -86,14 +87,13 @@ pub fn Snapshot.growth_since(self, earlier: Snapshot) -> Report fails NotEarlier
   rate = @samples.odds.rate
   samples.Changes { added, released } = @samples.changes_since(earlier.samples, recorded.size)
     else fail NotEarlier {}
-  @arrange(
-    all: growth_of(sum(recorded), sum(added), sum(released), rate),
-    rows: List.filled_by(
-      added.size,
-      row => growth_of(recorded[row], added[row], released[row], rate),
-    ),
-    unseen: growth_of(Tally {}, Tally {}, Tally {}, rate),
-  )
+  unseen = growth_of(Tally {}, Tally {}, Tally {}, rate)
+  rows = List.filled_by(added.size, row => {
+    is_idle = recorded[row].is_empty() and added[row].is_empty() and released[row].is_empty()
+    if is_idle { unseen } else { growth_of(recorded[row], added[row], released[row], rate) }
+  })
+
+  @arrange(all: growth_of(sum(recorded), sum(added), sum(released), rate), rows, unseen)
 }
 
 fn growth_of(recorded: Tally, added: Tally, released: Tally, rate: Rate) -> Usage {
@@ -103,10 +103,13 @@ fn growth_of(recorded: Tally, added: Tally, released: Tally, rate: Rate) -> Usag
 // Names each row's usage, and puts the largest first.
 fn Snapshot.arrange(self, all: Usage, rows: [Usage], unseen: Usage) -> Report {
   count = @names.count()
-  var named = List.filled_by(count, row => (Text(@names.at(row)), rows[row]))
-  named.sort_by(((_, usage)) => (-usage.live.value, -usage.total.value))
+  var labels = Map<Text, Usage>()
+  labels.reserve(count)
+  volumes = rows[..count].map(usage => (usage.live.value, usage.total.value))
+  for row in ranking.largest_first(volumes) { labels.put(Text(@names.at(row)), rows[row]) }
+
   pooled = if @totals[count].weight > 0 { some(rows[count]) } else { none }
-  Report { rate: @samples.odds.rate, all, labels: Map.of_pairs(named), pooled, unseen }
+  Report { rate: @samples.odds.rate, all, labels, pooled, unseen }
 }
 
 fn sum(tallies: [Tally]) -> Tally {
