@@ -14,7 +14,7 @@ import ./estimates { Tally }
 import ./odds
 import ./reports
 import ./samples { Store }
-import ./events { Event }
+import ./events { Luck }
 import ./totals { Totals }
 
 // A number of bytes, as an i128.
@@ -54,7 +54,7 @@ const not_chosen = 0
 pub fn Ticket.was_chosen(self) -> Bool { @serial != not_chosen }
 
 pub type Sampler { countdown: Countdown, rng: Rng, store: Store, totals: Totals }
-  claim @store.samples.ledger.next_serial > not_chosen
+  claim @store.samples.ledger.next_serial() > not_chosen
     and @store.samples.ledger.get(not_chosen) is none
   claim every pub method {
     @max_events() == (old self).max_events()
@@ -73,7 +73,7 @@ pub fn Sampler.new(seed: i128, options: Options = Options {}) -> Sampler {
 
   // Serial numbers start at random, so that those of two samplers are all but sure not to overlap.
   first_serial = not_chosen + 1 + rng.below(1 << 62)
-  countdown = Countdown.new(odds.Odds(options.rate).draw_gap(edit rng))
+  countdown = Countdown.new(odds.Odds(options.rate).gap(odds.draw_wait(edit rng)))
   Sampler {
     countdown,
     rng,
@@ -105,14 +105,18 @@ pub inline fn Sampler.record_by(edit self, size: Size, make_label: fn() -> Text)
 }
 
 simd fn Sampler.choose(edit self, size: odds.ChosenSize, label: Str) -> Ticket {
-  event = Event.chosen(size, @totals.row_for(label), edit @rng)
-  stored = @store.offer(event)
+  // The gap is worked out first, since the caller's next events have to wait for it.
+  luck = Luck.drawn(edit @rng)
+  wait = odds.draw_wait(edit @rng)
+  @countdown = Countdown.new(@store.samples.odds.gap(wait))
 
-  // This has to follow the offer, which may have changed the rate.
-  @countdown = Countdown.new(@store.samples.odds.draw_gap(edit @rng))
+  row = @totals.row_for(label)
+  may_thin = @stored() == @max_events()
+  stored = @store.offer(size, row, luck)
+  if may_thin { @countdown = Countdown.new(@store.samples.odds.gap(wait)) }
 
-  (serial, weight) = stored else return Ticket { serial: not_chosen }
-  @totals.add(label, event.row, Tally.of(size, weight))
+  (serial, sample) = stored else return Ticket { serial: not_chosen }
+  @totals.add(label, row, Tally.of(sample))
   Ticket { serial }
 }
 
@@ -202,5 +206,5 @@ spec fn added_to_total(before: Sampler, after: Sampler, label: Str, ticket: Tick
 
 // Whether an event isn't stored, and its ticket won't be given out again.
 pub spec fn Sampler.has_ended(self, ticket: Ticket) -> Bool {
-  ticket.serial < @store.samples.ledger.next_serial and @weight(ticket) is none
+  ticket.serial < @store.samples.ledger.next_serial() and @weight(ticket) is none
 }

@@ -1,4 +1,5 @@
 // Adds up samples, and puts an error range around the sum.
+import ./events { Sample }
 import ./odds { Rate, Volume, to_float }
 
 // 95% of a normal distribution is within this many standard deviations of its mean.
@@ -18,11 +19,11 @@ pub data Tally {
   variance: F64 = 0.0,
 }
 
-pub inline fn Tally.of(size: Size, weight: Volume) -> Tally {
+pub inline fn Tally.of(sample: Sample) -> Tally {
   // An event of size s and chance p has a variance of s^2 (1 - p) / p. It's only counted when it's
   // chosen, so that's divided by p again, which gives weight * (weight - s).
-  variance = to_float(weight) * to_float(weight - size)
-  Tally { weight, seen: size, variance }
+  weight = sample.weight()
+  Tally { weight, seen: sample.size, variance: to_float(weight) * sample.unseen }
 }
 
 pub inline fn Tally.is_empty(self) -> Bool { self == Tally {} }

@@ -4,28 +4,31 @@ import ./odds { ChosenSize, Odds, Volume }
 
 // An event's random numbers are drawn once, so its fate at every coarser rate is settled from the
 // start, and an old copy of a store can be thinned just as the store itself was.
-pub data Event {
-  size: ChosenSize,
-  draw: F64,  // It's kept while its chance is at least this share of what it was when chosen.
+pub data Luck {
+  // It's kept while its chance is at least this share of what it was when it was chosen.
+  draw: F64,
   rounding: F64,
-  row: Size,  // Where its label is counted.
 }
 
-// Draws the random numbers for an event that has been chosen.
-pub inline fn Event.chosen(size: ChosenSize, row: Size, edit rng: Rng) -> Event {
-  claim result.size == size and result.row == row
-
+pub inline fn Luck.drawn(edit rng: Rng) -> Luck {
   // The draw is above 0, so some rate is coarse enough to drop any event.
   draw = 1.0 - rng.float()
-  Event { size, draw, rounding: rng.float(), row }
+  Luck { draw, rounding: rng.float() }
 }
 
-pub fn Event.survives(self, chosen_at: Odds, now: Odds) -> Bool {
-  now.chance(@size) >= @draw * chosen_at.chance(@size)
+pub fn Luck.survives(self, size: ChosenSize, chosen_at: Odds, now: Odds) -> Bool {
+  now.chance(size) >= @draw * chosen_at.chance(size)
 }
 
-pub inline fn Event.weight(self, odds: Odds) -> Volume {
+// A chosen event, as it's weighed at some rate.
+pub data Sample {
+  size: ChosenSize,
+  unseen: F64,  // The whole number of bytes that it stands for besides its own.
+  row: Size,    // Where its label is counted.
+}
+
+pub inline fn Sample.weight(self) -> Volume {
   claim result >= @size
 
-  odds.weight(@size, @rounding)
+  @size + odds.whole_bytes(@unseen)
 }

@@ -3,9 +3,9 @@ import random
 test "a chosen event survives a coarser rate by the ratio of its two chances" {
   var rng = random.new(1), survivors = 0
   for _ in 0..20_000 {
-    event = Event.chosen(size: 1000, row: 0, edit rng)
-    expect event.survives(Odds(1000), Odds(1000))
-    survivors += Int(event.survives(Odds(1000), Odds(4000)))
+    luck = Luck.drawn(edit rng)
+    expect luck.survives(1000, Odds(1000), Odds(1000))
+    survivors += Int(luck.survives(1000, Odds(1000), Odds(4000)))
   }
 
   // (1 - exp(-1/4)) / (1 - exp(-1)) is 0.350, and a standard deviation is 0.0034.

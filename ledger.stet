@@ -1,122 +1,151 @@
-// Gives events serial numbers, and keeps each one with its rank until it's removed.
+// Gives samples serial numbers, and keeps each one with its rank and its luck until it's removed.
 //
-// Recent events are kept in pages, in the order that they came. So finding one takes no hashing,
-// events that are close in time are close in memory, and a copy of a ledger shares its full pages.
-// The few that outlive the rest of their page move to a Map, so that the page can be freed.
-import ./events { Event }
+// Recent samples are kept in a queue, in the order that they came. So finding one takes no hashing,
+// and those that are close in time are close in memory. The few that outlive their neighbors move
+// to a Map, so that the queue can move on, and so do any whose numbers are too large for its lines.
+import ./events { Luck, Sample }
+
+pub data Entry { sample: Sample, rank: Size }
+
+// A line whose size is 0 is vacant.
+data Line { size: u32, unseen: u32, row: u32, rank: u32 }
+
+const vacant = Line { size: 0, unseen: 0, row: 0, rank: 0 }
+
+inline fn Line.of(entry: Entry) -> Line? {
+  Line {
+    size: try u32.of(entry.sample.size),
+    unseen: u32(try entry.sample.unseen.to_int(0, u32.max_value())),
+    row: try u32.of(entry.sample.row),
+    rank: try u32.of(entry.rank),
+  }
+}
+
+inline fn Line.entry(self) -> Entry {
+  Entry { sample: Sample { size: @size, unseen: F64(@unseen), row: @row }, rank: @rank }
+}
 
 const page_size = 256
 
-// Stands for the rank of an event that isn't in its page any more.
-const vacant = u32.max_value()
-
-pub data Entry { event: Event, rank: Size }
-
-type Page { ranks: [u32; page_size], events: Frozen<List<Event>> }
-
 pub type Ledger {
-  pub readonly next_serial: Int,
-  first_paged: Int,  // The serial number at the start of the first page.
-  pages: Deque<Page>,
+  first_queued: Int,  // The serial number of the first line.
+  lines: Deque<Line>,
 
-  // The events of the last page, which only gets them once it's full.
-  latest: List<Event>,
-  others: Map<Int, Entry>,
+  // The lines' luck is seldom read and never changes, so copies of a ledger share its full pages.
+  full_pages: Deque<Frozen<List<Luck>>>,
+  last_page: List<Luck>,
+
+  others: Map<Int, (Entry, Luck)>,
 }
 
 pub fn Ledger.new(first_serial: Int) -> Ledger {
   Ledger {
-    next_serial: first_serial,
-    first_paged: first_serial,
-    pages: Deque(),
-    latest: [],
+    first_queued: first_serial,
+    lines: Deque(),
+    full_pages: Deque(),
+    last_page: [],
     others: Map(),
   }
 }
 
-// Returns how far into the pages an event is, or none if it isn't in one.
-inline fn Ledger.offset_of(self, serial: Int) -> Size? {
-  if not @first_paged <= serial < @next_serial { return none }
-  offset = Size(serial - @first_paged)
-  if @pages[offset / page_size].ranks[offset % page_size] == vacant { none } else { offset }
-}
+pub inline fn Ledger.next_serial(self) -> Int { @first_queued + @lines.size }
 
-inline fn Ledger.entry_at(self, offset: Size) -> Entry {
-  (page, line) = (offset / page_size, offset % page_size)
-  event = if page == @pages.size - 1 { @latest[line] } else { @pages[page].events[line] }
-  Entry { event, rank: @pages[page].ranks[line] }
+// Returns a sample's place in the queue, or none if it isn't there.
+inline fn Ledger.place_of(self, serial: Int) -> Int? {
+  if serial < @first_queued { return none }
+  at = serial - @first_queued
+  if at < @lines.size and @lines[at].size != 0 { at } else { none }
 }
 
 pub inline fn Ledger.get(self, serial: Int) -> Entry? {
-  if @offset_of(serial) is some(offset) { @entry_at(offset) } else { @others.get(serial) }
+  if @place_of(serial) is some(at) { @lines[at].entry() } else { @others.get(serial)?.0 }
 }
 
-// Gives an event the next serial number. Its rank is also the number of events that are here.
-pub inline fn Ledger.add(edit self, event: Event, rank: Size) {
-  if @latest.size % page_size == 0 { @turn_page(rank) }
-  if rank < vacant {
-    @pages[@pages.size - 1].ranks[@latest.size] = u32(rank)
+pub fn Ledger.luck(self, serial: Int) -> Luck {
+  at = @place_of(serial) else return @others[serial].1
+  if @full_pages.get(at / page_size) is some(page) {
+    page[at % page_size]
   } else {
-    @others[@next_serial] = Entry { event, rank }
+    @last_page[at % page_size]
   }
-
-  @latest.push(event)
-  @next_serial += 1
 }
 
-// Starts a page, and frees the oldest ones if they're empty or the pages are mostly vacant.
-fn Ledger.turn_page(edit self, event_count: Size) {
-  if not @pages.is_empty() {
-    @pages[@pages.size - 1].events = Frozen.of(@latest.take())
-    @latest.reserve_exact(page_size)
-  }
+// Gives a sample the next serial number. Its rank is also the number of samples that are here.
+pub inline fn Ledger.add(edit self, entry: Entry, luck: Luck) {
+  if @last_page.size == page_size { @turn_page(entry.rank) }
+  line = Line.of(entry)
+  if line is none { @others[@next_serial()] = (entry, luck) }
+  @lines.push_back(line else vacant)
+  @last_page.push(luck)
+}
 
-  while not @pages.is_empty() {
-    is_sparse = (@pages.size - 1) * page_size > 2 * event_count
-    if not is_sparse and @pages[0].ranks.any(rank => rank != vacant) { break }
-    page = @pages.pop_front() else break
-    for line, rank in page.ranks {
-      if rank != vacant {
-        @others[@first_paged + line] = Entry { event: page.events[line], rank }
-      }
+// Starts a page, and frees the oldest ones while they're vacant or the queue is mostly so.
+fn Ledger.turn_page(edit self, sample_count: Size) {
+  @full_pages.push_back(Frozen.of(@last_page.take()))
+  @last_page.reserve_exact(page_size)
+  while not @full_pages.is_empty() {
+    is_sparse = @lines.size - page_size > 2 * sample_count
+    if not is_sparse and not @starts_vacant() { break }
+    page = @full_pages.pop_front() else break
+    for luck in page.value {
+      line = @lines.pop_front() else panic("each page has its lines")
+      if line.size != 0 { @others[@first_queued] = (line.entry(), luck) }
+      @first_queued += 1
     }
+  }
+}
 
-    @first_paged += page_size
+fn Ledger.starts_vacant(self) -> Bool {
+  for at in reverse 0..page_size {
+    if @lines[at].size != 0 { return false }
   }
 
-  @pages.push_back(Page { ranks: [vacant; page_size], events: Frozen.of([]) })
+  true
+}
+
+// Changes a sample that's here.
+pub fn Ledger.set(edit self, serial: Int, entry: Entry) {
+  at = @place_of(serial) else {
+    @others[serial].0 = entry
+    return
+  }
+
+  line = Line.of(entry)
+  if line is none { @others[serial] = (entry, @luck(serial)) }
+  @lines[at] = line else vacant
 }
 
 pub inline fn Ledger.lower_rank(edit self, serial: Int, rank: Size) {
-  if @offset_of(serial) is some(offset) {
-    @pages[offset / page_size].ranks[offset % page_size] = u32(rank)
+  if @place_of(serial) is some(at) {
+    @lines[at].rank = u32(rank)
   } else {
-    @others[serial].rank = rank
+    @others[serial].0.rank = rank
   }
 }
 
 pub inline fn Ledger.remove(edit self, serial: Int) -> ignorable Entry? {
-  offset = @offset_of(serial) else return @others.swap_remove(serial)
-  entry = @entry_at(offset)
-  @pages[offset / page_size].ranks[offset % page_size] = vacant
+  at = @place_of(serial) else return @others.swap_remove(serial)?.0
+  edit line = @lines[at]
+  entry = line.entry()
+  line.size = 0
   entry
 }
 
-// Visits each event whose serial number is below `end`.
+// Visits each sample whose serial number is below `end`.
 pub inline fn Ledger.each_before(self, end: Int, visit: fn(Int, Entry)) {
-  for serial, entry in @others {
+  for serial, (entry, _) in @others {
     if serial < end { visit(serial, entry) }
   }
 
-  for serial in @first_paged..min(end, @next_serial) {
-    if @offset_of(serial) is some(offset) { visit(serial, @entry_at(offset)) }
+  for at in 0..min(end - @first_queued, @lines.size) {
+    if @lines[at].size != 0 { visit(@first_queued + at, @lines[at].entry()) }
   }
 }
 
-// Returns the events with their serial numbers, in order of rank.
-pub fn Ledger.ranked(self) -> List<(Int, Event)> {
-  count = @others.size + @pages.map(page => page.ranks.count(rank => rank != vacant)).sum()
-  var ranked = List.filled(count, (0, Event { size: 1, draw: 0.0, rounding: 0.0, row: 0 }))
-  @each_before(@next_serial, (serial, entry) => { ranked[entry.rank] = (serial, entry.event) })
+// Returns the samples with their serial numbers, in order of rank.
+pub fn Ledger.ranked(self) -> List<(Int, Sample)> {
+  count = @others.size + @lines.count(line => line.size != 0)
+  var ranked = List.filled(count, (0, Sample { size: 1, unseen: 0.0, row: 0 }))
+  @each_before(@next_serial(), (serial, entry) => { ranked[entry.rank] = (serial, entry.sample) })
   ranked
 }

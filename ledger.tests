@@ -1,6 +1,10 @@
 import random
 
-fn event_of(serial: Int) -> Event { Event { size: serial, draw: 0.5, rounding: 0.5, row: 0 } }
+fn entry_of(serial: Int, rank: Size) -> Entry {
+  Entry { sample: Sample { size: serial, unseen: 5.0, row: 0 }, rank }
+}
+
+fn luck_of(serial: Int) -> Luck { Luck { draw: 1.0 / F64(serial), rounding: 0.5 } }
 
 test "a ledger agrees with a Map, and so does a copy that was taken on the way" (seed: Int) {
   var rng = random.new(seed), ledger = Ledger(1), model = Map<Int, Entry>()
@@ -8,8 +12,8 @@ test "a ledger agrees with a Map, and so does a copy that was taken on the way" 
   reach = rng.between(1, 1000)
   for serial in 1..1500 {
     if serial == 700 { (earlier, earlier_model) = (ledger, model) }
-    entry = Entry { event: event_of(serial), rank: model.size }
-    ledger.add(entry.event, entry.rank)
+    entry = entry_of(serial, model.size)
+    ledger.add(entry, luck_of(serial))
     model[serial] = entry
     for _ in 0..rng.below(5) {
       other = serial + 1 - rng.below(reach + 1)
@@ -20,6 +24,10 @@ test "a ledger agrees with a Map, and so does a copy that was taken on the way" 
     if edit model.get(other) is some(lowered) {
       lowered.rank /= 2
       ledger.lower_rank(other, lowered.rank)
+      if rng.chance(0.5) {
+        lowered.sample.unseen = F64(1 << rng.below(40))
+        ledger.set(other, lowered)
+      }
     }
   }
 
@@ -28,27 +36,33 @@ test "a ledger agrees with a Map, and so does a copy that was taken on the way" 
       and earlier.get(serial) == earlier_model.get(serial)
   }
 
+  for serial, _ in model { expect ledger.luck(serial) == luck_of(serial) }
+  for serial, _ in earlier_model { expect earlier.luck(serial) == luck_of(serial) }
+
   var visited = Map<Int, Entry>()
   ledger.each_before(1000, (serial, entry) => { expect visited.put(serial, entry) is none })
   expect visited == model.filter((serial, _) => serial < 1000)
 }
 
-test "events that are never removed don't keep their pages" {
+test "events that are never removed don't hold up the queue" {
   var ledger = Ledger(1), count = 0
   for serial in 1..=20_000 {
-    ledger.add(event_of(serial), count)
+    ledger.add(entry_of(serial, count), luck_of(serial))
     if serial % 100 == 0 { count += 1 } else { ledger.remove(serial) }
-    expect ledger.pages.size <= 2 + 2 * count / page_size
+    expect ledger.lines.size <= 2 * page_size + 2 * count
   }
 
-  expect ledger.get(100) == Entry { event: event_of(100), rank: 0 }
+  expect ledger.get(100) == entry_of(100, 0)
 }
 
-test "a rank that's too large for a page is kept" {
+test "numbers that are too large for a line are kept" {
+  large = Int(u32.max_value()) + each(0, 1)
+  sample = Sample { size: each(1, large), unseen: F64(each(0, large)), row: each(0, large) }
+  entry = Entry { sample, rank: each(7, large) }
   var ledger = Ledger(1)
-  rank = Int(vacant) + each(-1, 0, 1)
-  ledger.add(event_of(1), rank)
-  expect ledger.get(1)?.rank == rank
-  ledger.lower_rank(1, 7)
-  expect ledger.remove(1)?.rank == 7 and ledger.get(1) is none
+  ledger.add(entry, luck_of(1))
+  expect ledger.get(1) == entry and ledger.luck(1) == luck_of(1)
+  ledger.lower_rank(1, 0)
+  expect ledger.ranked() == [(1, sample)]
+  expect ledger.remove(1) == Entry { sample, rank: 0 } and ledger.get(1) is none
 }

@@ -33,28 +33,22 @@ pub fn Odds.new(rate: Rate) -> Odds {
 // Returns the chance that an event of this size is chosen.
 pub fn Odds.chance(self, size: ChosenSize) -> F64 { -(-F64(size) * @decay).expm1() }
 
-// Returns the volume that a chosen event stands for, which is its size divided by its chance.
-// `rounding` is a random number from 0 up to 1. Rounding to the nearest byte instead would be
-// unfair to small events, by as much as 12% at a rate of 2.
-pub inline fn Odds.weight(self, size: ChosenSize, rounding: F64) -> Volume {
-  claim result >= size
-
-  // The size is kept out of the floats, which would round a large one. A close figure for the rest
-  // gives the exact answer, unless it's so near a whole number that its error could matter.
+// A chosen event stands for its size divided by its chance. This returns the part of that beyond
+// its own size, which is kept out of the floats since they would round a large one.
+//
+// The answer is a whole number, and `rounding` is a random number from 0 up to 1. Rounding to the
+// nearest byte instead would be unfair to small events, by as much as 12% at a rate of 2.
+pub inline fn Odds.unseen(self, size: ChosenSize, rounding: F64) -> F64 {
+  // A close figure gives the exact answer, unless it's so near a whole number that its error
+  // matters.
   close = @scale * curve(F64(size) * @decay) + rounding
   whole = close.floor()
-  if (close - whole - 0.5).abs() < 0.5 - @scale * curve_error and whole.to_int(low: 0) is some(n) {
-    return i128(size) + n
-  }
-
-  @slow_weight(size, rounding)
+  if (close - whole - 0.5).abs() < 0.5 - @scale * curve_error { return whole }
+  @slow_unseen(size, rounding)
 }
 
-fn Odds.slow_weight(self, size: ChosenSize, rounding: F64) -> Volume {
-  claim result >= size
-
-  unseen = F64(size) / (F64(size) * @decay).expm1()
-  size + whole_bytes(unseen + rounding)
+fn Odds.slow_unseen(self, size: ChosenSize, rounding: F64) -> F64 {
+  (F64(size) / (F64(size) * @decay).expm1() + rounding).floor()
 }
 
 // `curve` is made of cubic pieces. It's all but 0 from the start of the last one.
@@ -69,10 +63,9 @@ const curve_error = 1e-8
 // Returns about x / (exp(x) - 1). Unlike `expm1`, it has no branch that depends on x.
 inline fn curve(x: F64) -> F64 {
   position = min(x * pieces_per_unit, F64(last_piece))
-  piece = position.to_int_clamped(0, last_piece)
-  t = position - F64(piece)
-  [a, b, c, d] = pieces[piece]
-  a + t * (b + t * (c + t * d))
+  t = position - position.floor()
+  [a, b, c, d] = pieces[position.to_int_clamped(0, last_piece)]
+  (a + t * b) + (t * t) * (c + t * d)
 }
 
 // Returns the coefficients of the cubic that meets the curve at a piece's ends and thirds.
@@ -90,11 +83,14 @@ fn fit_piece(piece: Int) -> [F64; 4] {
   ]
 }
 
-// Draws the number of unmarked bytes before the next mark.
-pub inline fn Odds.draw_gap(self, edit rng: Rng) -> Volume {
+// Draws the wait for the next mark, in units that don't depend on the rate.
+pub inline fn draw_wait(edit rng: Rng) -> F64 { -(1.0 - rng.float()).ln() }
+
+// Returns the number of unmarked bytes in a wait.
+pub inline fn Odds.gap(self, wait: F64) -> Volume {
   claim result >= 0
 
-  whole_bytes(-(1.0 - rng.float()).ln() / @decay)
+  whole_bytes(wait / @decay)
 }
 
 // Rounds down a number that isn't negative.

@@ -7,6 +7,10 @@ test whole_bytes {
   1e30 => 1_000_000_000_000_000_019_884_624_838_656
 }
 
+fn Odds.weight(self, size: ChosenSize, rounding: F64) -> Volume {
+  size + whole_bytes(@unseen(size, rounding))
+}
+
 // The chance that some byte is marked, worked out a byte at a time.
 fn plain_chance(size: Int, rate: Int) -> F64 {
   var unmarked = 1.0
@@ -42,7 +46,7 @@ test "one byte stands for the whole rate, even one that's beyond an Int" {
 test "an event outlasts a gap as often as its chance says" {
   (size, rate) = each((1, 1), (1, 2), (2, 2), (3, 10), (1000, 1000), (100, 1 << 12))
   var rng = random.new(1), outlasted = 0
-  for _ in 0..20_000 { outlasted += Int(size > Odds(rate).draw_gap(edit rng)) }
+  for _ in 0..20_000 { outlasted += Int(size > Odds(rate).gap(draw_wait(edit rng))) }
   expected = plain_chance(size, rate)
   deviation = (expected * (1.0 - expected) / 20_000.0).sqrt()
   expect (F64(outlasted) / 20_000.0).is_near(expected, 4.0 * deviation)
@@ -65,6 +69,6 @@ test "a weight is exact, however near a whole number it is before it's rounded" 
     unseen = F64(size) / (F64(size) * odds.decay).expm1()
     nudge = (rng.float() - 0.5) * 0.5.powi(rng.below(50))
     rounding = (nudge - unseen).floor_mod(1.0)
-    expect odds.weight(size, rounding) == odds.slow_weight(size, rounding)
+    expect odds.unseen(size, rounding) == (unseen + rounding).floor()
   }
 }

@@ -1,8 +1,8 @@
 // Stores the chosen events that are still live, and thins them to stay within a cap.
 import ./estimates { Tally }
-import ./events { Event }
-import ./ledger { Ledger }
-import ./odds { Odds, Rate, Volume }
+import ./events { Luck, Sample }
+import ./ledger { Entry, Ledger }
+import ./odds { ChosenSize, Odds, Rate, Volume }
 import ./sums { Sums }
 
 pub type Cap = Size where it >= 1
@@ -39,38 +39,30 @@ pub fn Store.new(cap: Cap, rate: Rate, first_serial: Int) -> Store {
 pub fn Store.count(self) -> Size { @order.size }
 
 // Returns an event's weight at the current rate, or none if it isn't stored.
-pub fn Samples.weight(self, serial: Int) -> Volume? {
-  entry = try @ledger.get(serial)
-  entry.event.weight(@odds)
-}
+pub fn Samples.weight(self, serial: Int) -> Volume? { (try @ledger.get(serial)).sample.weight() }
 
-// Whether a stored event would be kept at these odds.
-fn Samples.survives(self, serial: Int, event: Event, odds: Odds) -> Bool {
+// Returns a stored sample as it would be at coarser odds, or none if they wouldn't keep it.
+fn Samples.thinned(self, serial: Int, sample: Sample, odds: Odds) -> Sample? {
+  luck = @ledger.luck(serial)
   era = @eras.partition_point(era => era.first_serial <= serial) - 1
-  event.survives(@eras[era].odds, odds)
+  if not luck.survives(sample.size, @eras[era].odds, odds) { return none }
+  Sample { ..sample, unseen: odds.unseen(sample.size, luck.rounding) }
 }
 
-// Adds an event to the live volumes, and returns its weight.
-inline fn Samples.weigh_in(edit self, event: Event) -> ignorable Volume {
-  weight = event.weight(@odds)
-  @live += weight
-  @sums.add(event.row, event.size, weight)
-  weight
-}
-
-// Stores an event and returns its serial number and weight. A full store is thinned first, and the
+// Stores an event and returns its serial number and sample. A full store is thinned first, and the
 // event has to survive that like any other, so that its chance is the one for the rate at the end.
-pub inline fn Store.offer(edit self, event: Event) -> (Int, Volume)? {
+pub inline fn Store.offer(edit self, size: ChosenSize, row: Size, luck: Luck) -> (Int, Sample)? {
   spec before = old @samples
 
   tested claim @cap == old @cap and @samples.odds.rate >= before.odds.rate
-  tested claim if result is some((serial, weight)) {
-    serial == before.ledger.next_serial
-      and @samples.ledger.next_serial == serial + 1
-      and identical(@samples.ledger.get(serial)?.event, some(event))
-      and @samples.weight(serial) == weight
+  tested claim if result is some((serial, sample)) {
+    serial == before.ledger.next_serial()
+      and @samples.ledger.next_serial() == serial + 1
+      and sample.size == size
+      and sample.row == row
+      and identical(@samples.ledger.get(serial)?.sample, some(sample))
   } else {
-    @samples.ledger.next_serial == before.ledger.next_serial
+    @samples.ledger.next_serial() == before.ledger.next_serial()
   }
 
   tested claim every serial in @order { result?.0 == serial or before.weight(serial) is not none }
@@ -80,25 +72,28 @@ pub inline fn Store.offer(edit self, event: Event) -> (Int, Volume)? {
       and every serial in old @order { @samples.weight(serial) == before.weight(serial) }
   }
 
-  if @order.size == @cap and not @make_room(event) { return none }
+  if @order.size == @cap and not @make_room(size, luck) { return none }
 
-  serial = @samples.ledger.next_serial
-  @samples.ledger.add(event, @order.size)
+  serial = @samples.ledger.next_serial()
+  sample = Sample { size, unseen: @samples.odds.unseen(size, luck.rounding), row }
+  @samples.ledger.add(Entry { sample, rank: @order.size }, luck)
   @order.push(serial)
-  (serial, @samples.weigh_in(event))
+  @samples.live += sample.weight()
+  @samples.sums.add(sample)
+  (serial, sample)
 }
 
 // Thins until there's room for a newcomer, or it's dropped itself. Returns whether it survived.
-fn Store.make_room(edit self, newcomer: Event) -> Bool {
+fn Store.make_room(edit self, size: ChosenSize, luck: Luck) -> Bool {
   chosen_at = @samples.odds
   var survives = true
   while survives and @order.size == @cap {
     @thin()
-    survives = newcomer.survives(chosen_at, @samples.odds)
+    survives = luck.survives(size, chosen_at, @samples.odds)
   }
 
   // A newcomer that survives is the last event of the era that it was chosen in.
-  first_serial = @samples.ledger.next_serial + Int(survives)
+  first_serial = @samples.ledger.next_serial() + Int(survives)
   @samples.eras.push(Era { first_serial, odds: @samples.odds })
   survives
 }
@@ -112,14 +107,15 @@ fn Store.thin(edit self) {
   var kept = 0
   for rank in 0..@order.size {
     serial = @order[rank]
-    event = @samples.ledger.get(serial)?.event else panic("a ranked event is in the ledger")
-    if not @samples.survives(serial, event, @samples.odds) {
+    entry = @samples.ledger.get(serial) else panic("a ranked event is in the ledger")
+    sample = @samples.thinned(serial, entry.sample, @samples.odds) else {
       @samples.ledger.remove(serial)
       continue
     }
 
-    @samples.ledger.lower_rank(serial, kept)
-    @samples.weigh_in(event)
+    @samples.ledger.set(serial, Entry { sample, rank: kept })
+    @samples.live += sample.weight()
+    @samples.sums.add(sample)
     @order[kept] = serial
     kept += 1
   }
@@ -128,7 +124,7 @@ fn Store.thin(edit self) {
 }
 
 // Removes an event and returns its weight, or returns none if it isn't stored.
-pub fn Store.remove(edit self, serial: Int) -> Volume? {
+pub simd fn Store.remove(edit self, serial: Int) -> Volume? {
   spec before = old @samples
 
   tested claim result == before.weight(serial)
@@ -145,15 +141,15 @@ pub fn Store.remove(edit self, serial: Int) -> Volume? {
     @samples.ledger.lower_rank(last, entry.rank)
   }
 
-  weight = entry.event.weight(@samples.odds)
+  weight = entry.sample.weight()
   @samples.live -= weight
-  @samples.sums.remove(entry.event.row, entry.event.size, weight)
+  @samples.sums.remove(entry.sample)
   weight
 }
 
 pub fn Samples.live_by_row(self, row_count: Size) -> List<Tally> {
   if @sums.is_exact { return @sums.tallies(row_count) }
-  tally_by_row(@ledger.ranked(), @odds, row_count)
+  tally_by_row(@ledger.ranked().map(((_, sample)) => sample), row_count)
 }
 
 // Each row's samples that weren't in an earlier copy of the store, and those that have left it.
@@ -163,7 +159,7 @@ pub data Changes { added: List<Tally>, released: List<Tally> }
 // today's rate, and those that it wouldn't keep are left out, so thinning isn't taken for release.
 pub fn Samples.changes_since(self, earlier: Samples, row_count: Size) -> Changes? {
   can_follow = @eras[0].first_serial == earlier.eras[0].first_serial
-    and @ledger.next_serial >= earlier.ledger.next_serial
+    and @ledger.next_serial() >= earlier.ledger.next_serial()
     and @odds.rate >= earlier.odds.rate
   if not can_follow { return none }
 
@@ -177,12 +173,11 @@ pub fn Samples.changes_since(self, earlier: Samples, row_count: Size) -> Changes
 // Takes the events that the two have in common out of each one's sums, and visits no others.
 fn Samples.changes_by_sums(self, earlier: Samples, row_count: Size) -> Changes? {
   var added = copy @sums, released = copy earlier.sums, can_follow = true
-  @ledger.each_before(earlier.ledger.next_serial, (serial, entry) => {
-    // These are only different events if they're from copies of a sampler that went separate ways.
-    now = entry.event
-    if earlier.ledger.get(serial)?.event is some(before) {
-      added.remove(now.row, now.size, now.weight(@odds))
-      released.remove(before.row, before.size, before.weight(@odds))
+  @ledger.each_before(earlier.ledger.next_serial(), (serial, entry) => {
+    // The two only differ if they're from copies of a sampler that went separate ways.
+    if earlier.ledger.get(serial) is some(before) {
+      added.remove(entry.sample)
+      released.remove(before.sample)
     } else {
       can_follow = false
     }
@@ -194,31 +189,27 @@ fn Samples.changes_by_sums(self, earlier: Samples, row_count: Size) -> Changes? 
 
 fn Samples.changes_by_events(self, earlier: Samples, row_count: Size) -> Changes? {
   added = @ledger.ranked().into_filtered(((serial, _)) => earlier.ledger.get(serial) is none)
-  if added.any(((serial, _)) => serial < earlier.ledger.next_serial) { return none }
+  if added.any(((serial, _)) => serial < earlier.ledger.next_serial()) { return none }
 
-  released = earlier.ledger.ranked().into_filtered(((serial, event)) => {
-    @ledger.get(serial) is none
-      and (@odds.rate == earlier.odds.rate or earlier.survives(serial, event, @odds))
+  released = earlier.ledger.ranked().filter_map(((serial, sample)) => {
+    if @ledger.get(serial) is not none { return none }
+    if @odds.rate == earlier.odds.rate { sample } else { earlier.thinned(serial, sample, @odds) }
   })
 
   Changes {
-    added: tally_by_row(added, @odds, row_count),
-    released: tally_by_row(released, @odds, row_count),
+    added: tally_by_row(added.map(((_, sample)) => sample), row_count),
+    released: tally_by_row(released, row_count),
   }
 }
 
-fn tally_by_row(samples: [(Int, Event)], odds: Odds, row_count: Size) -> List<Tally> {
+fn tally_by_row(samples: [Sample], row_count: Size) -> List<Tally> {
   claim result.size == row_count
-  claim result.sum(tally => tally.weight) == samples.sum(((_, event)) => event.weight(odds))
+  claim result.sum(tally => tally.weight) == samples.sum(sample => sample.weight())
   claim every row, tally in result {
-    tally.weight
-      == samples.sum(((_, event)) => if event.row == row { event.weight(odds) } else { 0 })
+    tally.weight == samples.sum(sample => if sample.row == row { sample.weight() } else { 0 })
   }
 
   var rows = List.filled(row_count, Tally {})
-  for (_, event) in samples {
-    rows[event.row].add(Tally.of(event.size, event.weight(odds)))
-  }
-
+  for sample in samples { rows[sample.row].add(Tally.of(sample)) }
   rows
 }

@@ -1,6 +1,8 @@
 // If such an event is chosen at a rate of 1, it's kept at a rate of R if 1/R is at least its draw,
 // and then it weighs R.
-fn one_byte(draw: F64) -> Event { Event { size: 1, draw, rounding: 0.5, row: 0 } }
+fn Store.offer_one_byte(edit self, draw: F64) -> Int? {
+  @offer(size: 1, row: 0, luck: Luck { draw, rounding: 0.5 })?.0
+}
 
 fn weights(store: Store) -> List<(Int, Volume)> {
   store.order.map(serial => (serial, store.samples.weight(serial) else 0))
@@ -8,34 +10,34 @@ fn weights(store: Store) -> List<(Int, Volume)> {
 
 test "a store fills right up to its cap before it thins" {
   var store = Store.new(cap: 2, rate: 1, first_serial: 10)
-  expect store.offer(one_byte(0.9)) == (10, 1) and store.offer(one_byte(0.1)) == (11, 1)
+  expect store.offer_one_byte(0.9) == 10 and store.offer_one_byte(0.1) == 11
   expect store.samples.odds.rate == 1 and store.samples.live == 2
 }
 
 test "a full store doubles its rate until there's room, and the survivors weigh more" {
   var store = Store.new(cap: 2, rate: 1, first_serial: 10)
-  for draw in [0.3, 0.1, 0.2] { expect store.offer(one_byte(draw)) is not none }
+  for draw in [0.3, 0.1, 0.2] { expect store.offer_one_byte(draw) is not none }
   expect store.samples.odds.rate == 4 and store.samples.live == 8
   expect weights(store) == [(11, 4), (12, 4)]
 }
 
 test "thinning stops as soon as it drops the newcomer" {
   var store = Store.new(cap: 1, rate: 1, first_serial: 10)
-  _ = store.offer(one_byte(0.01))
-  expect store.offer(one_byte(0.4)) is none
+  _ = store.offer_one_byte(0.01)
+  expect store.offer_one_byte(0.4) is none
   expect store.samples.odds.rate == 4 and weights(store) == [(10, 4)]
 }
 
 test "events that tie are dropped together" {
   var store = Store.new(cap: 2, rate: 1, first_serial: 10)
-  for _ in 0..3 { _ = store.offer(one_byte(0.3)) }
+  for _ in 0..3 { _ = store.offer_one_byte(0.3) }
   expect store.samples.odds.rate == 4 and store.count() == 0 and store.samples.live == 0
 }
 
 test "a removal takes off the present weight, once, and makes room" {
   var store = Store.new(cap: 2, rate: 1, first_serial: 10)
-  for draw in [0.3, 0.1, 0.2] { _ = store.offer(one_byte(draw)) }
+  for draw in [0.3, 0.1, 0.2] { _ = store.offer_one_byte(draw) }
   expect store.remove(11) == 4 and store.samples.live == 4
   expect store.remove(11) is none and store.remove(10) is none and store.samples.live == 4
-  expect store.offer(one_byte(0.2)) == (13, 4) and store.samples.odds.rate == 4
+  expect store.offer_one_byte(0.2) == 13 and store.samples.odds.rate == 4
 }

@@ -1,6 +1,7 @@
 // Keeps the sums over each row's samples up to date, so that a report needn't visit the samples.
 import ./estimates { Tally }
-import ./odds { Volume }
+import ./events { Sample }
+import ./odds
 
 // A float holds every whole number below this. So until a sum gets there nothing is rounded, a
 // sample can be taken out again, and the order that the samples came in makes no difference.
@@ -13,23 +14,23 @@ pub type Sums { rows: List<Row>, pub readonly is_exact: Bool }
 
 pub fn Sums.new() -> Sums { Sums { rows: [], is_exact: true } }
 
-pub inline fn Sums.add(edit self, row: Size, size: Size, weight: Volume) {
-  if row >= @rows.size { @rows.grow_to(row + 1, Row {}) }
-  edit sums = @rows[row]
-  volume = odds.to_float(weight)
-  sums.weight += volume
-  sums.seen += F64(size)
-  sums.variance += volume * (volume - F64(size))
+pub inline fn Sums.add(edit self, sample: Sample) {
+  if sample.row >= @rows.size { @rows.grow_to(sample.row + 1, Row {}) }
+  edit sums = @rows[sample.row]
+  weight = F64(sample.size) + sample.unseen
+  sums.weight += weight
+  sums.seen += F64(sample.size)
+  sums.variance += weight * sample.unseen
   if sums.weight + sums.variance >= exact_limit { @is_exact = false }
 }
 
 // Takes out a sample that was added.
-pub inline fn Sums.remove(edit self, row: Size, size: Size, weight: Volume) {
-  edit sums = @rows[row]
-  volume = odds.to_float(weight)
-  sums.weight -= volume
-  sums.seen -= F64(size)
-  sums.variance -= volume * (volume - F64(size))
+pub inline fn Sums.remove(edit self, sample: Sample) {
+  edit sums = @rows[sample.row]
+  weight = F64(sample.size) + sample.unseen
+  sums.weight -= weight
+  sums.seen -= F64(sample.size)
+  sums.variance -= weight * sample.unseen
 }
 
 pub fn Sums.tallies(self, row_count: Size) -> List<Tally> {
