@@ -22,8 +22,8 @@ pub data Tally {
 pub inline fn Tally.of(sample: Sample) -> Tally {
   // An event of size s and chance p has a variance of s^2 (1 - p) / p. It's only counted when it's
   // chosen, so that's divided by p again, which gives weight * (weight - s).
-  weight = sample.weight()
-  Tally { weight, seen: sample.size, variance: to_float(weight) * sample.unseen }
+  variance = to_float(sample.weight) * to_float(sample.weight - sample.size)
+  Tally { weight: sample.weight, seen: sample.size, variance }
 }
 
 pub inline fn Tally.is_empty(self) -> Bool { self == Tally {} }

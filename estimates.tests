@@ -2,9 +2,7 @@ import random { Rng }
 
 fn repeated(count: Int, size: odds.ChosenSize, weight: Volume) -> Tally {
   var tally = Tally {}
-  for _ in 0..count {
-    tally.add(Tally.of(Sample { size, unseen: F64(weight - size), row: 0 }))
-  }
+  for _ in 0..count { tally.add(Tally.of(Sample { size, weight, row: 0 })) }
 
   tally
 }
@@ -39,7 +37,7 @@ fn sampled(edit rng: Rng, count: Int, size: odds.ChosenSize) -> Tally {
   chance = odds.Odds(test_rate).chance(size)
   var chosen = 0
   for _ in 0..count { chosen += Int(rng.chance(chance)) }
-  repeated(chosen, size, size + odds.whole_bytes(odds.Odds(test_rate).unseen(size, rng.float())))
+  repeated(chosen, size, odds.Odds(test_rate).weight(size, rng.float()))
 }
 
 // These run from events that are seldom chosen to ones that are seldom missed. Both ends are far

@@ -23,12 +23,6 @@ pub fn Luck.survives(self, size: ChosenSize, chosen_at: Odds, now: Odds) -> Bool
 // A chosen event, as it's weighed at some rate.
 pub data Sample {
   size: ChosenSize,
-  unseen: F64,  // The whole number of bytes that it stands for besides its own.
-  row: Size,    // Where its label is counted.
-}
-
-pub inline fn Sample.weight(self) -> Volume {
-  claim result >= @size
-
-  @size + odds.whole_bytes(@unseen)
+  weight: Volume,
+  row: Size,  // Where its label is counted.
 }

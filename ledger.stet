@@ -8,28 +8,32 @@ import ./events { Luck, Sample }
 pub data Entry { sample: Sample, rank: Size }
 
 // A line whose size is 0 is vacant.
-data Line { size: u32, unseen: u32, row: u32, rank: u32 }
+data Line { size: u32, weight: u32, row: u32, rank: u32 }
 
-const vacant = Line { size: 0, unseen: 0, row: 0, rank: 0 }
+const vacant = Line { size: 0, weight: 0, row: 0, rank: 0 }
 
 inline fn Line.of(entry: Entry) -> Line? {
   Line {
     size: try u32.of(entry.sample.size),
-    unseen: u32(try entry.sample.unseen.to_int(0, u32.max_value())),
+    weight: try u32.of(entry.sample.weight),
     row: try u32.of(entry.sample.row),
     rank: try u32.of(entry.rank),
   }
 }
 
 inline fn Line.entry(self) -> Entry {
-  Entry { sample: Sample { size: @size, unseen: F64(@unseen), row: @row }, rank: @rank }
+  Entry { sample: Sample { size: @size, weight: @weight, row: @row }, rank: @rank }
 }
 
 const page_size = 256
 
 pub type Ledger {
   first_queued: Int,  // The serial number of the first line.
-  lines: Deque<Line>,
+  queued: Size,
+
+  // The queue starts at `head`, and wraps around. A Deque would be larger, and slower to index.
+  ring: List<Line>,
+  head: Size,
 
   // The lines' luck is seldom read and never changes, so copies of a ledger share its full pages.
   full_pages: Deque<Frozen<List<Luck>>>,
@@ -41,93 +45,118 @@ pub type Ledger {
 pub fn Ledger.new(first_serial: Int) -> Ledger {
   Ledger {
     first_queued: first_serial,
-    lines: Deque(),
+    queued: 0,
+    ring: [],
+    head: 0,
     full_pages: Deque(),
     last_page: [],
     others: Map(),
   }
 }
 
-pub inline fn Ledger.next_serial(self) -> Int { @first_queued + @lines.size }
+pub inline fn Ledger.next_serial(self) -> Int { @first_queued + @queued }
 
-// Returns a sample's place in the queue, or none if it isn't there.
-inline fn Ledger.place_of(self, serial: Int) -> Int? {
-  if serial < @first_queued { return none }
-  at = serial - @first_queued
-  if at < @lines.size and @lines[at].size != 0 { at } else { none }
+// Returns where in the ring the queue's nth line is.
+inline fn Ledger.slot(self, nth: Int) -> Int {
+  at = @head + nth
+  if at < @ring.size { at } else { at - @ring.size }
+}
+
+// Returns where in the ring a sample is, or none if it isn't there.
+inline fn Ledger.slot_of(self, serial: Int) -> Int? {
+  if serial < @first_queued or serial - @first_queued >= @queued { return none }
+  slot = @slot(serial - @first_queued)
+  if @ring[slot].size == 0 { none } else { slot }
 }
 
 pub inline fn Ledger.get(self, serial: Int) -> Entry? {
-  if @place_of(serial) is some(at) { @lines[at].entry() } else { @others.get(serial)?.0 }
+  if @slot_of(serial) is some(slot) { @ring[slot].entry() } else { @others.get(serial)?.0 }
 }
 
+// Returns the luck of a sample that's here.
 pub fn Ledger.luck(self, serial: Int) -> Luck {
-  at = @place_of(serial) else return @others[serial].1
-  if @full_pages.get(at / page_size) is some(page) {
-    page[at % page_size]
-  } else {
-    @last_page[at % page_size]
-  }
+  if @slot_of(serial) is none { return @others[serial].1 }
+  (page, at) = ((serial - @first_queued) / page_size, (serial - @first_queued) % page_size)
+  if page < @full_pages.size { @full_pages[page][at] } else { @last_page[at] }
 }
 
 // Gives a sample the next serial number. Its rank is also the number of samples that are here.
 pub inline fn Ledger.add(edit self, entry: Entry, luck: Luck) {
-  if @last_page.size == page_size { @turn_page(entry.rank) }
-  line = Line.of(entry)
-  if line is none { @others[@next_serial()] = (entry, luck) }
-  @lines.push_back(line else vacant)
+  if @queued % page_size == 0 { @turn_page(entry.rank) }
+  if Line.of(entry) is some(line) {
+    @ring[@slot(@queued)] = line
+  } else {
+    @others[@next_serial()] = (entry, luck)
+  }
+
   @last_page.push(luck)
+  @queued += 1
 }
 
-// Starts a page, and frees the oldest ones while they're vacant or the queue is mostly so.
+// Makes room for a page of lines. The oldest pages go while they're vacant, or the queue mostly is.
 fn Ledger.turn_page(edit self, sample_count: Size) {
-  @full_pages.push_back(Frozen.of(@last_page.take()))
-  @last_page.reserve_exact(page_size)
-  while not @full_pages.is_empty() {
-    is_sparse = @lines.size - page_size > 2 * sample_count
-    if not is_sparse and not @starts_vacant() { break }
-    page = @full_pages.pop_front() else break
-    for luck in page.value {
-      line = @lines.pop_front() else panic("each page has its lines")
-      if line.size != 0 { @others[@first_queued] = (line.entry(), luck) }
-      @first_queued += 1
+  if not @last_page.is_empty() {
+    @full_pages.push_back(Frozen.of(@last_page.take()))
+    @last_page.reserve_exact(page_size)
+  }
+
+  while @queued > 0 {
+    if @ring[@head..@head + page_size].any(line => line.size != 0) {
+      if @queued - page_size <= 2 * sample_count { break }
+      @move_first_page()
     }
+
+    @full_pages.pop_front()
+    @head = @slot(page_size)
+    @first_queued += page_size
+    @queued -= page_size
+  }
+
+  // Each snapshot copies the ring, so it's kept close to the size of the queue.
+  needed = @queued + page_size
+  if not needed <= @ring.size <= needed + needed / 4 + 2 * page_size {
+    @resize((needed + @queued / 8).round_up(page_size))
   }
 }
 
-fn Ledger.starts_vacant(self) -> Bool {
-  for at in reverse 0..page_size {
-    if @lines[at].size != 0 { return false }
+fn Ledger.move_first_page(edit self) {
+  for at, luck in @full_pages[0].value {
+    line = replace(edit @ring[@head + at], vacant)
+    if line.size != 0 { @others[@first_queued + at] = (line.entry(), luck) }
   }
+}
 
-  true
+fn Ledger.resize(edit self, size: Size) {
+  var ring = List.filled(size, vacant)
+  for nth in 0..@queued { ring[nth] = @ring[@slot(nth)] }
+  @ring = ring
+  @head = 0
 }
 
 // Changes a sample that's here.
 pub fn Ledger.set(edit self, serial: Int, entry: Entry) {
-  at = @place_of(serial) else {
+  slot = @slot_of(serial) else {
     @others[serial].0 = entry
     return
   }
 
   line = Line.of(entry)
   if line is none { @others[serial] = (entry, @luck(serial)) }
-  @lines[at] = line else vacant
+  @ring[slot] = line else vacant
 }
 
 pub inline fn Ledger.lower_rank(edit self, serial: Int, rank: Size) {
-  if @place_of(serial) is some(at) {
-    @lines[at].rank = u32(rank)
+  if @slot_of(serial) is some(slot) {
+    @ring[slot].rank = u32(rank)
   } else {
     @others[serial].0.rank = rank
   }
 }
 
 pub inline fn Ledger.remove(edit self, serial: Int) -> ignorable Entry? {
-  at = @place_of(serial) else return @others.swap_remove(serial)?.0
-  edit line = @lines[at]
-  entry = line.entry()
-  line.size = 0
+  slot = @slot_of(serial) else return @others.swap_remove(serial)?.0
+  entry = @ring[slot].entry()
+  @ring[slot].size = 0
   entry
 }
 
@@ -137,15 +166,17 @@ pub inline fn Ledger.each_before(self, end: Int, visit: fn(Int, Entry)) {
     if serial < end { visit(serial, entry) }
   }
 
-  for at in 0..min(end - @first_queued, @lines.size) {
-    if @lines[at].size != 0 { visit(@first_queued + at, @lines[at].entry()) }
+  for nth in 0..min(end - @first_queued, @queued) {
+    line = @ring[@slot(nth)]
+    if line.size != 0 { visit(@first_queued + nth, line.entry()) }
   }
 }
 
-// Returns the samples with their serial numbers, in order of rank.
-pub fn Ledger.ranked(self) -> List<(Int, Sample)> {
-  count = @others.size + @lines.count(line => line.size != 0)
-  var ranked = List.filled(count, (0, Sample { size: 1, unseen: 0.0, row: 0 }))
-  @each_before(@next_serial(), (serial, entry) => { ranked[entry.rank] = (serial, entry.sample) })
-  ranked
+// Visits the samples in order of rank.
+pub inline fn Ledger.each_by_rank(self, visit: fn(Int, Sample)) {
+  var serials = List.filled(@others.size + @ring.count(line => line.size != 0), 0)
+  @each_before(@next_serial(), (serial, entry) => { serials[entry.rank] = serial })
+  for serial in serials {
+    visit(serial, @get(serial)?.sample else panic("each rank has a sample"))
+  }
 }

@@ -1,7 +1,7 @@
 import random
 
 fn entry_of(serial: Int, rank: Size) -> Entry {
-  Entry { sample: Sample { size: serial, unseen: 5.0, row: 0 }, rank }
+  Entry { sample: Sample { size: serial, weight: 2 * serial, row: 0 }, rank }
 }
 
 fn luck_of(serial: Int) -> Luck { Luck { draw: 1.0 / F64(serial), rounding: 0.5 } }
@@ -25,7 +25,7 @@ test "a ledger agrees with a Map, and so does a copy that was taken on the way" 
       lowered.rank /= 2
       ledger.lower_rank(other, lowered.rank)
       if rng.chance(0.5) {
-        lowered.sample.unseen = F64(1 << rng.below(40))
+        lowered.sample.weight += 1 << rng.below(40)
         ledger.set(other, lowered)
       }
     }
@@ -49,7 +49,8 @@ test "events that are never removed don't hold up the queue" {
   for serial in 1..=20_000 {
     ledger.add(entry_of(serial, count), luck_of(serial))
     if serial % 100 == 0 { count += 1 } else { ledger.remove(serial) }
-    expect ledger.lines.size <= 2 * page_size + 2 * count
+    expect ledger.queued <= 2 * page_size + 2 * count
+      and ledger.ring.size <= 2 * ledger.queued + 4 * page_size
   }
 
   expect ledger.get(100) == entry_of(100, 0)
@@ -57,12 +58,12 @@ test "events that are never removed don't hold up the queue" {
 
 test "numbers that are too large for a line are kept" {
   large = Int(u32.max_value()) + each(0, 1)
-  sample = Sample { size: each(1, large), unseen: F64(each(0, large)), row: each(0, large) }
+  sample = Sample { size: each(1, large), weight: each(1, large), row: each(0, large) }
   entry = Entry { sample, rank: each(7, large) }
   var ledger = Ledger(1)
   ledger.add(entry, luck_of(1))
   expect ledger.get(1) == entry and ledger.luck(1) == luck_of(1)
   ledger.lower_rank(1, 0)
-  expect ledger.ranked() == [(1, sample)]
+  ledger.each_by_rank((serial, found) => { expect serial == 1 and found == sample })
   expect ledger.remove(1) == Entry { sample, rank: 0 } and ledger.get(1) is none
 }

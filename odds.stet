@@ -33,22 +33,30 @@ pub fn Odds.new(rate: Rate) -> Odds {
 // Returns the chance that an event of this size is chosen.
 pub fn Odds.chance(self, size: ChosenSize) -> F64 { -(-F64(size) * @decay).expm1() }
 
-// A chosen event stands for its size divided by its chance. This returns the part of that beyond
-// its own size, which is kept out of the floats since they would round a large one.
-//
-// The answer is a whole number, and `rounding` is a random number from 0 up to 1. Rounding to the
-// nearest byte instead would be unfair to small events, by as much as 12% at a rate of 2.
-pub inline fn Odds.unseen(self, size: ChosenSize, rounding: F64) -> F64 {
-  // A close figure gives the exact answer, unless it's so near a whole number that its error
-  // matters.
+// Returns the volume that a chosen event stands for, which is its size divided by its chance.
+// `rounding` is a random number from 0 up to 1. Rounding to the nearest byte instead would be
+// unfair to small events, by as much as 12% at a rate of 2.
+pub inline fn Odds.weight(self, size: ChosenSize, rounding: F64) -> Volume {
+  claim result >= size
+
+  // The size is kept out of the floats, which would round a large one.
   close = @scale * curve(F64(size) * @decay) + rounding
-  whole = close.floor()
-  if (close - whole - 0.5).abs() < 0.5 - @scale * curve_error { return whole }
-  @slow_unseen(size, rounding)
+  unseen = sure_floor(close, @scale * curve_error) else return @slow_weight(size, rounding)
+  size + unseen
 }
 
-fn Odds.slow_unseen(self, size: ChosenSize, rounding: F64) -> F64 {
-  (F64(size) / (F64(size) * @decay).expm1() + rounding).floor()
+fn Odds.slow_weight(self, size: ChosenSize, rounding: F64) -> Volume {
+  claim result >= size
+
+  unseen = F64(size) / (F64(size) * @decay).expm1()
+  size + whole_bytes(unseen + rounding)
+}
+
+// Rounds down a number of bytes that's only known to within `error`, or returns none if it's so
+// near a whole number that the error could matter.
+inline fn sure_floor(close: F64, error: F64) -> Size? {
+  whole = close.to_int_clamped(0, 1 << 52)
+  if (close - F64(whole) - 0.5).abs() < 0.5 - error { whole } else { none }
 }
 
 // `curve` is made of cubic pieces. It's all but 0 from the start of the last one.

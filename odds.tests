@@ -7,10 +7,6 @@ test whole_bytes {
   1e30 => 1_000_000_000_000_000_019_884_624_838_656
 }
 
-fn Odds.weight(self, size: ChosenSize, rounding: F64) -> Volume {
-  size + whole_bytes(@unseen(size, rounding))
-}
-
 // The chance that some byte is marked, worked out a byte at a time.
 fn plain_chance(size: Int, rate: Int) -> F64 {
   var unmarked = 1.0
@@ -69,6 +65,6 @@ test "a weight is exact, however near a whole number it is before it's rounded" 
     unseen = F64(size) / (F64(size) * odds.decay).expm1()
     nudge = (rng.float() - 0.5) * 0.5.powi(rng.below(50))
     rounding = (nudge - unseen).floor_mod(1.0)
-    expect odds.unseen(size, rounding) == (unseen + rounding).floor()
+    expect odds.weight(size, rounding) == size + whole_bytes(unseen + rounding)
   }
 }

@@ -39,14 +39,14 @@ pub fn Store.new(cap: Cap, rate: Rate, first_serial: Int) -> Store {
 pub fn Store.count(self) -> Size { @order.size }
 
 // Returns an event's weight at the current rate, or none if it isn't stored.
-pub fn Samples.weight(self, serial: Int) -> Volume? { (try @ledger.get(serial)).sample.weight() }
+pub fn Samples.weight(self, serial: Int) -> Volume? { @ledger.get(serial)?.sample.weight }
 
 // Returns a stored sample as it would be at coarser odds, or none if they wouldn't keep it.
 fn Samples.thinned(self, serial: Int, sample: Sample, odds: Odds) -> Sample? {
   luck = @ledger.luck(serial)
   era = @eras.partition_point(era => era.first_serial <= serial) - 1
   if not luck.survives(sample.size, @eras[era].odds, odds) { return none }
-  Sample { ..sample, unseen: odds.unseen(sample.size, luck.rounding) }
+  Sample { ..sample, weight: odds.weight(sample.size, luck.rounding) }
 }
 
 // Stores an event and returns its serial number and sample. A full store is thinned first, and the
@@ -75,10 +75,10 @@ pub inline fn Store.offer(edit self, size: ChosenSize, row: Size, luck: Luck) ->
   if @order.size == @cap and not @make_room(size, luck) { return none }
 
   serial = @samples.ledger.next_serial()
-  sample = Sample { size, unseen: @samples.odds.unseen(size, luck.rounding), row }
+  sample = Sample { size, weight: @samples.odds.weight(size, luck.rounding), row }
   @samples.ledger.add(Entry { sample, rank: @order.size }, luck)
   @order.push(serial)
-  @samples.live += sample.weight()
+  @samples.live += sample.weight
   @samples.sums.add(sample)
   (serial, sample)
 }
@@ -114,7 +114,7 @@ fn Store.thin(edit self) {
     }
 
     @samples.ledger.set(serial, Entry { sample, rank: kept })
-    @samples.live += sample.weight()
+    @samples.live += sample.weight
     @samples.sums.add(sample)
     @order[kept] = serial
     kept += 1
@@ -141,15 +141,20 @@ pub simd fn Store.remove(edit self, serial: Int) -> Volume? {
     @samples.ledger.lower_rank(last, entry.rank)
   }
 
-  weight = entry.sample.weight()
+  weight = entry.sample.weight
   @samples.live -= weight
   @samples.sums.remove(entry.sample)
   weight
 }
 
 pub fn Samples.live_by_row(self, row_count: Size) -> List<Tally> {
+  claim result.size == row_count
+
   if @sums.is_exact { return @sums.tallies(row_count) }
-  tally_by_row(@ledger.ranked().map(((_, sample)) => sample), row_count)
+
+  var rows = List.filled(row_count, Tally {})
+  @ledger.each_by_rank((_, sample) => rows[sample.row].add(Tally.of(sample)))
+  rows
 }
 
 // Each row's samples that weren't in an earlier copy of the store, and those that have left it.
@@ -188,28 +193,26 @@ fn Samples.changes_by_sums(self, earlier: Samples, row_count: Size) -> Changes? 
 }
 
 fn Samples.changes_by_events(self, earlier: Samples, row_count: Size) -> Changes? {
-  added = @ledger.ranked().into_filtered(((serial, _)) => earlier.ledger.get(serial) is none)
-  if added.any(((serial, _)) => serial < earlier.ledger.next_serial()) { return none }
-
-  released = earlier.ledger.ranked().filter_map(((serial, sample)) => {
-    if @ledger.get(serial) is not none { return none }
-    if @odds.rate == earlier.odds.rate { sample } else { earlier.thinned(serial, sample, @odds) }
+  var added = List.filled(row_count, Tally {}), can_follow = true
+  @ledger.each_by_rank((serial, sample) => {
+    if serial >= earlier.ledger.next_serial() {
+      added[sample.row].add(Tally.of(sample))
+    } else if earlier.ledger.get(serial) is none {
+      can_follow = false
+    }
   })
 
-  Changes {
-    added: tally_by_row(added.map(((_, sample)) => sample), row_count),
-    released: tally_by_row(released, row_count),
-  }
-}
+  if not can_follow { return none }
 
-fn tally_by_row(samples: [Sample], row_count: Size) -> List<Tally> {
-  claim result.size == row_count
-  claim result.sum(tally => tally.weight) == samples.sum(sample => sample.weight())
-  claim every row, tally in result {
-    tally.weight == samples.sum(sample => if sample.row == row { sample.weight() } else { 0 })
-  }
+  var released = List.filled(row_count, Tally {})
+  earlier.ledger.each_by_rank((serial, sample) => {
+    if @ledger.get(serial) is not none { return }
+    if @odds.rate == earlier.odds.rate {
+      released[sample.row].add(Tally.of(sample))
+    } else if earlier.thinned(serial, sample, @odds) is some(thinned) {
+      released[sample.row].add(Tally.of(thinned))
+    }
+  })
 
-  var rows = List.filled(row_count, Tally {})
-  for sample in samples { rows[sample.row].add(Tally.of(sample)) }
-  rows
+  Changes { added, released }
 }

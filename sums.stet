@@ -1,13 +1,12 @@
 // Keeps the sums over each row's samples up to date, so that a report needn't visit the samples.
 import ./estimates { Tally }
 import ./events { Sample }
-import ./odds
 
-// A float holds every whole number below this. So until a sum gets there nothing is rounded, a
+// A float holds every whole number below this. So until a variance gets there it isn't rounded, a
 // sample can be taken out again, and the order that the samples came in makes no difference.
-const exact_limit = F64(1 << 53)
+const exact_limit = 1 << 53
 
-data Row { weight: F64 = 0.0, seen: F64 = 0.0, variance: F64 = 0.0 }
+data Row { weight: Int = 0, seen: Int = 0, variance: Int = 0 }
 
 // Once `is_exact` is false, the sums mean nothing.
 pub type Sums { rows: List<Row>, pub readonly is_exact: Bool }
@@ -15,22 +14,29 @@ pub type Sums { rows: List<Row>, pub readonly is_exact: Bool }
 pub fn Sums.new() -> Sums { Sums { rows: [], is_exact: true } }
 
 pub inline fn Sums.add(edit self, sample: Sample) {
+  if not @is_exact { return }
   if sample.row >= @rows.size { @rows.grow_to(sample.row + 1, Row {}) }
   edit sums = @rows[sample.row]
-  weight = F64(sample.size) + sample.unseen
-  sums.weight += weight
-  sums.seen += F64(sample.size)
-  sums.variance += weight * sample.unseen
-  if sums.weight + sums.variance >= exact_limit { @is_exact = false }
+  if Size.of(sample.weight) is some(weight)
+      and weight.checked_mul(weight - sample.size) is some(variance)
+      and variance < exact_limit - sums.variance {
+    sums.weight += weight
+    sums.seen += sample.size
+    sums.variance += variance
+    if sums.weight > 1 << 62 { @is_exact = false }
+  } else {
+    @is_exact = false
+  }
 }
 
 // Takes out a sample that was added.
 pub inline fn Sums.remove(edit self, sample: Sample) {
+  if not @is_exact { return }
   edit sums = @rows[sample.row]
-  weight = F64(sample.size) + sample.unseen
+  weight = Int(sample.weight)
   sums.weight -= weight
-  sums.seen -= F64(sample.size)
-  sums.variance -= weight * sample.unseen
+  sums.seen -= sample.size
+  sums.variance -= weight * (weight - sample.size)
 }
 
 pub fn Sums.tallies(self, row_count: Size) -> List<Tally> {
@@ -41,6 +47,6 @@ pub fn Sums.tallies(self, row_count: Size) -> List<Tally> {
   List.filled_by(row_count, row => {
     if row >= @rows.size { return Tally {} }
     Row { weight, seen, variance } = @rows[row]
-    Tally { weight: odds.whole_bytes(weight), seen: odds.whole_bytes(seen), variance }
+    Tally { weight, seen, variance: F64(variance) }
   })
 }
