@@ -8,13 +8,13 @@
 
 pub module
 
-import random { Rng }
+import random
 import ./countdown { Countdown }
+import ./dice { Dice }
 import ./estimates { Tally }
 import ./odds
 import ./reports
 import ./samples { Store }
-import ./events { Luck }
 import ./totals { Totals }
 
 // A number of bytes, as an i128.
@@ -53,7 +53,7 @@ const not_chosen = 0
 // Whether the event was stored when it was recorded. If not, there's no need to keep its ticket.
 pub fn Ticket.was_chosen(self) -> Bool { @serial != not_chosen }
 
-pub type Sampler { countdown: Countdown, rng: Rng, store: Store, totals: Totals }
+pub type Sampler { countdown: Countdown, dice: Dice, store: Store, totals: Totals }
   claim @store.samples.ledger.next_serial() > not_chosen
     and @store.samples.ledger.get(not_chosen) is none
   claim every pub method {
@@ -73,11 +73,12 @@ pub fn Sampler.new(seed: i128, options: Options = Options {}) -> Sampler {
 
   // Serial numbers start at random, so that those of two samplers are all but sure not to overlap.
   first_serial = not_chosen + 1 + rng.below(1 << 62)
-  countdown = Countdown.new(odds.Odds(options.rate).gap(odds.draw_wait(edit rng)))
+  store = Store.new(options.max_events, options.rate, first_serial)
+  wait = odds.Wait.of(odds.draw_fraction(edit rng))
   Sampler {
-    countdown,
-    rng,
-    store: Store.new(options.max_events, options.rate, first_serial),
+    countdown: Countdown.new(store.samples.odds.gap(wait)),
+    dice: Dice(rng),
+    store,
     totals: Totals.new(options.max_labels),
   }
 }
@@ -104,16 +105,17 @@ pub inline fn Sampler.record_by(edit self, size: Size, make_label: fn() -> Text)
   @choose(size, make_label())
 }
 
+// Being `simd` also keeps this out of the caller's loop, which it would crowd.
 simd fn Sampler.choose(edit self, size: odds.ChosenSize, label: Str) -> Ticket {
-  // The gap is worked out first, since the caller's next events have to wait for it.
-  luck = Luck.drawn(edit @rng)
-  wait = odds.draw_wait(edit @rng)
+  // These two are started first, since they take the longest to finish.
+  row = @totals.row_for(label)
+  (luck, wait) = @dice.roll()
   @countdown = Countdown.new(@store.samples.odds.gap(wait))
 
-  row = @totals.row_for(label)
-  may_thin = @stored() == @max_events()
+  // A full store is thinned, and the gap has to be the one for the new rate.
+  is_full = @stored() == @max_events()
   stored = @store.offer(size, row, luck)
-  if may_thin { @countdown = Countdown.new(@store.samples.odds.gap(wait)) }
+  if is_full { @countdown = Countdown.new(@store.samples.odds.gap(wait)) }
 
   (serial, sample) = stored else return Ticket { serial: not_chosen }
   @totals.add(label, row, Tally.of(sample))

@@ -9,13 +9,13 @@ pub type Countdown { stretch: Int, beyond: Volume } where stretch >= 0 and beyon
 
 pub spec fn Countdown.remaining(self) -> Int { @stretch + @beyond }
 
-pub fn Countdown.new(gap: Volume) -> Countdown {
+pub inline fn Countdown.new(gap: Volume) -> Countdown {
   require gap >= 0
 
   claim result.remaining() == gap
 
-  stretch = Int(min(gap, longest_stretch))
-  Countdown { stretch, beyond: gap - stretch }
+  if Int.of(gap) is some(stretch) { return Countdown { stretch, beyond: 0 } }
+  Countdown { stretch: longest_stretch, beyond: gap - longest_stretch }
 }
 
 // Counts off an event and returns true, unless the mark is inside it.
@@ -23,7 +23,7 @@ pub inline fn Countdown.skip(edit self, size: Size) -> Bool {
   claim result == (size <= (old self).remaining())
   claim @remaining() == (old self).remaining() - if result { size } else { 0 }
 
-  if size > @stretch { return @skip_past_stretch(size) }
+  if size > @stretch { return @beyond != 0 and @skip_past_stretch(size) }
   @stretch -= size
   true
 }

@@ -12,7 +12,7 @@ pub data Luck {
 
 pub inline fn Luck.drawn(edit rng: Rng) -> Luck {
   // The draw is above 0, so some rate is coarse enough to drop any event.
-  draw = 1.0 - rng.float()
+  draw = odds.draw_fraction(edit rng)
   Luck { draw, rounding: rng.float() }
 }
 

@@ -56,7 +56,7 @@ fn Odds.slow_weight(self, size: ChosenSize, rounding: F64) -> Volume {
 // near a whole number that the error could matter.
 inline fn sure_floor(close: F64, error: F64) -> Size? {
   whole = close.to_int_clamped(0, 1 << 52)
-  if (close - F64(whole) - 0.5).abs() < 0.5 - error { whole } else { none }
+  if (close - F64(whole) - 0.5).abs() <= 0.5 - error { whole } else { none }
 }
 
 // `curve` is made of cubic pieces. It's all but 0 from the start of the last one.
@@ -91,14 +91,43 @@ fn fit_piece(piece: Int) -> [F64; 4] {
   ]
 }
 
-// Draws the wait for the next mark, in units that don't depend on the rate.
-pub inline fn draw_wait(edit rng: Rng) -> F64 { -(1.0 - rng.float()).ln() }
+// Draws a number from above 0 up to 1.
+pub inline fn draw_fraction(edit rng: Rng) -> F64 { 1.0 - rng.float() }
+
+// The wait for the next mark, in units that don't depend on the rate, is minus the logarithm of a
+// random fraction. `close` is never out from that by as much as `wait_error`.
+pub data Wait { fraction: F64, close: F64 }
+
+const wait_error = 1e-11
+
+// This has no branches or tables, so that a loop over it can be vectorized.
+pub inline fn Wait.of(fraction: F64) -> Wait {
+  // The fraction is split into a power of 2 and a factor from the root of 1/2 to the root of 2.
+  bits = fraction.bits()
+  halvings = (root_of_2.bits() -% bits) >> 52
+  factor = F64.from_bits(bits +% (halvings <<% 52))
+
+  // The factor's logarithm is 2 (s + s^3/3 + s^5/5 + …), and the terms left out come to 5e-13.
+  s = (factor - 1.0) / (factor + 1.0)
+  var series = 0.0
+  for odd in [13.0, 11.0, 9.0, 7.0, 5.0, 3.0, 1.0] { series = series * (s * s) + 2.0 / odd }
+  Wait { fraction, close: F64(i32.wrap(halvings)) * ln_of_2 - s * series }
+}
+
+const root_of_2 = 2.0.sqrt()
+const ln_of_2 = 2.0.ln()
 
 // Returns the number of unmarked bytes in a wait.
-pub inline fn Odds.gap(self, wait: F64) -> Volume {
+pub inline fn Odds.gap(self, wait: Wait) -> Volume {
   claim result >= 0
 
-  whole_bytes(wait / @decay)
+  sure_floor(@scale * wait.close, @scale * wait_error) else return @slow_gap(wait.fraction)
+}
+
+fn Odds.slow_gap(self, fraction: F64) -> Volume {
+  claim result >= 0
+
+  whole_bytes(-fraction.ln() / @decay)
 }
 
 // Rounds down a number that isn't negative.

@@ -42,7 +42,10 @@ test "one byte stands for the whole rate, even one that's beyond an Int" {
 test "an event outlasts a gap as often as its chance says" {
   (size, rate) = each((1, 1), (1, 2), (2, 2), (3, 10), (1000, 1000), (100, 1 << 12))
   var rng = random.new(1), outlasted = 0
-  for _ in 0..20_000 { outlasted += Int(size > Odds(rate).gap(draw_wait(edit rng))) }
+  for _ in 0..20_000 {
+    outlasted += Int(size > Odds(rate).gap(Wait.of(draw_fraction(edit rng))))
+  }
+
   expected = plain_chance(size, rate)
   deviation = (expected * (1.0 - expected) / 20_000.0).sqrt()
   expect (F64(outlasted) / 20_000.0).is_near(expected, 4.0 * deviation)
@@ -66,5 +69,23 @@ test "a weight is exact, however near a whole number it is before it's rounded" 
     nudge = (rng.float() - 0.5) * 0.5.powi(rng.below(50))
     rounding = (nudge - unseen).floor_mod(1.0)
     expect odds.weight(size, rounding) == size + whole_bytes(unseen + rounding)
+  }
+}
+
+test "a close wait is well within the error that's allowed for it" {
+  for step in 0..=5300 {
+    fraction = 0.5.pow(F64(step) / 100.0)
+    expect Wait.of(fraction).close.is_near(-fraction.ln(), wait_error / 10.0)
+  }
+}
+
+test "a gap is exact, however near a whole number it is before it's rounded" (seed: Int) {
+  var rng = random.new(seed)
+  for _ in 0..200 {
+    odds = Odds(rng.between(2, 2 << rng.below(50)))
+    bytes =
+      (odds.scale * rng.float() * 30.0).floor() + (rng.float() - 0.5) * 0.5.powi(rng.below(50))
+    fraction = min((-bytes * odds.decay).exp(), 1.0)
+    expect odds.gap(Wait.of(fraction)) == whole_bytes(-fraction.ln() / odds.decay)
   }
 }
