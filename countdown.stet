@@ -23,9 +23,13 @@ pub inline fn Countdown.skip(edit self, size: Size) -> Bool {
   claim result == (size <= (old self).remaining())
   claim @remaining() == (old self).remaining() - if result { size } else { 0 }
 
-  if size > @stretch { return @beyond != 0 and @skip_past_stretch(size) }
-  @stretch -= size
-  true
+  // The usual case comes first, which saves the caller's loop a jump.
+  if size <= @stretch {
+    @stretch -= size
+    return true
+  }
+
+  @beyond != 0 and @skip_past_stretch(size)
 }
 
 fn Countdown.skip_past_stretch(edit self, size: Size) -> Bool {

@@ -102,7 +102,7 @@ fn Ledger.turn_page(edit self, sample_count: Size) {
 
   while @queued > 0 {
     if @ring[@head..@head + page_size].any(line => line.size != 0) {
-      if @queued - page_size <= 2 * sample_count { break }
+      if @queued - page_size <= 2 * (sample_count - @others.size) { break }
       @move_first_page()
     }
 
