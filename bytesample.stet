@@ -85,10 +85,10 @@ pub fn Sampler.new(seed: i128, options: Options = Options {}) -> Sampler {
 
 // Reports an event. Unless it's chosen, that costs a comparison and a subtraction.
 pub inline fn Sampler.record(edit self, size: Size, label: Str) -> Ticket {
-  tested claim counted_down(old self, self, size, result)
-  tested claim thinned_only_if_full(old self, self, result)
-  tested claim issued(old self, self, size, result)
-  tested claim added_to_total(old self, self, label, result)
+  claim counted_down(old self, self, size, result)
+  claim thinned_only_if_full(old self, self, result)
+  claim issued(old self, self, size, result)
+  claim added_to_total(old self, self, label, result)
 
   if @countdown.skip(size) { return Ticket { serial: not_chosen } }
   @choose(size, label)
@@ -97,9 +97,9 @@ pub inline fn Sampler.record(edit self, size: Size, label: Str) -> Ticket {
 // Like `record`, for a label that's costly to make, such as a call stack. `make_label` is only
 // called if the countdown ends in this event.
 pub inline fn Sampler.record_by(edit self, size: Size, make_label: fn() -> Text) -> Ticket {
-  tested claim counted_down(old self, self, size, result)
-  tested claim thinned_only_if_full(old self, self, result)
-  tested claim issued(old self, self, size, result)
+  claim counted_down(old self, self, size, result)
+  claim thinned_only_if_full(old self, self, result)
+  claim issued(old self, self, size, result)
 
   if @countdown.skip(size) { return Ticket { serial: not_chosen } }
   @choose(size, make_label())
@@ -125,7 +125,7 @@ simd fn Sampler.choose(edit self, size: odds.ChosenSize, label: Str) -> Ticket {
 // Reports that an event is no longer live, and returns the weight that this took off the live
 // total. That's 0 for one that wasn't chosen, was thinned away or has been released already.
 pub inline fn Sampler.release(edit self, ticket: Ticket) -> ignorable Volume {
-  tested claim if (old self).weight(ticket) is some(weight) {
+  claim if (old self).weight(ticket) is some(weight) {
     result == weight
       and @live() == (old self).live() - weight
       and @stored() == (old self).stored() - 1
@@ -133,15 +133,14 @@ pub inline fn Sampler.release(edit self, ticket: Ticket) -> ignorable Volume {
     result == 0 and identical(self, old self)
   }
 
-  tested claim @weight(ticket) is none
-  tested claim every other: Ticket {
+  claim @weight(ticket) is none
+  claim every other: Ticket {
     other == ticket or @weight(other) == (old self).weight(other)
   }
 
-  tested claim identical(self, Sampler { ..old self, store: @store })
-    and @rate() == (old self).rate()
-  tested claim if (old self).weight(ticket) is not none { @has_ended(ticket) }
-  tested claim every other: Ticket {
+  claim identical(self, Sampler { ..old self, store: @store }) and @rate() == (old self).rate()
+  claim if (old self).weight(ticket) is not none { @has_ended(ticket) }
+  claim every other: Ticket {
     if (old self).has_ended(other) { @has_ended(other) }
   }
 
@@ -198,7 +197,7 @@ spec fn issued(before: Sampler, after: Sampler, size: Size, ticket: Ticket) -> B
 
 // The label's total gains the event's weight, if it has one, and the other totals stay as they are.
 spec fn added_to_total(before: Sampler, after: Sampler, label: Str, ticket: Ticket) -> Bool {
-  own_row = after.totals.row_for(label)
+  own_row = before.totals.row_for(label)
   gain = after.weight(ticket) else 0
   own_row < before.totals.rows.size <= after.totals.rows.size
     and every row, tally in before.totals.rows {

@@ -18,6 +18,7 @@ const slots_per_label = 4
 // A label is in one of the two slots that its hash picks, or if both were taken, in `others`. So
 // labels that were made to collide are found about as fast as a Map finds them.
 pub type Labels { pub readonly names: Names, slots: List<u32>, others: Map<Text, Size> }
+  claim every _, row in @others { row < @names.count() }
 
 pub fn Labels.new() -> Labels {
   Labels { names: Names { text: "", bounds: [0] }, slots: List.filled(8, vacant), others: Map() }
@@ -26,6 +27,8 @@ pub fn Labels.new() -> Labels {
 inline fn Labels.first_slot(self, label: Str) -> Int { Int(hash(label).mul_high(u64(@slots.size))) }
 
 pub inline fn Labels.find(self, label: Str) -> Size? {
+  claim if result is some(row) { row < @names.count() }
+
   slot = @first_slot(label)
   row = @slots[slot]
   if row == vacant { return none }
@@ -47,12 +50,14 @@ pub fn Labels.add(edit self, label: Str) {
     for row in 0..@names.count() { @place(Text(@names.at(row)), row) }
   }
 
-  @place(label, @names.count())
   @names.text.add(label)
   @names.bounds.push(@names.text.size)
+  @place(label, @names.count() - 1)
 }
 
 fn Labels.place(edit self, label: Str, row: Size) {
+  require row < @names.count()
+
   first = @first_slot(label)
   slot = if @slots[first] == vacant { first } else { first ^ 1 }
   if @slots[slot] == vacant and row < vacant {

@@ -5,6 +5,8 @@
 // to a Map, so that the queue can move on, and so do any whose numbers are too large for its lines.
 import ./events { Luck, Sample }
 
+pub type Serial = Int where it >= 0
+
 pub data Entry { sample: Sample, rank: Size }
 
 // A line whose size is 0 is vacant.
@@ -13,6 +15,8 @@ data Line { size: u32, weight: u32, row: u32, rank: u32 }
 const vacant = Line { size: 0, weight: 0, row: 0, rank: 0 }
 
 inline fn Line.of(entry: Entry) -> Line? {
+  claim if result is some(line) { line.size != 0 and line.entry() == entry }
+
   Line {
     size: try u32.of(entry.sample.size),
     weight: try u32.of(entry.sample.weight),
@@ -28,7 +32,7 @@ inline fn Line.entry(self) -> Entry {
 const page_size = 256
 
 pub type Ledger {
-  first_queued: Int,  // The serial number of the first line.
+  first_queued: Serial,  // The serial number of the first line.
   queued: Size,
 
   // The queue starts at `head`, and wraps around. A Deque would be larger, and slower to index.
@@ -41,8 +45,21 @@ pub type Ledger {
 
   others: Map<Int, (Entry, Luck)>,
 }
+  claim @queued <= @ring.size and @head < max(@ring.size, 1)
+  claim @ring.size % page_size == 0 and @head % page_size == 0
+  // No sample is both in the queue and in the Map.
+  claim every serial, _ in @others {
+    nth = serial - @first_queued
+    nth < 0 or (nth < @queued and @ring[wrapped(@head + nth, @ring.size)].size == 0)
+  }
 
-pub fn Ledger.new(first_serial: Int) -> Ledger {
+inline fn wrapped(at: Int, size: Size) -> Int {
+  if at < size { at } else { at - size }
+}
+
+pub fn Ledger.new(first_serial: Serial) -> Ledger {
+  claim result.next_serial() == first_serial and every serial: Int { result.get(serial) is none }
+
   Ledger {
     first_queued: first_serial,
     queued: 0,
@@ -57,10 +74,7 @@ pub fn Ledger.new(first_serial: Int) -> Ledger {
 pub inline fn Ledger.next_serial(self) -> Int { @first_queued + @queued }
 
 // Returns where in the ring the queue's nth line is.
-inline fn Ledger.slot(self, nth: Int) -> Int {
-  at = @head + nth
-  if at < @ring.size { at } else { at - @ring.size }
-}
+inline fn Ledger.slot(self, nth: Int) -> Int { wrapped(@head + nth, @ring.size) }
 
 // Returns where in the ring a sample is, or none if it isn't there.
 inline fn Ledger.slot_of(self, serial: Int) -> Int? {
@@ -73,6 +87,16 @@ pub inline fn Ledger.get(self, serial: Int) -> Entry? {
   if @slot_of(serial) is some(slot) { @ring[slot].entry() } else { @others.get(serial)?.0 }
 }
 
+// Whether a ledger differs from an earlier one in nothing but this serial number's entry.
+pub spec fn Ledger.only_changed(self, before: Ledger, serial: Int) -> Bool {
+  every other: Int { other == serial or @get(other) == before.get(other) }
+}
+
+spec fn Ledger.has_same_entries(self, before: Ledger) -> Bool {
+  @next_serial() == before.next_serial()
+    and every serial: Int { @get(serial) == before.get(serial) }
+}
+
 // Returns the luck of a sample that's here.
 pub fn Ledger.luck(self, serial: Int) -> Luck {
   if @slot_of(serial) is none { return @others[serial].1 }
@@ -82,11 +106,16 @@ pub fn Ledger.luck(self, serial: Int) -> Luck {
 
 // Gives a sample the next serial number. Its rank is also the number of samples that are here.
 pub inline fn Ledger.add(edit self, entry: Entry, luck: Luck) {
+  spec serial = (old self).next_serial()
+
+  claim @next_serial() == serial + 1 and @get(serial) == entry and @only_changed(old self, serial)
+
   if @queued % page_size == 0 { @turn_page(entry.rank) }
   if Line.of(entry) is some(line) {
     @ring[@slot(@queued)] = line
   } else {
-    @others[@next_serial()] = (entry, luck)
+    @ring[@slot(@queued)] = vacant
+    @others[@first_queued + @queued] = (entry, luck)
   }
 
   @last_page.push(luck)
@@ -95,21 +124,24 @@ pub inline fn Ledger.add(edit self, entry: Entry, luck: Luck) {
 
 // Makes room for a page of lines. The oldest pages go while they're vacant, or the queue mostly is.
 fn Ledger.turn_page(edit self, sample_count: Size) {
+  require @queued % page_size == 0
+
+  claim @has_same_entries(old self) and @queued < @ring.size
+
   if not @last_page.is_empty() {
     @full_pages.push_back(Frozen.of(@last_page.take()))
     @last_page.reserve_exact(page_size)
   }
 
   while @queued > 0 {
-    if @ring[@head..@head + page_size].any(line => line.size != 0) {
+    invariant @has_same_entries(old self) and @queued % page_size == 0
+
+    if not @starts_vacant() {
       if @queued - page_size <= 2 * (sample_count - @others.size) { break }
       @move_first_page()
     }
 
-    @full_pages.pop_front()
-    @head = @slot(page_size)
-    @first_queued += page_size
-    @queued -= page_size
+    @drop_first_page()
   }
 
   // Each snapshot copies the ring, so it's kept close to the size of the queue.
@@ -119,14 +151,48 @@ fn Ledger.turn_page(edit self, sample_count: Size) {
   }
 }
 
+inline fn Ledger.starts_vacant(self) -> Bool {
+  @ring[@head..@head + page_size].all(line => line.size == 0)
+}
+
 fn Ledger.move_first_page(edit self) {
-  for at, luck in @full_pages[0].value {
+  require @queued >= page_size
+
+  claim @has_same_entries(old self) and @queued == old @queued
+  claim every slot in @head..@head + page_size { @ring[slot].size == 0 }
+
+  for at in 0..page_size {
+    invariant @has_same_entries(old self) and @queued == old @queued
+    invariant every slot in @head..@head + at { @ring[slot].size == 0 }
+
+    luck = @full_pages[0][at]
     line = replace(edit @ring[@head + at], vacant)
     if line.size != 0 { @others[@first_queued + at] = (line.entry(), luck) }
   }
 }
 
+fn Ledger.drop_first_page(edit self) {
+  proved require @queued >= page_size
+  proved require every slot in @head..@head + page_size { @ring[slot].size == 0 }
+
+  claim @has_same_entries(old self) and @queued == old @queued - page_size
+
+  prove every serial: Int {
+    if @first_queued <= serial < @first_queued + page_size { @slot_of(serial) is none }
+  }
+
+  @full_pages.pop_front()
+  @head = @slot(page_size)
+  @first_queued += page_size
+  @queued -= page_size
+  prove every serial: Int { @slot_of(serial) == (old self).slot_of(serial) }
+}
+
 fn Ledger.resize(edit self, size: Size) {
+  require size >= @queued and size % page_size == 0
+
+  claim @has_same_entries(old self) and @queued == old @queued and @ring.size == size
+
   var ring = List.filled(size, vacant)
   for nth in 0..@queued { ring[nth] = @ring[@slot(nth)] }
   @ring = ring
@@ -135,6 +201,9 @@ fn Ledger.resize(edit self, size: Size) {
 
 // Changes a sample that's here.
 pub fn Ledger.set(edit self, serial: Int, entry: Entry) {
+  claim @get(serial) == entry and @only_changed(old self, serial)
+  claim @next_serial() == (old self).next_serial()
+
   slot = @slot_of(serial) else {
     @others[serial].0 = entry
     return
@@ -146,6 +215,9 @@ pub fn Ledger.set(edit self, serial: Int, entry: Entry) {
 }
 
 pub inline fn Ledger.lower_rank(edit self, serial: Int, rank: Size) {
+  claim (old self).get(serial) is some(before) and @get(serial) == Entry { ..before, rank }
+  claim @only_changed(old self, serial) and @next_serial() == (old self).next_serial()
+
   if @slot_of(serial) is some(slot) {
     @ring[slot].rank = u32(rank)
   } else {
@@ -154,6 +226,10 @@ pub inline fn Ledger.lower_rank(edit self, serial: Int, rank: Size) {
 }
 
 pub inline fn Ledger.remove(edit self, serial: Int) -> ignorable Entry? {
+  claim result == (old self).get(serial) and @get(serial) is none
+  claim @only_changed(old self, serial) and @next_serial() == (old self).next_serial()
+  claim if result is none { identical(self, old self) }
+
   slot = @slot_of(serial) else return @others.swap_remove(serial)?.0
   entry = @ring[slot].entry()
   @ring[slot].size = 0

@@ -1,7 +1,7 @@
 // Stores the chosen events that are still live, and thins them to stay within a cap.
 import ./estimates { Tally }
 import ./events { Luck, Sample }
-import ./ledger { Entry, Ledger }
+import ./ledger { Entry, Ledger, Serial }
 import ./odds { ChosenSize, Odds, Rate, Volume }
 import ./sums { Sums }
 
@@ -26,10 +26,12 @@ pub type Store { pub readonly cap: Cap, pub readonly samples: Samples, order: Li
   claim @samples.live == @order.sum(serial => @samples.weight(serial) else 0)
   claim every rank, serial in @order { @samples.ledger.get(serial)?.rank == rank }
   claim every serial: Int {
-    if @samples.ledger.get(serial) is some(entry) { @order.get(entry.rank) == serial }
+    if @samples.ledger.get(serial) is some(entry) {
+      @order.get(entry.rank) == serial and entry.sample.weight >= entry.sample.size
+    }
   }
 
-pub fn Store.new(cap: Cap, rate: Rate, first_serial: Int) -> Store {
+pub fn Store.new(cap: Cap, rate: Rate, first_serial: Serial) -> Store {
   odds = Odds(rate)
   eras: List<Era> = [Era { first_serial, odds }]
   samples = Samples { odds, ledger: Ledger(first_serial), live: 0, sums: Sums(), eras }
@@ -54,8 +56,8 @@ fn Samples.thinned(self, serial: Int, sample: Sample, odds: Odds) -> Sample? {
 pub inline fn Store.offer(edit self, size: ChosenSize, row: Size, luck: Luck) -> (Int, Sample)? {
   spec before = old @samples
 
-  tested claim @cap == old @cap and @samples.odds.rate >= before.odds.rate
-  tested claim if result is some((serial, sample)) {
+  claim @cap == old @cap and @samples.odds.rate >= before.odds.rate
+  claim if result is some((serial, sample)) {
     serial == before.ledger.next_serial()
       and @samples.ledger.next_serial() == serial + 1
       and sample.size == size
@@ -65,11 +67,14 @@ pub inline fn Store.offer(edit self, size: ChosenSize, row: Size, luck: Luck) ->
     @samples.ledger.next_serial() == before.ledger.next_serial()
   }
 
-  tested claim every serial in @order { result?.0 == serial or before.weight(serial) is not none }
-  tested claim if old @order.size < @cap {
-    result is not none
-      and identical(@samples.odds, before.odds)
-      and every serial in old @order { @samples.weight(serial) == before.weight(serial) }
+  claim every serial: Int {
+    result?.0 == serial or @samples.weight(serial) is none or before.weight(serial) is not none
+  }
+
+  claim if old @order.size < @cap {
+    result is not none and identical(@samples.odds, before.odds) and every serial: Int {
+      result?.0 == serial or @samples.weight(serial) == before.weight(serial)
+    }
   }
 
   if @order.size == @cap and not @make_room(size, luck) { return none }
@@ -85,6 +90,16 @@ pub inline fn Store.offer(edit self, size: ChosenSize, row: Size, luck: Luck) ->
 
 // Thins until there's room for a newcomer, or it's dropped itself. Returns whether it survived.
 fn Store.make_room(edit self, size: ChosenSize, luck: Luck) -> Bool {
+  spec before = old @samples
+
+  claim @samples.odds.rate >= before.odds.rate and @cap == old @cap
+  claim @samples.ledger.next_serial() == before.ledger.next_serial()
+  claim every serial: Int {
+    @samples.weight(serial) is none or before.weight(serial) is not none
+  }
+
+  claim if result { @order.size < @cap }
+
   chosen_at = @samples.odds
   var survives = true
   while survives and @order.size == @cap {
@@ -100,12 +115,37 @@ fn Store.make_room(edit self, size: ChosenSize, luck: Luck) -> Bool {
 
 // Doubles the rate, and leaves the samples that there would be if it had always been so.
 fn Store.thin(edit self) {
+  spec before = old @samples
+
+  claim @samples.odds.rate == 2 * before.odds.rate and @cap == old @cap
+  claim @samples.ledger.next_serial() == before.ledger.next_serial()
+  claim every serial: Int {
+    @samples.weight(serial) is none or before.weight(serial) is not none
+  }
+
   @samples.odds = Odds(@samples.odds.rate * 2)
   @samples.live = 0
   @samples.sums = Sums()
 
   var kept = 0
   for rank in 0..@order.size {
+    invariant 0 <= kept <= rank and @order.size == old @order.size and @cap == old @cap
+    invariant @samples.odds.rate == 2 * before.odds.rate
+    invariant @samples.ledger.next_serial() == before.ledger.next_serial()
+    invariant @samples.live == @order[..kept].sum(serial => @samples.weight(serial) else 0)
+    invariant every at in 0..@order.size {
+      if at < kept or at >= rank { @samples.ledger.get(@order[at])?.rank == at }
+    }
+
+    invariant every serial: Int {
+      if @samples.ledger.get(serial) is some(entry) {
+        (entry.rank < kept or entry.rank >= rank)
+          and @order.get(entry.rank) == serial
+          and entry.sample.weight >= entry.sample.size
+          and before.weight(serial) is not none
+      }
+    }
+
     serial = @order[rank]
     entry = @samples.ledger.get(serial) else panic("a ranked event is in the ledger")
     sample = @samples.thinned(serial, entry.sample, @samples.odds) else {
@@ -127,10 +167,10 @@ fn Store.thin(edit self) {
 pub simd fn Store.remove(edit self, serial: Int) -> Volume? {
   spec before = old @samples
 
-  tested claim result == before.weight(serial)
-  tested claim @samples.weight(serial) is none and @samples.live == before.live - (result else 0)
-  tested claim if result is none { identical(self, old self) }
-  tested claim every other: Int {
+  claim result == before.weight(serial)
+  claim @samples.weight(serial) is none and @samples.live == before.live - (result else 0)
+  claim if result is none { identical(self, old self) }
+  claim every other: Int {
     other == serial or @samples.weight(other) == before.weight(other)
   }
 
