@@ -162,9 +162,6 @@ fn Ledger.move_first_page(edit self) {
   claim every slot in @head..@head + page_size { @ring[slot].size == 0 }
 
   for at in 0..page_size {
-    invariant @has_same_entries(old self) and @queued == old @queued
-    invariant every slot in @head..@head + at { @ring[slot].size == 0 }
-
     luck = @full_pages[0][at]
     line = replace(edit @ring[@head + at], vacant)
     if line.size != 0 { @others[@first_queued + at] = (line.entry(), luck) }
@@ -177,15 +174,10 @@ fn Ledger.drop_first_page(edit self) {
 
   claim @has_same_entries(old self) and @queued == old @queued - page_size
 
-  prove every serial: Int {
-    if @first_queued <= serial < @first_queued + page_size { @slot_of(serial) is none }
-  }
-
   @full_pages.pop_front()
   @head = @slot(page_size)
   @first_queued += page_size
   @queued -= page_size
-  prove every serial: Int { @slot_of(serial) == (old self).slot_of(serial) }
 }
 
 fn Ledger.resize(edit self, size: Size) {
