@@ -24,7 +24,6 @@ pub inline fn Totals.row_for(self, label: Str) -> Size {
 // `row` is what `row_for` gives for the label.
 pub inline fn Totals.add(edit self, label: Str, row: Size, tally: Tally) {
   claim @max_labels == old @max_labels and @rows.size >= old @rows.size
-  tested claim if row == (old self).row_for(label) { @row_for(label) == row }
   claim every at, before in old @rows {
     @rows[at].weight == before.weight + if at == row { tally.weight } else { 0 }
   }

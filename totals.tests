@@ -16,3 +16,14 @@ test "labels past the cap are pooled, and the earlier ones keep counting" {
 test "with a cap of 0, everything is pooled" {
   expect add_up(0, [("a", 1), ("b", 10)]) == ([], [11])
 }
+
+test "a label keeps the row that it was first counted in" (max_labels: u8, labels: List<u8>) {
+  var totals = Totals.new(max_labels % 20), first_rows = Map<Text, Size>()
+  for n in labels {
+    label = "site {n % 30}"
+    row = totals.row_for(label)
+    totals.add(label, row, Tally { weight: 1 })
+    expect first_rows.get_or_insert(label, row) == row
+    expect first_rows.all((earlier, first_row) => totals.row_for(earlier) == first_row)
+  }
+}
