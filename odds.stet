@@ -1,6 +1,5 @@
 // The odds of sampling. At a rate of R, each byte is marked with a chance of 1 in R, independently
 // of every other byte, and an event is chosen if any of its bytes is marked.
-import arrays
 import random { Rng }
 
 // A number of bytes. It's wider than an Int so that no run is long enough to overflow a total.
@@ -78,17 +77,19 @@ inline fn curve(x: F64) -> F64 {
 
 // Returns the coefficients of the cubic that meets the curve at a piece's ends and thirds.
 fn fit_piece(piece: Int) -> [F64; 4] {
-  [p, q, r, s] = arrays.map([0.0, 1.0, 2.0, 3.0], third => {
-    x = (F64(piece) + third / 3.0) / pieces_per_unit
-    if x == 0.0 { 1.0 } else { x / x.expm1() }
-  })
-
+  at = F64(piece)
+  (p, q, r, s) = (height(at), height(at + 1.0 / 3.0), height(at + 2.0 / 3.0), height(at + 1.0))
   [
     p,
     -5.5 * p + 9.0 * q - 4.5 * r + s,
     9.0 * p - 22.5 * q + 18.0 * r - 4.5 * s,
     -4.5 * p + 13.5 * q - 13.5 * r + 4.5 * s,
   ]
+}
+
+fn height(position: F64) -> F64 {
+  x = position / pieces_per_unit
+  if x == 0.0 { 1.0 } else { x / x.expm1() }
 }
 
 // Draws a number from above 0 up to 1.
