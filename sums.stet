@@ -23,6 +23,8 @@ pub inline fn Sums.add(edit self, sample: Sample) {
     sums.weight += weight
     sums.seen += sample.size
     sums.variance += variance
+
+    // Past this, a later sample could overflow the sum.
     if sums.weight > 1 << 62 { @is_exact = false }
   } else {
     @is_exact = false
