@@ -50,7 +50,7 @@ session grew by 9679350 (8897398 to 10491287)
 | `release(ticket)` | Reports that the event is no longer live, and returns the weight that was removed, or 0. |
 | `weight(ticket)` | The volume that the event stands for now, or none if it isn't stored. |
 | `live()`, `rate()`, `stored()`, `max_events()` | The live total, the current rate, the number of stored events, and their cap. |
-| `snapshot()` | Copies the stored events and the totals. |
+| `snapshot()` | Keeps the stored events and the totals as they are now. |
 | `snapshot.report()` | Returns a `Report` of that moment. |
 | `snapshot.growth_since(earlier)` | Returns a `Report` of the change. It fails with `NotEarlier` if they're out of order or from different samplers. |
 
@@ -73,8 +73,16 @@ and a `live` estimate, each with a `value` and a 95% range from `low` to `high`,
   volume than total volume, by sampling error.
 - Growth weighs both snapshots at the later rate, so that thinning doesn't look like growth. After a
   thinning, it therefore isn't exactly the difference of the two reports.
+
+## Speed
 - In bench/main.stet, with the defaults and events of up to 256 bytes, an event took 0.5 ns on
-  average, and a chosen one about 110 ns. A program that filled both default caps used 6 MB.
+  average, and a chosen one about 35 ns. A program that filled both default caps used 5 MB.
+- bench/heap.stet records and releases 500 million allocations under 2,000 labels, with a snapshot,
+  a report and growth after every million. That took about 0.7 s with the defaults. With a rate of
+  4,096 and a cap of 100,000 it took about 3 s, and the sampler and its two snapshots used 9 MB.
+- A report takes time for each label, and growth also for each event that's in both snapshots. They
+  visit every stored event if a label's live variance has reached 2^53, as with 8,000 small events
+  at a rate of 1 MiB, and so does growth across a thinning. bench/unusual.stet times such cases.
 
 ## What's proved
 These hold for every call that returns.
@@ -94,6 +102,8 @@ These hold for every call that returns.
   least about 95% of the time. The ranges are approximate, and are cautious when samples are few.
 - The figures in reports and in growth, against a plain list of every event, and that thinning isn't
   taken for growth.
+- That the shortcuts for speed change no answer. Every weight, gap, range and order is compared with
+  those of a plain sampler, which is in tests/plain.tests.
 - That another sampler's tickets and snapshots are told apart. That rests on a random 62-bit number
   from the seed, so it doesn't work for a copy of a sampler, or one with the same seed.
 
