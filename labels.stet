@@ -72,19 +72,39 @@ fn Labels.place(edit self, label: Str, row: Size) {
 const block = 32
 
 inline fn is_same(ours: [u8], theirs: [u8]) -> Bool {
-  tested claim result == (ours == theirs)
+  claim result == (ours == theirs)
 
   if ours.size != theirs.size or not block <= ours.size <= 3 * block { return ours == theirs }
 
   last = ours.size - block
   var differing: u64 = 0
   for word in 0..block / 8 {
-    for at in [8 * word, last / 2 + 8 * word, last + 8 * word] {
-      differing |= ours.load_le64(at) ^ theirs.load_le64(at)
+    invariant if ours == theirs { differing == 0 }
+    invariant if differing == 0 {
+      agree(ours, theirs, 0, 8 * word)
+        and agree(ours, theirs, last / 2, last / 2 + 8 * word)
+        and agree(ours, theirs, last, last + 8 * word)
     }
+
+    differing |= word_difference(ours, theirs, 8 * word)
+      | word_difference(ours, theirs, last / 2 + 8 * word)
+      | word_difference(ours, theirs, last + 8 * word)
   }
 
   differing == 0
+}
+
+inline fn word_difference(ours: [u8], theirs: [u8], at: Size) -> u64 {
+  proved require at + 8 <= ours.size == theirs.size
+
+  claim (result == 0) == agree(ours, theirs, at, at + 8)
+
+  proof loads_same(ours, at, theirs, at)
+  ours.load_le64(at) ^ theirs.load_le64(at)
+}
+
+spec fn agree(ours: [u8], theirs: [u8], start: Int, end: Int) -> Bool {
+  every at in start..end { ours.get(at) == theirs.get(at) }
 }
 
 const keys: [u64; 4] = [
