@@ -195,14 +195,21 @@ spec fn issued(before: Sampler, after: Sampler, size: Size, ticket: Ticket) -> B
     }
 }
 
-// The label's total gains the event's weight, if it has one, and the other totals stay as they are.
-spec fn added_to_total(before: Sampler, after: Sampler, label: Str, ticket: Ticket) -> Bool {
-  own_row = before.totals.row_for(label)
-  gain = after.weight(ticket) else 0
-  own_row < before.totals.rows.size <= after.totals.rows.size
-    and every row, tally in before.totals.rows {
-      after.totals.rows[row].weight == tally.weight + if row == own_row { gain } else { 0 }
-    }
+// The event's weight, if it has one, goes to the row that its label has afterward.
+spec fn added_to_total(before: Sampler, after: Sampler, label: [u8], ticket: Ticket) -> Bool {
+  added_to_row(before, after, after.row_of(label), ticket)
+}
+
+spec fn added_to_row(before: Sampler, after: Sampler, row: Int, ticket: Ticket) -> Bool {
+  after.totals.has_gained(before.totals, row, after.weight(ticket) else 0)
+}
+
+// Where a label is counted. The labels that have no row of their own share the last one.
+pub spec fn Sampler.row_of(self, label: [u8]) -> Int { @totals.labels.names.row_of(label) }
+
+// Whether a label is told apart from the others.
+pub spec fn Sampler.has_own_row(self, label: [u8]) -> Bool {
+  @row_of(label) < @totals.labels.names.count()
 }
 
 // Whether an event isn't stored, and its ticket won't be given out again.

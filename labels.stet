@@ -2,14 +2,66 @@
 
 // The labels are kept end to end, so that copying them all takes two allocations.
 pub type Names { text: Text, bounds: List<Size> }
-  claim @bounds.size >= 1
+  claim @bounds.size >= 1 and @bounds[@bounds.size - 1] == @text.size
+  claim every bound in @bounds { bound <= @text.size }
+  // No label has two rows.
+  claim every row in 0..@bounds.size - 1 {
+    every earlier in 0..row {
+      name_in(@text, @bounds, earlier) != name_in(@text, @bounds, row)
+    }
+  }
+
+spec fn name_in(text: [u8], bounds: [Size], row: Int) -> [u8] {
+  if 0 <= row < bounds.size - 1 and bounds[row] <= bounds[row + 1] <= text.size {
+    text[bounds[row]..bounds[row + 1]]
+  } else {
+    []
+  }
+}
 
 pub fn Names.count(self) -> Size { @bounds.size - 1 }
 
-pub inline fn Names.at(self, row: Size) -> Str { @text[@bounds[row]..@bounds[row + 1]] }
+pub inline fn Names.at(self, row: Size) -> Str {
+  claim @has_at(row, result)
+
+  @text[@bounds[row]..@bounds[row + 1]]
+}
+
+pub spec fn Names.name(self, row: Int) -> [u8] { name_in(@text, @bounds, row) }
+
+pub spec fn Names.has_at(self, row: Int, label: [u8]) -> Bool {
+  0 <= row < @count() and @name(row) == label
+}
+
+// A label's row, or the next free one if it has none.
+pub spec fn Names.row_of(self, label: [u8]) -> Int {
+  opaque
+
+  claim @has_at(result, label) or result == @count()
+  claim every row in 0..@count() { (@name(row) == label) == (row == result) }
+
+  range_list(0, @count()).find_where(row => @name(row) == label) else @count()
+}
+
+// Whether each of the earlier labels still has its row.
+pub spec fn Names.extends(self, earlier: Names) -> Bool {
+  @count() >= earlier.count()
+    and every row in 0..earlier.count() { @name(row) == earlier.name(row) }
+}
 
 pub fn Names.starts_with(self, earlier: Names) -> Bool {
   @bounds.starts_with(earlier.bounds) and @text.starts_with(earlier.text)
+}
+
+fn Names.push(edit self, label: Str) {
+  spec before = old self
+
+  proved require before.row_of(label) == before.count()
+
+  claim @extends(before) and @count() == before.count() + 1 and @has_at(before.count(), label)
+
+  @text.add(label)
+  @bounds.push(@text.size)
 }
 
 const vacant = u32.max_value()
@@ -17,54 +69,88 @@ const slots_per_label = 4
 
 // A label is in one of the two slots that its hash picks, or if both were taken, in `others`. So
 // labels that were made to collide are found about as fast as a Map finds them.
-pub type Labels { pub readonly names: Names, slots: List<u32>, others: Map<Text, Size> }
-  claim every _, row in @others { row < @names.count() }
+type Index { slots: List<u32>, others: Map<Text, Size> }
+
+pub type Labels { pub readonly names: Names, index: Index }
+  claim @index.covers(@names, @names.count())
 
 pub fn Labels.new() -> Labels {
-  Labels { names: Names { text: "", bounds: [0] }, slots: List.filled(8, vacant), others: Map() }
+  claim result.names.count() == 0
+
+  Labels { names: Names { text: "", bounds: [0] }, index: Index(8) }
 }
 
-inline fn Labels.first_slot(self, label: Str) -> Int { Int(hash(label).mul_high(u64(@slots.size))) }
-
 pub inline fn Labels.find(self, label: Str) -> Size? {
-  claim if result is some(row) { row < @names.count() }
+  claim if result is some(row) { @names.has_at(row, label) }
+  claim (result else @names.count()) == @names.row_of(label)
 
-  slot = @first_slot(label)
-  row = @slots[slot]
+  slot = first_slot(label, @index.slots.size)
+  row = @index.slots[slot]
   if row == vacant { return none }
   if is_same(@names.text.bytes[@names.bounds[row]..@names.bounds[row + 1]], label) { return row }
   @find_further(label, slot ^ 1)
 }
 
 fn Labels.find_further(self, label: Str, slot: Int) -> Size? {
-  row = @slots[slot]
+  row = @index.slots[slot]
   if row == vacant { return none }
-  if @names.at(row) == label { row } else { @others.get(label) }
+  if @names.at(row) == label { row } else { @index.others.get(label) }
 }
 
 // Adds a label that isn't here yet.
 pub fn Labels.add(edit self, label: Str) {
-  if @slots.size <= @names.count() * slots_per_label {
-    @slots = List.filled(2 * @slots.size, vacant)
-    @others.clear()
-    for row in 0..@names.count() { @place(Text(@names.at(row)), row) }
+  spec before = old @names
+
+  proved require before.row_of(label) == before.count()
+
+  claim @names.extends(before) and @names.count() == before.count() + 1
+  claim @names.has_at(before.count(), label)
+
+  count = @names.count()
+  @names.push(label)
+  if @index.slots.size <= count * slots_per_label {
+    @index = Index(2 * @index.slots.size)
+    for row in 0..count {
+      invariant @index.covers(@names, row)
+
+      @index.place(@names, row)
+    }
   }
 
-  @names.text.add(label)
-  @names.bounds.push(@names.text.size)
-  @place(label, @names.count() - 1)
+  @index.place(@names, count)
 }
 
-fn Labels.place(edit self, label: Str, row: Size) {
-  require row < @names.count()
+fn Index.new(size: Size) -> Index { Index { slots: List.filled(size, vacant), others: Map() } }
 
-  first = @first_slot(label)
+// Adds the next row to the index.
+fn Index.place(edit self, names: Names, row: Size) {
+  // A slot can't hold a larger row, and `find` doesn't look past a vacant one.
+  require row < vacant
+  proved require row < names.count() and @covers(names, row)
+
+  claim @covers(names, row + 1)
+
+  label = names.at(row)
+  first = first_slot(label, @slots.size)
   slot = if @slots[first] == vacant { first } else { first ^ 1 }
-  if @slots[slot] == vacant and row < vacant {
-    @slots[slot] = u32(row)
-  } else {
-    @others[label] = row
-  }
+  if @slots[slot] == vacant { @slots[slot] = u32(row) } else { @others[label] = row }
+}
+
+// Whether the index has the first `count` rows, each where `find` looks for it, and no others.
+spec fn Index.covers(self, names: Names, count: Int) -> Bool {
+  (every row in 0..count { @leads_to(names.name(row), row) })
+    and every label, row in @others { row < count and names.name(row) == label }
+}
+
+spec fn Index.leads_to(self, label: [u8], row: Int) -> Bool {
+  slot = first_slot(label, @slots.size)
+  (first, second) = (@slots.get(slot) else vacant, @slots.get(slot ^ 1) else vacant)
+  is_further = second != vacant and (second == row or any _, other in @others { other == row })
+  first != vacant and (first == row or is_further)
+}
+
+inline fn first_slot(label: [u8], slot_count: Size) -> Int {
+  Int(hash(label).mul_high(u64(slot_count)))
 }
 
 // A label of one to three blocks is read as its first, middle and last ones, which may overlap. So

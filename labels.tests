@@ -38,7 +38,7 @@ test "few labels of a usual kind miss both of their slots" {
   var labels = Labels()
   prefix = each("", "site ", "main;server::run;dispatch;handler_")
   for n in 0..2000 { labels.add("{prefix}{n}") }
-  expect labels.others.size < 100
+  expect labels.index.others.size < 100
 }
 
 test "names only start with others if each label is the same" {

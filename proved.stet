@@ -29,6 +29,21 @@ pub fn release_again_later(edit sampler: Sampler, ticket: Ticket, steps: [Step])
   sampler.release(ticket) == 0 and sampler.live() == live
 }
 
+// Once a label has a row of its own, it keeps it for good, and no other label is counted there.
+pub fn keep_row(edit sampler: Sampler, label: Str, other: Str, steps: [Step]) {
+  spec row = (old sampler).row_of(label)
+
+  proved require sampler.has_own_row(label) and other != label
+
+  claim sampler.row_of(label) == row and sampler.row_of(other) != row
+
+  for step in steps {
+    invariant sampler.has_own_row(label) and sampler.row_of(label) == row
+
+    take_step(edit sampler, step)
+  }
+}
+
 fn take_step(edit sampler: Sampler, step: Step) {
   match step {
     :record(size, label) => _ = sampler.record(size, label)

@@ -18,15 +18,28 @@ pub fn Totals.new(max_labels: Size) -> Totals {
 
 // Returns the row that a label is to be counted in.
 pub inline fn Totals.row_for(self, label: Str) -> Size {
+  claim result == @labels.names.row_of(label)
+
   @labels.find(label) else @labels.names.count()
 }
 
-// `row` is what `row_for` gives for the label.
+// Whether a row's total is `gain` more than it was, and the others are the same. No label has
+// moved to another row, and the only row that can have gained a label is that one.
+pub spec fn Totals.has_gained(self, before: Totals, row: Int, gain: Int) -> Bool {
+  (names, earlier) = (@labels.names, before.labels.names)
+  names.extends(earlier)
+    and 0 <= row <= earlier.count()
+    and names.count() == max(earlier.count(), if gain == 0 { 0 } else { min(row + 1, @max_labels) })
+    and every at, tally in @rows {
+      tally.weight == (before.rows.get(at)?.weight else 0) + if at == row { gain } else { 0 }
+    }
+}
+
 pub inline fn Totals.add(edit self, label: Str, row: Size, tally: Tally) {
-  claim @max_labels == old @max_labels and @rows.size >= old @rows.size
-  claim every at, before in old @rows {
-    @rows[at].weight == before.weight + if at == row { tally.weight } else { 0 }
-  }
+  proved require row == @labels.names.row_of(label) and tally.weight > 0
+
+  claim @max_labels == old @max_labels and @labels.names.row_of(label) == row
+  claim @has_gained(old self, row, tally.weight)
 
   @rows[row].add(tally)
   if row == @rows.size - 1 and row < @max_labels {
