@@ -100,6 +100,10 @@ pub inline fn Sampler.record_by(edit self, size: Size, make_label: fn() -> Text)
   claim counted_down(old self, self, size, result)
   claim thinned_only_if_full(old self, self, result)
   claim issued(old self, self, size, result)
+  claim if make_label() returns label { added_to_total(old self, self, label, result) }
+
+  // That says nothing if `make_label` has effects, but this does.
+  claim any row in 0..(old self).totals.rows.size { added_to_row(old self, self, row, result) }
 
   if @countdown.skip(size) { return Ticket { serial: not_chosen } }
   @choose(size, make_label())
@@ -107,6 +111,8 @@ pub inline fn Sampler.record_by(edit self, size: Size, make_label: fn() -> Text)
 
 // Being `simd` also keeps this out of the caller's loop, which it would crowd.
 simd fn Sampler.choose(edit self, size: odds.ChosenSize, label: Str) -> Ticket {
+  claim added_to_total(old self, self, label, result)
+
   // These two are started first, since they take the longest to finish.
   row = @totals.row_for(label)
   (luck, wait) = @dice.roll()

@@ -1,7 +1,7 @@
 // Rules about several calls. This file is only here for its proofs, and users can't import it.
 import ./bytesample { Options, Sampler, Ticket }
 
-pub type Step = record(Size, Text) | release(Ticket)
+pub type Step = record(Size, Text) | record_by(Size, Text) | release(Ticket)
 
 // Whatever happens to a sampler, it stores no more than the cap that it was made with.
 pub fn stored_after(seed: Int, options: Options, steps: [Step]) -> Size {
@@ -47,6 +47,7 @@ pub fn keep_row(edit sampler: Sampler, label: Str, other: Str, steps: [Step]) {
 fn take_step(edit sampler: Sampler, step: Step) {
   match step {
     :record(size, label) => _ = sampler.record(size, label)
+    :record_by(size, label) => _ = sampler.record_by(size, () => label)
     :release(ticket) => sampler.release(ticket)
   }
 }
