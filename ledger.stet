@@ -44,7 +44,11 @@ pub type Ledger {
   last_page: List<Luck>,
 
   others: Map<Int, (Entry, Luck)>,
+
+  // The luck that each sample was added with. Only `add` writes to this.
+  pub readonly lucks: ProofOnly<SpecMap<Int, Luck>>,
 }
+  claim @first_queued + @queued <= Int.max_value()
   claim @queued <= @ring.size and @head < max(@ring.size, 1)
   claim @ring.size % page_size == 0 and @head % page_size == 0
   // No sample is both in the queue and in the Map.
@@ -52,6 +56,21 @@ pub type Ledger {
     nth = serial - @first_queued
     nth < 0 or (nth < @queued and @ring[wrapped(@head + nth, @ring.size)].size == 0)
   }
+
+  // The pages have one item for each line of the queue.
+  claim @full_pages.size * page_size + @last_page.size == @queued and @last_page.size <= page_size
+  claim every page in @full_pages { page.size == page_size }
+  // Wherever a sample has moved to, the luck that's kept for it is its own.
+  claim every number, page in @full_pages.items() {
+    is_page_of(@lucks, page, @first_queued + number * page_size)
+  }
+
+  claim is_page_of(@lucks, @last_page, @first_queued + @full_pages.size * page_size)
+  claim every serial, (_, luck) in @others { identical(@lucks.get(serial), some(luck)) }
+
+spec fn is_page_of(lucks: SpecMap<Int, Luck>, page: [Luck], first_serial: Int) -> Bool {
+  every at, luck in page { identical(lucks.get(first_serial + at), some(luck)) }
+}
 
 inline fn wrapped(at: Int, size: Size) -> Int {
   if at < size { at } else { at - size }
@@ -68,6 +87,7 @@ pub fn Ledger.new(first_serial: Serial) -> Ledger {
     full_pages: Deque(),
     last_page: [],
     others: Map(),
+    lucks: proof_only(SpecMap<Int, Luck>()),
   }
 }
 
@@ -99,6 +119,8 @@ spec fn Ledger.has_same_entries(self, before: Ledger) -> Bool {
 
 // Returns the luck of a sample that's here.
 pub fn Ledger.luck(self, serial: Int) -> Luck {
+  claim identical(@lucks.get(serial), some(result))
+
   if @slot_of(serial) is none { return @others[serial].1 }
   (page, at) = ((serial - @first_queued) / page_size, (serial - @first_queued) % page_size)
   if page < @full_pages.size { @full_pages[page][at] } else { @last_page[at] }
@@ -108,7 +130,10 @@ pub fn Ledger.luck(self, serial: Int) -> Luck {
 pub inline fn Ledger.add(edit self, entry: Entry, luck: Luck) {
   spec serial = (old self).next_serial()
 
+  require @next_serial() < Int.max_value()
+
   claim @next_serial() == serial + 1 and @get(serial) == entry and @only_changed(old self, serial)
+  claim identical(@lucks, (old @lucks).with_entry(serial, luck))
 
   if @queued % page_size == 0 { @turn_page(entry.rank) }
   if Line.of(entry) is some(line) {
@@ -119,6 +144,7 @@ pub inline fn Ledger.add(edit self, entry: Entry, luck: Luck) {
   }
 
   @last_page.push(luck)
+  @lucks = proof_only(@lucks.with_entry(serial, luck))
   @queued += 1
 }
 
@@ -126,7 +152,7 @@ pub inline fn Ledger.add(edit self, entry: Entry, luck: Luck) {
 fn Ledger.turn_page(edit self, sample_count: Size) {
   require @queued % page_size == 0
 
-  claim @has_same_entries(old self) and @queued < @ring.size
+  claim @has_same_entries(old self) and @queued < @ring.size and @last_page.is_empty()
 
   if not @last_page.is_empty() {
     @full_pages.push_back(Frozen.of(@last_page.take()))
@@ -135,6 +161,7 @@ fn Ledger.turn_page(edit self, sample_count: Size) {
 
   while @queued > 0 {
     invariant @has_same_entries(old self) and @queued % page_size == 0
+    invariant @last_page.is_empty()
 
     if not @starts_vacant() {
       if @queued - page_size <= 2 * (sample_count - @others.size) { break }
@@ -169,13 +196,13 @@ fn Ledger.move_first_page(edit self) {
 }
 
 fn Ledger.drop_first_page(edit self) {
-  proved require @queued >= page_size
+  proved require @queued >= page_size and @last_page.is_empty()
   proved require every slot in @head..@head + page_size { @ring[slot].size == 0 }
 
   claim @has_same_entries(old self) and @queued == old @queued - page_size
 
-  @full_pages.pop_front()
   @head = @slot(page_size)
+  @full_pages.pop_front()
   @first_queued += page_size
   @queued -= page_size
 }
