@@ -54,7 +54,8 @@ pub type Ledger {
   // No sample is both in the queue and in the Map.
   claim every serial, _ in @others {
     nth = serial - @first_queued
-    nth < 0 or (nth < @queued and @ring[wrapped(@head + nth, @ring.size)].size == 0)
+    (serial >= 0 and nth < 0)
+      or (0 <= nth < @queued and @ring[wrapped(@head + nth, @ring.size)].size == 0)
   }
 
   // The pages have one item for each line of the queue.
@@ -255,23 +256,69 @@ pub inline fn Ledger.remove(edit self, serial: Int) -> ignorable Entry? {
   entry
 }
 
-// Visits each sample whose serial number is below `end`.
-pub inline fn Ledger.each_before(self, end: Int, visit: fn(Int, Entry)) {
-  for serial, (entry, _) in @others {
-    if serial < end { visit(serial, entry) }
+// To visit the samples, count through their places. Those in the Map come first, and then the lines
+// of the queue, some of which are vacant.
+pub spec fn Ledger.place_of(self, serial: Int) -> Int {
+  @others.position(serial) else @others.size + serial - @first_queued
+}
+
+// Returns how many places have to be visited to find the samples whose serials are below `end`.
+pub inline fn Ledger.places_before(self, end: Int) -> Int {
+  claim 0 <= result <= @place_count()
+  claim every serial: Int {
+    if serial < end and @get(serial) is not none { 0 <= @place_of(serial) < result }
   }
 
-  for nth in 0..min(end - @first_queued, @queued) {
-    line = @ring[@slot(nth)]
-    if line.size != 0 { visit(@first_queued + nth, line.entry()) }
+  @others.size + (end - @first_queued).clamp(0, @queued)
+}
+
+pub spec fn Ledger.place_count(self) -> Int { @others.size + @queued }
+
+pub inline fn Ledger.at_place(self, place: Int) -> (Int, Entry)? {
+  proved require 0 <= place < @place_count()
+
+  claim if result is some((serial, entry)) { @get(serial) == entry and @place_of(serial) == place }
+  claim every serial: Int {
+    if @get(serial) is not none and @place_of(serial) == place { result?.0 == serial }
+  }
+
+  if place < @others.size { return (@others.key_at(place), @others.value_at(place).0) }
+  nth = place - @others.size
+  line = @ring[@slot(nth)]
+  if line.size == 0 { none } else { (@first_queued + nth, line.entry()) }
+}
+
+pub spec fn Ledger.has_distinct_ranks(self) -> Bool {
+  every serial: Int {
+    every other: Int {
+      if @get(serial) is some(entry) and @get(other)?.rank == entry.rank { other == serial }
+    }
   }
 }
 
-// Visits the samples in order of rank.
-pub inline fn Ledger.each_by_rank(self, visit: fn(Int, Sample)) {
-  var serials = List.filled(@others.size + @ring.count(line => line.size != 0), 0)
-  @each_before(@next_serial(), (serial, entry) => { serials[entry.rank] = serial })
-  for serial in serials {
-    visit(serial, @get(serial)?.sample else panic("each rank has a sample"))
+const no_serial = -1
+
+// Returns the serial numbers in order of rank.
+pub fn Ledger.by_rank(self) -> List<Int> {
+  proved require @has_distinct_ranks()
+
+  claim every rank, serial in result { @get(serial) is none or @get(serial)?.rank == rank }
+  claim every serial: Int {
+    if @get(serial) is some(entry) { result.get(entry.rank) == serial }
   }
+
+  var serials = List.filled(@others.size + @ring.count(line => line.size != 0), no_serial)
+  for place in 0..@places_before(@next_serial()) {
+    invariant every rank, serial in serials { serial == no_serial or @get(serial)?.rank == rank }
+    invariant every serial: Int {
+      if @get(serial) is some(entry) and @place_of(serial) < place {
+        serials.get(entry.rank) == serial
+      }
+    }
+
+    (serial, entry) = @at_place(place) else continue
+    serials[entry.rank] = serial
+  }
+
+  serials
 }

@@ -40,7 +40,11 @@ test "a ledger agrees with a Map, and so does a copy that was taken on the way" 
   for serial, _ in earlier_model { expect earlier.luck(serial) == luck_of(serial) }
 
   var visited = Map<Int, Entry>()
-  ledger.each_before(1000, (serial, entry) => { expect visited.put(serial, entry) is none })
+  for place in 0..ledger.places_before(1000) {
+    (serial, entry) = ledger.at_place(place) else continue
+    if serial < 1000 { expect visited.put(serial, entry) is none }
+  }
+
   expect visited == model.filter((serial, _) => serial < 1000)
 }
 
@@ -64,6 +68,6 @@ test "numbers that are too large for a line are kept" {
   ledger.add(entry, luck_of(1))
   expect ledger.get(1) == entry and ledger.luck(1) == luck_of(1)
   ledger.lower_rank(1, 0)
-  ledger.each_by_rank((serial, found) => { expect serial == 1 and found == sample })
+  expect ledger.by_rank() == [1] and ledger.get(1)?.sample == sample
   expect ledger.remove(1) == Entry { sample, rank: 0 } and ledger.get(1) is none
 }

@@ -14,16 +14,17 @@ data Era { first_serial: Int, odds: Odds }
 pub type Samples {
   pub readonly odds: Odds,
   pub readonly ledger: Ledger,
-  pub readonly live: Volume,
-  sums: Sums,
+  pub readonly sums: Sums,
   eras: List<Era>,
 }
+  // The sums are over just the events that are stored.
+  claim every serial: Int { @sums.samples.get(serial) == @ledger.get(serial)?.sample }
+  claim @ledger.has_distinct_ranks()
 
 // `order` has the stored events' serial numbers, and an event's rank is its place there. Sums that
 // are too large to be exact are added up in this order, which decides how they're rounded.
 pub type Store { pub readonly cap: Cap, pub readonly samples: Samples, order: List<Int> }
   claim @order.size <= @cap
-  claim @samples.live == @order.sum(serial => @samples.weight(serial) else 0)
   claim every rank, serial in @order { @samples.ledger.get(serial)?.rank == rank }
   claim every serial: Int {
     if @samples.ledger.get(serial) is some(entry) {
@@ -34,7 +35,7 @@ pub type Store { pub readonly cap: Cap, pub readonly samples: Samples, order: Li
 pub fn Store.new(cap: Cap, rate: Rate, first_serial: Serial) -> Store {
   odds = Odds(rate)
   eras: List<Era> = [Era { first_serial, odds }]
-  samples = Samples { odds, ledger: Ledger(first_serial), live: 0, sums: Sums(), eras }
+  samples = Samples { odds, ledger: Ledger(first_serial), sums: Sums(), eras }
   Store { cap, samples, order: [] }
 }
 
@@ -44,10 +45,10 @@ pub fn Store.count(self) -> Size { @order.size }
 pub fn Samples.weight(self, serial: Int) -> Volume? { @ledger.get(serial)?.sample.weight }
 
 // Returns a stored sample as it would be at coarser odds, or none if they wouldn't keep it.
-fn Samples.thinned(self, serial: Int, sample: Sample, odds: Odds) -> Sample? {
-  luck = @ledger.luck(serial)
-  era = @eras.partition_point(era => era.first_serial <= serial) - 1
-  if not luck.survives(sample.size, @eras[era].odds, odds) { return none }
+fn thinned(ledger: Ledger, eras: [Era], serial: Int, sample: Sample, odds: Odds) -> Sample? {
+  luck = ledger.luck(serial)
+  era = eras.partition_point(era => era.first_serial <= serial) - 1
+  if not luck.survives(sample.size, eras[era].odds, odds) { return none }
   Sample { ..sample, weight: odds.weight(sample.size, luck.rounding) }
 }
 
@@ -83,8 +84,7 @@ pub inline fn Store.offer(edit self, size: ChosenSize, row: Size, luck: Luck) ->
   sample = Sample { size, weight: @samples.odds.weight(size, luck.rounding), row }
   @samples.ledger.add(Entry { sample, rank: @order.size }, luck)
   @order.push(serial)
-  @samples.live += sample.weight
-  @samples.sums.add(sample)
+  @samples.sums.add(serial, sample)
   (serial, sample)
 }
 
@@ -124,7 +124,6 @@ fn Store.thin(edit self) {
   }
 
   @samples.odds = Odds(@samples.odds.rate * 2)
-  @samples.live = 0
   @samples.sums = Sums()
 
   var kept = 0
@@ -132,7 +131,15 @@ fn Store.thin(edit self) {
     invariant 0 <= kept <= rank and @order.size == old @order.size and @cap == old @cap
     invariant @samples.odds.rate == 2 * before.odds.rate
     invariant @samples.ledger.next_serial() == before.ledger.next_serial()
-    invariant @samples.live == @order[..kept].sum(serial => @samples.weight(serial) else 0)
+    invariant every serial: Int {
+      @samples.sums.samples.get(serial)
+        == if @samples.ledger.get(serial) is some(entry) and entry.rank < kept {
+          some(entry.sample)
+        } else {
+          none
+        }
+    }
+
     invariant every at in 0..@order.size {
       if at < kept or at >= rank { @samples.ledger.get(@order[at])?.rank == at }
     }
@@ -148,14 +155,13 @@ fn Store.thin(edit self) {
 
     serial = @order[rank]
     entry = @samples.ledger.get(serial) else panic("a ranked event is in the ledger")
-    sample = @samples.thinned(serial, entry.sample, @samples.odds) else {
+    sample = thinned(@samples.ledger, @samples.eras, serial, entry.sample, @samples.odds) else {
       @samples.ledger.remove(serial)
       continue
     }
 
     @samples.ledger.set(serial, Entry { sample, rank: kept })
-    @samples.live += sample.weight
-    @samples.sums.add(sample)
+    @samples.sums.add(serial, sample)
     @order[kept] = serial
     kept += 1
   }
@@ -168,7 +174,7 @@ pub simd fn Store.remove(edit self, serial: Int) -> Volume? {
   spec before = old @samples
 
   claim result == before.weight(serial)
-  claim @samples.weight(serial) is none and @samples.live == before.live - (result else 0)
+  claim @samples.weight(serial) is none and @samples.sums.live == before.sums.live - (result else 0)
   claim if result is none { identical(self, old self) }
   claim every other: Int {
     other == serial or @samples.weight(other) == before.weight(other)
@@ -181,20 +187,59 @@ pub simd fn Store.remove(edit self, serial: Int) -> Volume? {
     @samples.ledger.lower_rank(last, entry.rank)
   }
 
-  weight = entry.sample.weight
-  @samples.live -= weight
-  @samples.sums.remove(entry.sample)
-  weight
+  @samples.sums.remove(serial, entry.sample)
+  entry.sample.weight
 }
 
 pub fn Samples.live_by_row(self, row_count: Size) -> List<Tally> {
   claim result.size == row_count
+  claim every row, tally in result { tally.weight == sums.weight_in(@sums.samples, row) }
 
   if @sums.is_exact { return @sums.tallies(row_count) }
+  @tally_by_row(row_count, (_, sample) => sample)
+}
+
+// Adds up what `counted` makes of each stored sample, in order of rank.
+inline fn Samples.tally_by_row(
+  self,
+  row_count: Size,
+  counted: fn(Int, Sample) -> Sample?,
+) -> List<Tally> {
+  claim result.size == row_count
+  claim every row, tally in result {
+    tally.weight
+      == @sums.samples.entry_list().sum(entry => share(counted(entry.key, entry.value), row))
+  }
 
   var rows = List.filled(row_count, Tally {})
-  @ledger.each_by_rank((_, sample) => rows[sample.row].add(Tally.of(sample)))
+  spec var left = @sums.samples
+  for rank, serial in @ledger.by_rank() {
+    invariant rows.size == row_count
+    invariant every other: Int {
+      left.get(other)
+        == if @ledger.get(other) is some(entry) and entry.rank >= rank {
+          some(entry.sample)
+        } else {
+          none
+        }
+    }
+
+    invariant every row, tally in rows {
+      tally.weight + left.entry_list().sum(entry => share(counted(entry.key, entry.value), row))
+        == @sums.samples.entry_list().sum(entry => share(counted(entry.key, entry.value), row))
+    }
+
+    entry = @ledger.get(serial) else panic("each rank has a sample")
+    spec left = left.without(serial)
+    if counted(serial, entry.sample) is some(sample) { rows[sample.row].add(Tally.of(sample)) }
+  }
+
   rows
+}
+
+// What a sample adds to a row's weight.
+spec fn share(sample: Sample?, row: Int) -> Int {
+  if sample is some(found) and found.row == row { found.weight } else { 0 }
 }
 
 // Each row's samples that weren't in an earlier copy of the store, and those that have left it.
@@ -217,41 +262,41 @@ pub fn Samples.changes_since(self, earlier: Samples, row_count: Size) -> Changes
 
 // Takes the events that the two have in common out of each one's sums, and visits no others.
 fn Samples.changes_by_sums(self, earlier: Samples, row_count: Size) -> Changes? {
-  var added = copy @sums, released = copy earlier.sums, can_follow = true
-  @ledger.each_before(earlier.ledger.next_serial(), (serial, entry) => {
-    // The two only differ if they're from copies of a sampler that went separate ways.
-    if earlier.ledger.get(serial) is some(before) {
-      added.remove(entry.sample)
-      released.remove(before.sample)
-    } else {
-      can_follow = false
+  end = earlier.ledger.next_serial()
+  var added = copy @sums, released = copy earlier.sums
+  for place in 0..@ledger.places_before(end) {
+    invariant every serial: Int {
+      is_done =
+        serial < end and @ledger.get(serial) is not none and @ledger.place_of(serial) < place
+      added.samples.get(serial) == (if is_done { none } else { @sums.samples.get(serial) })
+        and released.samples.get(serial)
+          == (if is_done { none } else { earlier.sums.samples.get(serial) })
     }
-  })
 
-  if not can_follow { return none }
+    (serial, entry) = @ledger.at_place(place) else continue
+    if serial >= end { continue }
+
+    // The two only differ if they're from copies of a sampler that went separate ways.
+    before = try earlier.ledger.get(serial)
+    added.remove(serial, entry.sample)
+    released.remove(serial, before.sample)
+  }
+
   Changes { added: added.tallies(row_count), released: released.tallies(row_count) }
 }
 
 fn Samples.changes_by_events(self, earlier: Samples, row_count: Size) -> Changes? {
-  var added = List.filled(row_count, Tally {}), can_follow = true
-  @ledger.each_by_rank((serial, sample) => {
-    if serial >= earlier.ledger.next_serial() {
-      added[sample.row].add(Tally.of(sample))
-    } else if earlier.ledger.get(serial) is none {
-      can_follow = false
-    }
-  })
+  end = earlier.ledger.next_serial()
+  for place in 0..@ledger.places_before(end) {
+    (serial, _) = @ledger.at_place(place) else continue
+    if serial < end and earlier.ledger.get(serial) is none { return none }
+  }
 
-  if not can_follow { return none }
-
-  var released = List.filled(row_count, Tally {})
-  earlier.ledger.each_by_rank((serial, sample) => {
-    if @ledger.get(serial) is not none { return }
-    if @odds.rate == earlier.odds.rate {
-      released[sample.row].add(Tally.of(sample))
-    } else if earlier.thinned(serial, sample, @odds) is some(thinned) {
-      released[sample.row].add(Tally.of(thinned))
-    }
+  added = @tally_by_row(row_count, (serial, sample) => if serial >= end { sample } else { none })
+  released = earlier.tally_by_row(row_count, (serial, sample) => {
+    if @ledger.get(serial) is not none { return none }
+    if @odds.rate == earlier.odds.rate { return sample }
+    thinned(earlier.ledger, earlier.eras, serial, sample, @odds)
   })
 
   Changes { added, released }

@@ -1,6 +1,7 @@
 // Keeps the sums over each row's samples up to date, so that a report needn't visit the samples.
 import ./estimates { Tally }
 import ./events { Sample }
+import ./odds { Volume }
 
 // A float holds every whole number below this. So until a variance gets there it isn't rounded, a
 // sample can be taken out again, and the order that the samples came in makes no difference.
@@ -8,12 +9,55 @@ const exact_limit = 1 << 53
 
 data Row { weight: Int = 0, seen: Int = 0, variance: Int = 0 }
 
-// Once `is_exact` is false, the sums mean nothing.
-pub type Sums { rows: List<Row>, pub readonly is_exact: Bool }
+// Once `is_exact` is false, the rows mean nothing.
+pub type Sums {
+  pub readonly live: Volume,
+  rows: List<Row>,
+  pub readonly is_exact: Bool,
 
-pub fn Sums.new() -> Sums { Sums { rows: [], is_exact: true } }
+  // The samples that have been added and not taken out, by serial number.
+  pub readonly samples: ProofOnly<SpecMap<Int, Sample>>,
+}
+  claim @live == @samples.entry_list().sum(entry => entry.value.weight)
+  claim if @is_exact {
+    every _, sample in @samples { sample.row < @rows.size }
+  }
+  claim if @is_exact {
+    every row, sums in @rows {
+      sums.weight == weight_in(@samples, row)
+        and sums.seen == seen_in(@samples, row)
+        and sums.variance == variance_in(@samples, row)
+    }
+  }
 
-pub inline fn Sums.add(edit self, sample: Sample) {
+pub spec fn weight_in(samples: SpecMap<Int, Sample>, row: Int) -> Int {
+  samples.entry_list().sum(entry => if entry.value.row == row { entry.value.weight } else { 0 })
+}
+
+pub spec fn seen_in(samples: SpecMap<Int, Sample>, row: Int) -> Int {
+  samples.entry_list().sum(entry => if entry.value.row == row { entry.value.size } else { 0 })
+}
+
+spec fn variance_in(samples: SpecMap<Int, Sample>, row: Int) -> Int {
+  samples.entry_list()
+    .sum(entry => if entry.value.row == row { variance_of(entry.value) } else { 0 })
+}
+
+spec fn variance_of(sample: Sample) -> Int { sample.weight * (sample.weight - sample.size) }
+
+pub fn Sums.new() -> Sums {
+  claim result.samples.is_empty() and result.live == 0
+
+  Sums { live: 0, rows: [], is_exact: true, samples: proof_only(SpecMap<Int, Sample>()) }
+}
+
+pub inline fn Sums.add(edit self, serial: Int, sample: Sample) {
+  proved require not @samples.has(serial)
+
+  claim identical(@samples, (old @samples).with_entry(serial, sample))
+
+  @samples = proof_only(@samples.with_entry(serial, sample))
+  @live += sample.weight
   if not @is_exact { return }
   if sample.row >= @rows.size { @rows.grow_to(sample.row + 1, Row {}) }
   edit sums = @rows[sample.row]
@@ -31,8 +75,14 @@ pub inline fn Sums.add(edit self, sample: Sample) {
   }
 }
 
-// Takes out a sample that was added.
-pub inline fn Sums.remove(edit self, sample: Sample) {
+pub inline fn Sums.remove(edit self, serial: Int, sample: Sample) {
+  proved require @samples.get(serial) == sample
+
+  claim identical(@samples, (old @samples).without(serial))
+  claim @live == old @live - sample.weight and @is_exact == old @is_exact
+
+  @samples = proof_only(@samples.without(serial))
+  @live -= sample.weight
   if not @is_exact { return }
   edit sums = @rows[sample.row]
   weight = Int(sample.weight)
@@ -45,6 +95,9 @@ pub fn Sums.tallies(self, row_count: Size) -> List<Tally> {
   require @is_exact
 
   claim result.size == row_count
+  claim every row, tally in result {
+    tally.weight == weight_in(@samples, row) and tally.seen == seen_in(@samples, row)
+  }
 
   List.filled_by(row_count, row => {
     if row >= @rows.size { return Tally {} }
