@@ -56,6 +56,7 @@ pub fn Ticket.was_chosen(self) -> Bool { @serial != not_chosen }
 pub type Sampler { countdown: Countdown, dice: Dice, store: Store, totals: Totals }
   claim @store.samples.ledger.next_serial() > not_chosen
     and @store.samples.ledger.get(not_chosen) is none
+  claim @store.samples.is_ready()
   claim every pub method {
     @max_events() == (old self).max_events()
       and @totals.max_labels == old @totals.max_labels

@@ -1,6 +1,6 @@
 // What's kept of a chosen event.
 import random { Rng }
-import ./odds { ChosenSize, Odds, Volume }
+import ./odds { ChosenSize, Odds, Rate, Volume }
 
 // An event's random numbers are drawn once, so its fate at every coarser rate is settled from the
 // start, and an old copy of a store can be thinned just as the store itself was.
@@ -25,4 +25,26 @@ pub data Sample {
   size: ChosenSize,
   weight: Volume,
   row: Size,  // Where its label is counted.
+}
+
+// All that's settled about an event when it's chosen.
+pub data Event { size: ChosenSize, row: Size, luck: Luck, chosen_at: Odds }
+
+pub fn Event.survives(self, odds: Odds) -> Bool { @luck.survives(@size, @chosen_at, odds) }
+
+pub inline fn Event.weighed(self, odds: Odds) -> Sample {
+  claim result.size == @size and result.row == @row and result.weight >= @size
+
+  Sample { size: @size, weight: odds.weight(@size, @luck.rounding), row: @row }
+}
+
+// This is for claims. To a proof, its result is none if weighing would panic, as it can at a rate
+// of about 2^125.
+pub fn Event.known_sample(self, odds: Odds) -> Sample? { @weighed(odds) }
+
+// Whether an event survives each of the thinnings that take the rate from `from` up to `to`.
+pub spec fn Event.outlasts(self, from: Rate, to: Rate) -> Bool {
+  decreases to
+
+  to <= from or (@survives(Odds(to)) and @outlasts(from, to / 2))
 }

@@ -289,6 +289,8 @@ pub inline fn Ledger.at_place(self, place: Int) -> (Int, Entry)? {
 }
 
 pub spec fn Ledger.has_distinct_ranks(self) -> Bool {
+  opaque
+
   every serial: Int {
     every other: Int {
       if @get(serial) is some(entry) and @get(other)?.rank == entry.rank { other == serial }

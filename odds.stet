@@ -21,11 +21,14 @@ pub type Odds {
   // This is 1 / decay, which is about the rate.
   scale: F64,
 }
+  claim identical(@decay, decay_at(@rate)) and identical(@scale, 1.0 / @decay)
+
+fn decay_at(rate: Rate) -> F64 { -(-1.0 / F64(rate)).log1p() }
 
 pub fn Odds.new(rate: Rate) -> Odds {
   claim result.rate == rate
 
-  decay = -(-1.0 / F64(rate)).log1p()
+  decay = decay_at(rate)
   Odds { rate, decay, scale: 1.0 / decay }
 }
 

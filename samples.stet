@@ -1,41 +1,83 @@
 // Stores the chosen events that are still live, and thins them to stay within a cap.
+import ./eras { Era, Eras }
 import ./estimates { Tally }
-import ./events { Luck, Sample }
+import ./events { Event, Luck, Sample }
 import ./ledger { Entry, Ledger, Serial }
 import ./odds { ChosenSize, Odds, Rate, Volume }
 import ./sums { Sums }
 
 pub type Cap = Size where it >= 1
 
-// The events from a serial number on were chosen at these odds, up to the next era.
-data Era { first_serial: Int, odds: Odds }
-
 // The stored events, and all else that a snapshot needs of a store.
 pub type Samples {
   pub readonly odds: Odds,
   pub readonly ledger: Ledger,
   pub readonly sums: Sums,
-  eras: List<Era>,
+  eras: Eras,
+
+  // Each event that's ever been stored, as it was offered. Only `offer` writes to this.
+  pub readonly events: ProofOnly<SpecMap<Int, Event>>,
 }
+  // What's kept of a stored event is its own, and its weight is the one for the current rate.
+  claim every serial: Int {
+    if @ledger.get(serial) is some(entry) {
+      @events.get(serial) is some(event)
+        and is_kept(@ledger, @eras, serial, event)
+        and event.known_sample(@odds) == entry.sample
+        and entry.sample.weight >= entry.sample.size
+    }
+  }
   // The sums are over just the events that are stored.
   claim every serial: Int { @sums.samples.get(serial) == @ledger.get(serial)?.sample }
   claim @ledger.has_distinct_ranks()
+
+spec fn is_kept(ledger: Ledger, eras: Eras, serial: Int, event: Event) -> Bool {
+  ledger.get(serial) is some(entry)
+    and entry.sample.size == event.size
+    and entry.sample.row == event.row
+    and identical(ledger.lucks.get(serial), some(event.luck))
+    and identical(eras.at(serial), event.chosen_at)
+}
+
+// Puts a stored event together from the places where its parts are kept.
+inline fn event_of(ledger: Ledger, eras: Eras, serial: Int, sample: Sample) -> Event {
+  Event {
+    size: sample.size,
+    row: sample.row,
+    luck: ledger.luck(serial),
+    chosen_at: eras.odds_for(serial),
+  }
+}
 
 // `order` has the stored events' serial numbers, and an event's rank is its place there. Sums that
 // are too large to be exact are added up in this order, which decides how they're rounded.
 pub type Store { pub readonly cap: Cap, pub readonly samples: Samples, order: List<Int> }
   claim @order.size <= @cap
   claim every rank, serial in @order { @samples.ledger.get(serial)?.rank == rank }
-  claim every serial: Int {
-    if @samples.ledger.get(serial) is some(entry) {
-      @order.get(entry.rank) == serial and entry.sample.weight >= entry.sample.size
-    }
+  claim is_listed(@samples.ledger, @order)
+
+spec fn is_listed(ledger: Ledger, order: [Int]) -> Bool {
+  every serial: Int {
+    if ledger.get(serial) is some(entry) { order.get(entry.rank) == serial }
   }
+}
+
+proof fn listed_ranks_differ(ledger: Ledger, order: [Int]) {
+  require is_listed(ledger, order)
+
+  claim ledger.has_distinct_ranks()
+}
 
 pub fn Store.new(cap: Cap, rate: Rate, first_serial: Serial) -> Store {
   odds = Odds(rate)
-  eras: List<Era> = [Era { first_serial, odds }]
-  samples = Samples { odds, ledger: Ledger(first_serial), sums: Sums(), eras }
+  samples = Samples {
+    odds,
+    ledger: Ledger(first_serial),
+    sums: Sums(),
+    eras: Eras(Era { first_serial, odds }),
+    events: proof_only(SpecMap<Int, Event>()),
+  }
+
   Store { cap, samples, order: [] }
 }
 
@@ -44,28 +86,48 @@ pub fn Store.count(self) -> Size { @order.size }
 // Returns an event's weight at the current rate, or none if it isn't stored.
 pub fn Samples.weight(self, serial: Int) -> Volume? { @ledger.get(serial)?.sample.weight }
 
-// Returns a stored sample as it would be at coarser odds, or none if they wouldn't keep it.
-fn thinned(ledger: Ledger, eras: [Era], serial: Int, sample: Sample, odds: Odds) -> Sample? {
-  luck = ledger.luck(serial)
-  era = eras.partition_point(era => era.first_serial <= serial) - 1
-  if not luck.survives(sample.size, eras[era].odds, odds) { return none }
-  Sample { ..sample, weight: odds.weight(sample.size, luck.rounding) }
+pub spec fn Samples.has(self, serial: Int) -> Bool { @ledger.get(serial) is not none }
+
+// Whether the next event would be remembered as chosen at the current rate. That's so except
+// partway through an offer.
+pub spec fn Samples.is_ready(self) -> Bool {
+  @eras.latest().first_serial <= @ledger.next_serial() and identical(@eras.latest().odds, @odds)
+}
+
+// Whether, of the events from before `end`, these are just those of `before` that outlast the
+// thinnings since.
+pub spec fn Samples.are_survivors_of(self, before: Samples, end: Int) -> Bool {
+  every serial: Int {
+    if serial < end { @has(serial) == before.outlasts(serial, @odds.rate) }
+  }
+}
+
+// Whether an event is stored, and would still be after thinning up to this rate.
+pub spec fn Samples.outlasts(self, serial: Int, rate: Rate) -> Bool {
+  @has(serial) and @events.get(serial) is some(event) and event.outlasts(@odds.rate, rate)
 }
 
 // Stores an event and returns its serial number and sample. A full store is thinned first, and the
 // event has to survive that like any other, so that its chance is the one for the rate at the end.
 pub inline fn Store.offer(edit self, size: ChosenSize, row: Size, luck: Luck) -> (Int, Sample)? {
   spec before = old @samples
+  spec newcomer = Event { size, row, luck, chosen_at: before.odds }
 
-  claim @cap == old @cap and @samples.odds.rate >= before.odds.rate
+  proved require @samples.is_ready()
+
+  claim @samples.is_ready() and @cap == old @cap and @samples.odds.rate >= before.odds.rate
+  claim (result is not none) == newcomer.outlasts(before.odds.rate, @samples.odds.rate)
+  claim @samples.are_survivors_of(before, before.ledger.next_serial())
   claim if result is some((serial, sample)) {
     serial == before.ledger.next_serial()
       and @samples.ledger.next_serial() == serial + 1
       and sample.size == size
       and sample.row == row
       and identical(@samples.ledger.get(serial)?.sample, some(sample))
+      and identical(@samples.events, before.events.with_entry(serial, newcomer))
   } else {
     @samples.ledger.next_serial() == before.ledger.next_serial()
+      and identical(@samples.events, before.events)
   }
 
   claim every serial: Int {
@@ -78,38 +140,50 @@ pub inline fn Store.offer(edit self, size: ChosenSize, row: Size, luck: Luck) ->
     }
   }
 
-  if @order.size == @cap and not @make_room(size, luck) { return none }
+  event = Event { size, row, luck, chosen_at: @samples.odds }
+  if @order.size == @cap and not @make_room(event) { return none }
 
   serial = @samples.ledger.next_serial()
-  sample = Sample { size, weight: @samples.odds.weight(size, luck.rounding), row }
+  sample = event.weighed(@samples.odds)
   @samples.ledger.add(Entry { sample, rank: @order.size }, luck)
   @order.push(serial)
   @samples.sums.add(serial, sample)
+  @samples.events = proof_only(@samples.events.with_entry(serial, event))
+  proof listed_ranks_differ(@samples.ledger, @order)
   (serial, sample)
 }
 
 // Thins until there's room for a newcomer, or it's dropped itself. Returns whether it survived.
-fn Store.make_room(edit self, size: ChosenSize, luck: Luck) -> Bool {
+fn Store.make_room(edit self, newcomer: Event) -> Bool {
   spec before = old @samples
+  spec serial = before.ledger.next_serial()
+
+  proved require @samples.is_ready() and identical(newcomer.chosen_at, before.odds)
 
   claim @samples.odds.rate >= before.odds.rate and @cap == old @cap
-  claim @samples.ledger.next_serial() == before.ledger.next_serial()
-  claim every serial: Int {
-    @samples.weight(serial) is none or before.weight(serial) is not none
+  claim @samples.ledger.next_serial() == serial and identical(@samples.events, before.events)
+  claim @samples.are_survivors_of(before, serial)
+  claim result == newcomer.outlasts(before.odds.rate, @samples.odds.rate)
+  claim if result {
+    @order.size < @cap and identical(@samples.eras.at(serial), newcomer.chosen_at)
   }
 
-  claim if result { @order.size < @cap }
+  claim @samples.eras.latest().first_serial == serial + Int(result)
+  claim identical(@samples.eras.latest().odds, @samples.odds)
 
-  chosen_at = @samples.odds
   var survives = true
   while survives and @order.size == @cap {
+    invariant @samples.odds.rate >= before.odds.rate and @samples.ledger.next_serial() == serial
+    invariant @samples.are_survivors_of(before, serial)
+    invariant survives == newcomer.outlasts(before.odds.rate, @samples.odds.rate)
+
     @thin()
-    survives = luck.survives(size, chosen_at, @samples.odds)
+    survives = newcomer.survives(@samples.odds)
   }
 
   // A newcomer that survives is the last event of the era that it was chosen in.
   first_serial = @samples.ledger.next_serial() + Int(survives)
-  @samples.eras.push(Era { first_serial, odds: @samples.odds })
+  @samples.eras.begin(Era { first_serial, odds: @samples.odds })
   survives
 }
 
@@ -119,8 +193,9 @@ fn Store.thin(edit self) {
 
   claim @samples.odds.rate == 2 * before.odds.rate and @cap == old @cap
   claim @samples.ledger.next_serial() == before.ledger.next_serial()
+  claim identical(@samples.events, before.events) and identical(@samples.eras, before.eras)
   claim every serial: Int {
-    @samples.weight(serial) is none or before.weight(serial) is not none
+    @samples.has(serial) == before.survives(serial, @samples.odds)
   }
 
   @samples.odds = Odds(@samples.odds.rate * 2)
@@ -129,37 +204,39 @@ fn Store.thin(edit self) {
   var kept = 0
   for rank in 0..@order.size {
     invariant 0 <= kept <= rank and @order.size == old @order.size and @cap == old @cap
-    invariant @samples.odds.rate == 2 * before.odds.rate
     invariant @samples.ledger.next_serial() == before.ledger.next_serial()
-    invariant every serial: Int {
-      @samples.sums.samples.get(serial)
-        == if @samples.ledger.get(serial) is some(entry) and entry.rank < kept {
-          some(entry.sample)
-        } else {
-          none
-        }
-    }
-
+    invariant identical(@samples.ledger.lucks, before.ledger.lucks)
     invariant every at in 0..@order.size {
       if at < kept or at >= rank { @samples.ledger.get(@order[at])?.rank == at }
     }
 
+    // The events from this rank on haven't been touched, and those before it have been thinned.
     invariant every serial: Int {
-      if @samples.ledger.get(serial) is some(entry) {
-        (entry.rank < kept or entry.rank >= rank)
-          and @order.get(entry.rank) == serial
-          and entry.sample.weight >= entry.sample.size
-          and before.weight(serial) is not none
+      now = @samples.ledger.get(serial)
+      counted = @samples.sums.samples.get(serial)
+      if before.ledger.get(serial) is some(entry) and entry.rank >= rank {
+        now == entry and counted is none and @order.get(entry.rank) == serial
+      } else if before.survives(serial, @samples.odds) {
+        now is some(thinned)
+          and thinned.rank < kept
+          and @order.get(thinned.rank) == serial
+          and counted == thinned.sample
+          and before.events.get(serial) is some(event)
+          and event.known_sample(@samples.odds) == thinned.sample
+      } else {
+        now is none and counted is none
       }
     }
 
     serial = @order[rank]
     entry = @samples.ledger.get(serial) else panic("a ranked event is in the ledger")
-    sample = thinned(@samples.ledger, @samples.eras, serial, entry.sample, @samples.odds) else {
+    event = event_of(@samples.ledger, @samples.eras, serial, entry.sample)
+    if not event.survives(@samples.odds) {
       @samples.ledger.remove(serial)
       continue
     }
 
+    sample = event.weighed(@samples.odds)
     @samples.ledger.set(serial, Entry { sample, rank: kept })
     @samples.sums.add(serial, sample)
     @order[kept] = serial
@@ -167,6 +244,11 @@ fn Store.thin(edit self) {
   }
 
   @order.truncate(kept)
+  proof listed_ranks_differ(@samples.ledger, @order)
+}
+
+spec fn Samples.survives(self, serial: Int, odds: Odds) -> Bool {
+  @has(serial) and @events.get(serial) is some(event) and event.survives(odds)
 }
 
 // Removes an event and returns its weight, or returns none if it isn't stored.
@@ -188,6 +270,7 @@ pub simd fn Store.remove(edit self, serial: Int) -> Volume? {
   }
 
   @samples.sums.remove(serial, entry.sample)
+  proof listed_ranks_differ(@samples.ledger, @order)
   entry.sample.weight
 }
 
@@ -248,7 +331,7 @@ pub data Changes { added: List<Tally>, released: List<Tally> }
 // Returns none if these samples can't be what `earlier` has become. Released events are weighed at
 // today's rate, and those that it wouldn't keep are left out, so thinning isn't taken for release.
 pub fn Samples.changes_since(self, earlier: Samples, row_count: Size) -> Changes? {
-  can_follow = @eras[0].first_serial == earlier.eras[0].first_serial
+  can_follow = @eras.list[0].first_serial == earlier.eras.list[0].first_serial
     and @ledger.next_serial() >= earlier.ledger.next_serial()
     and @odds.rate >= earlier.odds.rate
   if not can_follow { return none }
@@ -296,8 +379,14 @@ fn Samples.changes_by_events(self, earlier: Samples, row_count: Size) -> Changes
   released = earlier.tally_by_row(row_count, (serial, sample) => {
     if @ledger.get(serial) is not none { return none }
     if @odds.rate == earlier.odds.rate { return sample }
-    thinned(earlier.ledger, earlier.eras, serial, sample, @odds)
+    earlier.thinned(serial, sample, @odds)
   })
 
   Changes { added, released }
+}
+
+// Returns a stored sample as it would be at coarser odds, or none if they wouldn't keep it.
+fn Samples.thinned(self, serial: Int, sample: Sample, odds: Odds) -> Sample? {
+  event = event_of(@ledger, @eras, serial, sample)
+  if event.survives(odds) { event.weighed(odds) } else { none }
 }
