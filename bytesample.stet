@@ -87,6 +87,7 @@ pub fn Sampler.new(seed: i128, options: Options = Options {}) -> Sampler {
 // Reports an event. Unless it's chosen, that costs a comparison and a subtraction.
 pub inline fn Sampler.record(edit self, size: Size, label: Str) -> Ticket {
   claim counted_down(old self, self, size, result)
+  claim if (old self).is_marked(size) { drew_afresh(old self, self) }
   claim thinned_only_if_full(old self, self, result)
   claim issued(old self, self, size, result)
   claim added_to_total(old self, self, label, result)
@@ -99,6 +100,7 @@ pub inline fn Sampler.record(edit self, size: Size, label: Str) -> Ticket {
 // called if the countdown ends in this event.
 pub inline fn Sampler.record_by(edit self, size: Size, make_label: fn() -> Text) -> Ticket {
   claim counted_down(old self, self, size, result)
+  claim if (old self).is_marked(size) { drew_afresh(old self, self) }
   claim thinned_only_if_full(old self, self, result)
   claim issued(old self, self, size, result)
   claim if make_label() returns label { added_to_total(old self, self, label, result) }
@@ -113,6 +115,7 @@ pub inline fn Sampler.record_by(edit self, size: Size, make_label: fn() -> Text)
 // Being `simd` also keeps this out of the caller's loop, which it would crowd.
 simd fn Sampler.choose(edit self, size: odds.ChosenSize, label: Str) -> Ticket {
   claim added_to_total(old self, self, label, result)
+  claim drew_afresh(old self, self)
 
   // These two are started first, since they take the longest to finish.
   row = @totals.row_for(label)
@@ -182,6 +185,20 @@ spec fn counted_down(before: Sampler, after: Sampler, size: Size, ticket: Ticket
       and identical(after, Sampler { ..before, countdown: after.countdown })
   }
 }
+
+// Whether the gap would end inside an event of this size.
+spec fn Sampler.is_marked(self, size: Size) -> Bool { size > @countdown.remaining() }
+
+// The next gap owes nothing to the last one. It's from the generator's next numbers, which aren't
+// used again, and it's for the rate after any thinning.
+spec fn drew_afresh(before: Sampler, after: Sampler) -> Bool {
+  roll = dice.plain_roll(before.dice.source())
+  identical(after.dice.source(), roll.rest)
+    and known_gap(after.store.samples.odds, roll.wait) == after.countdown.remaining()
+}
+
+// To a proof, this is none if working out the gap would panic.
+fn known_gap(odds: odds.Odds, wait: odds.Wait) -> Volume? { odds.gap(wait) }
 
 spec fn thinned_only_if_full(before: Sampler, after: Sampler, ticket: Ticket) -> Bool {
   if before.stored() < before.max_events() {
