@@ -12,6 +12,7 @@ import random
 import ./countdown { Countdown }
 import ./dice { Dice }
 import ./estimates { Tally }
+import ./events { Event }
 import ./odds
 import ./reports
 import ./samples { Store }
@@ -90,7 +91,7 @@ pub inline fn Sampler.record(edit self, size: Size, label: Str) -> Ticket {
   claim if (old self).is_marked(size) { drew_afresh(old self, self) }
   claim thinned_only_if_full(old self, self, result)
   claim issued(old self, self, size, result)
-  claim added_to_total(old self, self, label, result)
+  claim counted_under(old self, self, size, label, result)
 
   if @countdown.skip(size) { return Ticket { serial: not_chosen } }
   @choose(size, label)
@@ -103,10 +104,10 @@ pub inline fn Sampler.record_by(edit self, size: Size, make_label: fn() -> Text)
   claim if (old self).is_marked(size) { drew_afresh(old self, self) }
   claim thinned_only_if_full(old self, self, result)
   claim issued(old self, self, size, result)
-  claim if make_label() returns label { added_to_total(old self, self, label, result) }
+  claim if make_label() returns label { counted_under(old self, self, size, label, result) }
 
   // That says nothing if `make_label` has effects, but this does.
-  claim any row in 0..(old self).totals.rows.size { added_to_row(old self, self, row, result) }
+  claim any row in 0..(old self).totals.rows.size { counted_in(old self, self, size, row, result) }
 
   if @countdown.skip(size) { return Ticket { serial: not_chosen } }
   @choose(size, make_label())
@@ -114,7 +115,9 @@ pub inline fn Sampler.record_by(edit self, size: Size, make_label: fn() -> Text)
 
 // Being `simd` also keeps this out of the caller's loop, which it would crowd.
 simd fn Sampler.choose(edit self, size: odds.ChosenSize, label: Str) -> Ticket {
-  claim added_to_total(old self, self, label, result)
+  proved require @is_marked(size)
+
+  claim counted_under(old self, self, size, label, result)
   claim drew_afresh(old self, self)
 
   // These two are started first, since they take the longest to finish.
@@ -219,13 +222,28 @@ spec fn issued(before: Sampler, after: Sampler, size: Size, ticket: Ticket) -> B
     }
 }
 
-// The event's weight, if it has one, goes to the row that its label has afterward.
-spec fn added_to_total(before: Sampler, after: Sampler, label: [u8], ticket: Ticket) -> Bool {
-  added_to_row(before, after, after.row_of(label), ticket)
+// The event is counted in the row that its label has afterward.
+spec fn counted_under(
+  before: Sampler,
+  after: Sampler,
+  size: Size,
+  label: [u8],
+  ticket: Ticket,
+) -> Bool {
+  counted_in(before, after, size, after.row_of(label), ticket)
 }
 
-spec fn added_to_row(before: Sampler, after: Sampler, row: Int, ticket: Ticket) -> Bool {
+// A row's total gains the event's weight, if it has one. An event that the gap ends in is offered
+// to the store with the next roll's luck, and its ticket says whether it was stored.
+spec fn counted_in(before: Sampler, after: Sampler, size: Size, row: Int, ticket: Ticket) -> Bool {
+  samples = before.store.samples
+  luck = dice.plain_roll(before.dice.source()).luck
   after.totals.has_gained(before.totals, row, after.weight(ticket) else 0)
+    and (if ticket.was_chosen() { ticket.serial == samples.ledger.next_serial() })
+    and if before.is_marked(size) {
+      newcomer = Event { size, row, luck, chosen_at: samples.odds }
+      after.store.samples.follow_offer(samples, newcomer, ticket.was_chosen())
+    }
 }
 
 // Where a label is counted. The labels that have no row of their own share the last one.

@@ -8,6 +8,15 @@ pub type Volume = i128
 // The mean number of bytes from one mark to the next. At 1, every byte is marked.
 pub type Rate = Volume where it >= 1
 
+// Whether doubling a rate some number of times, or none, gives another.
+pub spec fn is_doubled(from: Rate, to: Rate) -> Bool {
+  decreases to
+
+  claim if result { to >= from }
+
+  to == from or (to > from and to % 2 == 0 and is_doubled(from, to / 2))
+}
+
 // The size of an event that can be chosen. An empty one has no byte to mark.
 pub type ChosenSize = Size where it >= 1
 

@@ -94,11 +94,31 @@ pub spec fn Samples.is_ready(self) -> Bool {
   @eras.latest().first_serial <= @ledger.next_serial() and identical(@eras.latest().odds, @odds)
 }
 
-// Whether, of the events from before `end`, these are just those of `before` that outlast the
-// thinnings since.
-pub spec fn Samples.are_survivors_of(self, before: Samples, end: Int) -> Bool {
-  every serial: Int {
-    if serial < end { @has(serial) == before.outlasts(serial, @odds.rate) }
+// Whether these samples are what offering a newcomer makes of `before`.
+pub spec fn Samples.follow_offer(self, before: Samples, newcomer: Event, is_stored: Bool) -> Bool {
+  serial = before.ledger.next_serial()
+  events = if is_stored { before.events.with_entry(serial, newcomer) } else { before.events }
+  is_stored == newcomer.outlasts(before.odds.rate, @odds.rate)
+    and @has(serial) == is_stored
+    and @ledger.next_serial() == serial + Int(is_stored)
+    and identical(@events, events)
+    and @are_survivors_of(before)
+    and before.had_no_room_below(@odds.rate, newcomer)
+}
+
+// Whether the earlier events that are here are just those that outlast the thinnings since.
+spec fn Samples.are_survivors_of(self, before: Samples) -> Bool {
+  odds.is_doubled(before.odds.rate, @odds.rate) and every serial: Int {
+    if serial < before.ledger.next_serial() { @has(serial) == before.outlasts(serial, @odds.rate) }
+  }
+}
+
+// Whether the last thinning up to this rate was needed, since those before it had dropped nothing.
+spec fn Samples.had_no_room_below(self, rate: Rate, newcomer: Event) -> Bool {
+  if rate > @odds.rate {
+    newcomer.outlasts(@odds.rate, rate / 2) and every serial: Int {
+      if @has(serial) { @outlasts(serial, rate / 2) }
+    }
   }
 }
 
@@ -116,18 +136,15 @@ pub inline fn Store.offer(edit self, size: ChosenSize, row: Size, luck: Luck) ->
   proved require @samples.is_ready()
 
   claim @samples.is_ready() and @cap == old @cap and @samples.odds.rate >= before.odds.rate
-  claim (result is not none) == newcomer.outlasts(before.odds.rate, @samples.odds.rate)
-  claim @samples.are_survivors_of(before, before.ledger.next_serial())
+  claim @samples.follow_offer(before, newcomer, result is not none)
   claim if result is some((serial, sample)) {
     serial == before.ledger.next_serial()
       and @samples.ledger.next_serial() == serial + 1
       and sample.size == size
       and sample.row == row
       and identical(@samples.ledger.get(serial)?.sample, some(sample))
-      and identical(@samples.events, before.events.with_entry(serial, newcomer))
   } else {
     @samples.ledger.next_serial() == before.ledger.next_serial()
-      and identical(@samples.events, before.events)
   }
 
   claim every serial: Int {
@@ -162,7 +179,7 @@ fn Store.make_room(edit self, newcomer: Event) -> Bool {
 
   claim @samples.odds.rate >= before.odds.rate and @cap == old @cap
   claim @samples.ledger.next_serial() == serial and identical(@samples.events, before.events)
-  claim @samples.are_survivors_of(before, serial)
+  claim @samples.are_survivors_of(before) and before.had_no_room_below(@samples.odds.rate, newcomer)
   claim result == newcomer.outlasts(before.odds.rate, @samples.odds.rate)
   claim if result {
     @order.size < @cap and identical(@samples.eras.at(serial), newcomer.chosen_at)
@@ -174,7 +191,14 @@ fn Store.make_room(edit self, newcomer: Event) -> Bool {
   var survives = true
   while survives and @order.size == @cap {
     invariant @samples.odds.rate >= before.odds.rate and @samples.ledger.next_serial() == serial
-    invariant @samples.are_survivors_of(before, serial)
+    invariant @samples.are_survivors_of(before)
+    invariant before.had_no_room_below(@samples.odds.rate, newcomer)
+    invariant if @order.size == @cap {
+      every other: Int {
+        if before.has(other) { @samples.has(other) }
+      }
+    }
+
     invariant survives == newcomer.outlasts(before.odds.rate, @samples.odds.rate)
 
     @thin()
@@ -196,6 +220,12 @@ fn Store.thin(edit self) {
   claim identical(@samples.events, before.events) and identical(@samples.eras, before.eras)
   claim every serial: Int {
     @samples.has(serial) == before.survives(serial, @samples.odds)
+  }
+
+  claim if @order.size == old @order.size {
+    every serial: Int {
+      if before.has(serial) { @samples.has(serial) }
+    }
   }
 
   @samples.odds = Odds(@samples.odds.rate * 2)
@@ -224,7 +254,7 @@ fn Store.thin(edit self) {
           and before.events.get(serial) is some(event)
           and event.known_sample(@samples.odds) == thinned.sample
       } else {
-        now is none and counted is none
+        now is none and counted is none and (kept < rank or not before.has(serial))
       }
     }
 
