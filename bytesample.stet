@@ -57,7 +57,7 @@ pub fn Ticket.was_chosen(self) -> Bool { @serial != not_chosen }
 pub type Sampler { countdown: Countdown, dice: Dice, store: Store, totals: Totals }
   claim @store.samples.ledger.next_serial() > not_chosen
     and @store.samples.ledger.get(not_chosen) is none
-  claim @store.samples.is_ready()
+  claim @store.samples.is_ready() and @store.samples.are_counted_in(@totals.rows)
   claim every pub method {
     @max_events() == (old self).max_events()
       and @totals.max_labels == old @totals.max_labels
@@ -248,6 +248,11 @@ spec fn counted_in(before: Sampler, after: Sampler, size: Size, row: Int, ticket
 
 // Where a label is counted. The labels that have no row of their own share the last one.
 pub spec fn Sampler.row_of(self, label: [u8]) -> Int { @totals.labels.names.row_of(label) }
+
+// The sum of the weights of the stored events that were counted in a row.
+pub spec fn Sampler.live_in(self, row: Int) -> Int { @store.samples.live_in(row) }
+
+pub spec fn Sampler.total_in(self, row: Int) -> Int { @totals.rows.get(row)?.weight else 0 }
 
 // Whether a label is told apart from the others.
 pub spec fn Sampler.has_own_row(self, label: [u8]) -> Bool {

@@ -1,5 +1,5 @@
 // Rules about several calls. This file is only here for its proofs, and users can't import it.
-import ./bytesample { Options, Sampler, Ticket }
+import ./bytesample { Options, Report, Sampler, Ticket }
 
 pub type Step = record(Size, Text) | record_by(Size, Text) | release(Ticket)
 
@@ -42,6 +42,18 @@ pub fn keep_row(edit sampler: Sampler, label: Str, other: Str, steps: [Step]) {
 
     take_step(edit sampler, step)
   }
+}
+
+// A report's figures are the sampler's own, each under the right label.
+pub fn report_now(sampler: Sampler) -> Report {
+  claim result.all.live.value == sampler.live()
+  claim every label: Text { result.labels.has(label) == sampler.has_own_row(label) }
+  claim every label, usage in result.labels {
+    row = sampler.row_of(label)
+    usage.live.value == sampler.live_in(row) and usage.total.value == sampler.total_in(row)
+  }
+
+  sampler.snapshot().report()
 }
 
 fn take_step(edit sampler: Sampler, step: Step) {

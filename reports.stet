@@ -4,6 +4,7 @@ import ./odds { Rate }
 import ./samples { Samples }
 import ./labels { Names }
 import ./ranking
+import ./sums
 import ./totals
 
 // `total` is all that was recorded, and `live` is the part that hasn't been released. They're
@@ -48,21 +49,51 @@ pub fn Report.usage(self, label: Str) -> Usage fails LabelPooled {
 // A sampler's state at one moment, which later events don't change.
 pub type Snapshot { samples: Samples, names: Names, totals: List<Tally> }
   claim @totals.size == @names.count() + 1
+  claim @samples.are_counted_in(@totals)
 
 pub fn snapshot(take samples: Samples, totals: totals.Totals) -> Snapshot {
+  proved require samples.are_counted_in(totals.rows)
+
   Snapshot { samples, names: totals.labels.names, totals: totals.rows }
 }
 
 pub fn Snapshot.report(self) -> Report {
   claim result.all.total.value == @totals.sum(row => row.weight)
+  claim result.all.live.value == @samples.sums.live
+  claim result.names_just(@names) and result.is_in_order()
+  claim every label, usage in result.labels { @is_usage_of(@names.row_of(label), usage) }
+  claim if result.pooled is some(usage) {
+    @is_usage_of(@names.count(), usage)
+  } else {
+    @totals[@names.count()].weight <= 0 and @samples.live_in(@names.count()) == 0
+  }
 
   rate = @samples.odds.rate
   live = @samples.live_by_row(@totals.size)
+  proof sums.rows_add_up(@samples.sums.samples, live)
   @arrange(
     all: usage_of(sum(@totals), sum(live), rate),
     rows: List.filled_by(live.size, row => usage_of(@totals[row], live[row], rate)),
     unseen: usage_of(Tally {}, Tally {}, rate),
   )
+}
+
+spec fn Snapshot.is_usage_of(self, row: Int, usage: Usage) -> Bool {
+  @totals.get(row)?.weight == usage.total.value and usage.live.value == @samples.live_in(row)
+}
+
+// Whether a report has each of these labels, and no other.
+spec fn Report.names_just(self, names: Names) -> Bool {
+  every label: Text { @labels.has(label) == (names.row_of(label) < names.count()) }
+}
+
+spec fn Report.is_in_order(self) -> Bool {
+  entries = @labels.entry_list()
+  every at in 1..entries.size {
+    (above, below) = (entries[at - 1].value, entries[at].value)
+    above.live.value > below.live.value
+      or (above.live.value == below.live.value and above.total.value >= below.total.value)
+  }
 }
 
 fn usage_of(total: Tally, live: Tally, rate: Rate) -> Usage {
@@ -102,11 +133,26 @@ fn growth_of(recorded: Tally, added: Tally, released: Tally, rate: Rate) -> Usag
 
 // Names each row's usage, and puts the largest first.
 fn Snapshot.arrange(self, all: Usage, rows: [Usage], unseen: Usage) -> Report {
+  proved require rows.size == @totals.size
+
+  claim result.all == all and result.names_just(@names) and result.is_in_order()
+  claim every label, usage in result.labels { rows.get(@names.row_of(label)) == usage }
+  claim result.pooled == if @totals[@names.count()].weight > 0 { rows.last() } else { none }
+
   count = @names.count()
   var labels = Map<Text, Usage>()
   labels.reserve(count)
   volumes = rows[..count].map(usage => (usage.live.value, usage.total.value))
-  for row in ranking.largest_first(volumes) { labels.put(Text(@names.at(row)), rows[row]) }
+  order = ranking.largest_first(volumes)
+  proof ranking.ranking_has_all(volumes, order)
+  for done, row in order {
+    invariant labels.size == done
+    invariant every at, entry in labels.entry_list() {
+      @names.has_at(order[at], entry.key) and entry.value == rows[order[at]]
+    }
+
+    labels.put(Text(@names.at(row)), rows[row])
+  }
 
   pooled = if @totals[count].weight > 0 { some(rows[count]) } else { none }
   Report { rate: @samples.odds.rate, all, labels, pooled, unseen }

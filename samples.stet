@@ -88,6 +88,18 @@ pub fn Samples.weight(self, serial: Int) -> Volume? { @ledger.get(serial)?.sampl
 
 pub spec fn Samples.has(self, serial: Int) -> Bool { @ledger.get(serial) is not none }
 
+// The sum of the weights of a row's stored events.
+pub spec fn Samples.live_in(self, row: Int) -> Int { sums.weight_in(@sums.samples, row) }
+
+// Whether each stored event's row is among these totals, and isn't empty there.
+pub spec fn Samples.are_counted_in(self, totals: [Tally]) -> Bool {
+  every serial: Int {
+    if @ledger.get(serial) is some(entry) {
+      totals.get(entry.sample.row) is some(total) and total.weight > 0
+    }
+  }
+}
+
 // Whether the next event would be remembered as chosen at the current rate. That's so except
 // partway through an offer.
 pub spec fn Samples.is_ready(self) -> Bool {
@@ -306,7 +318,7 @@ pub simd fn Store.remove(edit self, serial: Int) -> Volume? {
 
 pub fn Samples.live_by_row(self, row_count: Size) -> List<Tally> {
   claim result.size == row_count
-  claim every row, tally in result { tally.weight == sums.weight_in(@sums.samples, row) }
+  claim every row, tally in result { tally.weight == @live_in(row) }
 
   if @sums.is_exact { return @sums.tallies(row_count) }
   @tally_by_row(row_count, (_, sample) => sample)

@@ -105,3 +105,26 @@ pub fn Sums.tallies(self, row_count: Size) -> List<Tally> {
     Tally { weight, seen, variance: F64(variance) }
   })
 }
+
+pub proof fn rows_add_up(samples: SpecMap<Int, Sample>, rows: [Tally]) {
+  require every _, sample in samples { sample.row < rows.size }
+  require every row, tally in rows { tally.weight == weight_in(samples, row) }
+
+  claim rows.sum(tally => tally.weight) == samples.entry_list().sum(entry => entry.value.weight)
+
+  prove every end in 0..rows.size + 1 {
+    rows[..end].sum(tally => tally.weight) == weight_below(samples, end)
+  } by {
+    if end > 0 { one_more_row(samples, end - 1) }
+  }
+
+  prove rows[..rows.size].sum(tally => tally.weight) == weight_below(samples, rows.size)
+}
+
+spec fn weight_below(samples: SpecMap<Int, Sample>, end: Int) -> Int {
+  samples.entry_list().sum(entry => if entry.value.row < end { entry.value.weight } else { 0 })
+}
+
+proof fn one_more_row(samples: SpecMap<Int, Sample>, row: Int) {
+  claim weight_below(samples, row + 1) == weight_below(samples, row) + weight_in(samples, row)
+}

@@ -11,6 +11,7 @@ pub type Totals {
 }
   claim @labels.names.count() <= @max_labels
   claim @rows.size == @labels.names.count() + 1
+  claim every tally in @rows { tally.weight >= 0 }
 
 pub fn Totals.new(max_labels: Size) -> Totals {
   Totals { max_labels, labels: Labels(), rows: [Tally {}] }
