@@ -48,3 +48,20 @@ pub spec fn Event.outlasts(self, from: Rate, to: Rate) -> Bool {
 
   to <= from or (@survives(Odds(to)) and @outlasts(from, to / 2))
 }
+
+// An event that survives the last thinning would survive the others too, unless floats are rounded
+// very oddly. They're tried anyway, so that no proof has to rest on that.
+pub fn Event.survives_thinnings(self, from: Rate, to: Odds) -> Bool {
+  claim result == @outlasts(from, to.rate)
+
+  var odds = to
+  while odds.rate > from {
+    invariant @outlasts(from, odds.rate) == @outlasts(from, to.rate)
+
+    if not @survives(odds) { return false }
+    if odds.rate / 2 <= from { break }
+    odds = Odds(odds.rate / 2)
+  }
+
+  true
+}

@@ -28,6 +28,7 @@ pub type Report {
   // What can be said of a label that's never had an event chosen.
   unseen: Usage,
 }
+  claim @unseen.total.value == 0 and @unseen.live.value == 0
 
 // A label has no estimate of its own, and it may be among those that were pooled.
 pub data LabelPooled { max_labels: Size }
@@ -41,6 +42,15 @@ pub LabelPooled is Shown {
 // Returns one label's usage. If none of its events was chosen, the estimates are 0, and their
 // ranges say how much could have been missed.
 pub fn Report.usage(self, label: Str) -> Usage fails LabelPooled {
+  claim fails == (not @labels.has(label) and @pooled is not none)
+  claim if succeeds {
+    if @labels.get(label) is some(usage) {
+      result == usage
+    } else {
+      result.total.value == 0 and result.live.value == 0
+    }
+  }
+
   if @labels.get(label) is some(usage) { return usage }
   if @pooled is not none { fail LabelPooled { max_labels: @labels.size } }
   @unseen
@@ -112,6 +122,15 @@ pub NotEarlier is Shown {
 // Both snapshots are weighed at the later one's rate, so an event that was live all along adds
 // neither growth nor error. Subtracting two reports would show each thinning as growth.
 pub fn Snapshot.growth_since(self, earlier: Snapshot) -> Report fails NotEarlier {
+  claim if succeeds { result.names_just(@names) and result.is_in_order() }
+  claim if succeeds {
+    every label, usage in result.labels { @is_growth_of(earlier, @names.row_of(label), usage) }
+  }
+
+  claim if succeeds and result.pooled is some(usage) {
+    @is_growth_of(earlier, @names.count(), usage)
+  }
+
   if not @names.starts_with(earlier.names) { fail NotEarlier {} }
   recorded = totals.gains(@totals, earlier.totals) else fail NotEarlier {}
 
@@ -127,13 +146,20 @@ pub fn Snapshot.growth_since(self, earlier: Snapshot) -> Report fails NotEarlier
   @arrange(all: growth_of(sum(recorded), sum(added), sum(released), rate), rows, unseen)
 }
 
+spec fn Snapshot.is_growth_of(self, earlier: Snapshot, row: Int, usage: Usage) -> Bool {
+  (total, total_before) = (@totals.get(row)?.weight else 0, earlier.totals.get(row)?.weight else 0)
+  added = @samples.added_in(earlier.samples, row)
+  usage.total.value == total - total_before
+    and usage.live.value == added - @samples.released_in(earlier.samples, row)
+}
+
 fn growth_of(recorded: Tally, added: Tally, released: Tally, rate: Rate) -> Usage {
   Usage { total: recorded.estimate(rate), live: estimates.difference(added, released, rate) }
 }
 
 // Names each row's usage, and puts the largest first.
 fn Snapshot.arrange(self, all: Usage, rows: [Usage], unseen: Usage) -> Report {
-  proved require rows.size == @totals.size
+  proved require rows.size == @totals.size and unseen.total.value == 0 and unseen.live.value == 0
 
   claim result.all == all and result.names_just(@names) and result.is_in_order()
   claim every label, usage in result.labels { rows.get(@names.row_of(label)) == usage }

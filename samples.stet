@@ -1,4 +1,6 @@
 // Stores the chosen events that are still live, and thins them to stay within a cap.
+part changes
+
 import ./eras { Era, Eras }
 import ./estimates { Tally }
 import ./events { Event, Luck, Sample }
@@ -365,70 +367,4 @@ inline fn Samples.tally_by_row(
 // What a sample adds to a row's weight.
 spec fn share(sample: Sample?, row: Int) -> Int {
   if sample is some(found) and found.row == row { found.weight } else { 0 }
-}
-
-// Each row's samples that weren't in an earlier copy of the store, and those that have left it.
-pub data Changes { added: List<Tally>, released: List<Tally> }
-
-// Returns none if these samples can't be what `earlier` has become. Released events are weighed at
-// today's rate, and those that it wouldn't keep are left out, so thinning isn't taken for release.
-pub fn Samples.changes_since(self, earlier: Samples, row_count: Size) -> Changes? {
-  can_follow = @eras.list[0].first_serial == earlier.eras.list[0].first_serial
-    and @ledger.next_serial() >= earlier.ledger.next_serial()
-    and @odds.rate >= earlier.odds.rate
-  if not can_follow { return none }
-
-  if @sums.is_exact and earlier.sums.is_exact and @odds.rate == earlier.odds.rate {
-    @changes_by_sums(earlier, row_count)
-  } else {
-    @changes_by_events(earlier, row_count)
-  }
-}
-
-// Takes the events that the two have in common out of each one's sums, and visits no others.
-fn Samples.changes_by_sums(self, earlier: Samples, row_count: Size) -> Changes? {
-  end = earlier.ledger.next_serial()
-  var added = copy @sums, released = copy earlier.sums
-  for place in 0..@ledger.places_before(end) {
-    invariant every serial: Int {
-      is_done =
-        serial < end and @ledger.get(serial) is not none and @ledger.place_of(serial) < place
-      added.samples.get(serial) == (if is_done { none } else { @sums.samples.get(serial) })
-        and released.samples.get(serial)
-          == (if is_done { none } else { earlier.sums.samples.get(serial) })
-    }
-
-    (serial, entry) = @ledger.at_place(place) else continue
-    if serial >= end { continue }
-
-    // The two only differ if they're from copies of a sampler that went separate ways.
-    before = try earlier.ledger.get(serial)
-    added.remove(serial, entry.sample)
-    released.remove(serial, before.sample)
-  }
-
-  Changes { added: added.tallies(row_count), released: released.tallies(row_count) }
-}
-
-fn Samples.changes_by_events(self, earlier: Samples, row_count: Size) -> Changes? {
-  end = earlier.ledger.next_serial()
-  for place in 0..@ledger.places_before(end) {
-    (serial, _) = @ledger.at_place(place) else continue
-    if serial < end and earlier.ledger.get(serial) is none { return none }
-  }
-
-  added = @tally_by_row(row_count, (serial, sample) => if serial >= end { sample } else { none })
-  released = earlier.tally_by_row(row_count, (serial, sample) => {
-    if @ledger.get(serial) is not none { return none }
-    if @odds.rate == earlier.odds.rate { return sample }
-    earlier.thinned(serial, sample, @odds)
-  })
-
-  Changes { added, released }
-}
-
-// Returns a stored sample as it would be at coarser odds, or none if they wouldn't keep it.
-fn Samples.thinned(self, serial: Int, sample: Sample, odds: Odds) -> Sample? {
-  event = event_of(@ledger, @eras, serial, sample)
-  if event.survives(odds) { event.weighed(odds) } else { none }
 }

@@ -51,7 +51,20 @@ pub inline fn Totals.add(edit self, label: Str, row: Size, tally: Tally) {
 
 // Returns what each row has gained, or none if these rows can't have grown from `earlier`.
 pub fn gains(rows: [Tally], earlier: [Tally]) -> List<Tally>? {
+  claim if result is some(gained) {
+    gained.size == rows.size and every row, tally in gained {
+      tally.weight == rows[row].weight - (earlier.get(row)?.weight else 0)
+    }
+  }
+
   var gained = copy rows
-  for row, before in earlier { gained[row] = try gained[row].since(before) }
+  for row, before in earlier {
+    invariant gained.size == rows.size and every at, tally in gained {
+      tally.weight == rows[at].weight - if at < row { earlier[at].weight } else { 0 }
+    }
+
+    gained[row] = try gained[row].since(before)
+  }
+
   gained
 }

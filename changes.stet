@@ -1,0 +1,148 @@
+// Works out what has been added to a store and released from it since an earlier copy.
+part of samples
+
+// Each row's samples that weren't in an earlier copy of the store, and those that have left it.
+pub data Changes { added: List<Tally>, released: List<Tally> }
+
+// The sum of the weights of a row's stored events that came after an earlier copy of the store.
+pub spec fn Samples.added_in(self, earlier: Samples, row: Int) -> Int {
+  weight_from(@sums.samples, earlier.ledger.next_serial(), row)
+}
+
+spec fn weight_from(samples: SpecMap<Int, Sample>, first_serial: Int, row: Int) -> Int {
+  opaque
+
+  samples.entry_list()
+    .sum(entry => if entry.key >= first_serial { share(entry.value, row) } else { 0 })
+}
+
+// The sum of the weights, at today's rate, of a row's events that have been released since.
+pub spec fn Samples.released_in(self, earlier: Samples, row: Int) -> Int {
+  @released_among(earlier.sums.samples, earlier, row)
+}
+
+spec fn Samples.released_among(
+  self,
+  samples: SpecMap<Int, Sample>,
+  earlier: Samples,
+  row: Int,
+) -> Int {
+  opaque
+
+  samples.entry_list().sum(entry => share(@as_released(earlier, entry.key), row))
+}
+
+spec fn Changes.are_between(self, earlier: Samples, later: Samples, row_count: Size) -> Bool {
+  @added.size == row_count
+    and @released.size == row_count
+    and (every row, tally in @added { tally.weight == later.added_in(earlier, row) })
+    and every row, tally in @released { tally.weight == later.released_in(earlier, row) }
+}
+
+// Returns none if these samples can't be what `earlier` has become. Released events are weighed at
+// today's rate, and those that it wouldn't keep are left out, so thinning isn't taken for release.
+pub fn Samples.changes_since(self, earlier: Samples, row_count: Size) -> Changes? {
+  claim if result is some(changes) { changes.are_between(earlier, self, row_count) }
+
+  can_follow = @eras.list[0].first_serial == earlier.eras.list[0].first_serial
+    and @ledger.next_serial() >= earlier.ledger.next_serial()
+    and @odds.rate >= earlier.odds.rate
+  if not can_follow { return none }
+
+  if @sums.is_exact and earlier.sums.is_exact and @odds.rate == earlier.odds.rate {
+    @changes_by_sums(earlier, row_count)
+  } else {
+    @changes_by_events(earlier, row_count)
+  }
+}
+
+// Takes the events that the two have in common out of each one's sums, and visits no others.
+fn Samples.changes_by_sums(self, earlier: Samples, row_count: Size) -> Changes? {
+  proved require @odds.rate == earlier.odds.rate
+
+  claim if result is some(changes) { changes.are_between(earlier, self, row_count) }
+
+  end = earlier.ledger.next_serial()
+  var added = copy @sums, released = copy earlier.sums
+  for place in 0..@ledger.places_before(end) {
+    invariant every serial: Int {
+      is_done =
+        serial < end and @ledger.get(serial) is not none and @ledger.place_of(serial) < place
+      added.samples.get(serial) == (if is_done { none } else { @sums.samples.get(serial) })
+        and released.samples.get(serial)
+          == (if is_done { none } else { earlier.sums.samples.get(serial) })
+    }
+
+    invariant every row in 0..row_count {
+      weight_from(added.samples, end, row) == @added_in(earlier, row)
+        and @released_among(released.samples, earlier, row) == @released_in(earlier, row)
+    }
+
+    (serial, entry) = @ledger.at_place(place) else continue
+    if serial >= end { continue }
+
+    // The two only differ if they're from copies of a sampler that went separate ways.
+    before = try earlier.ledger.get(serial)
+    proof common_event_is_no_change(self, earlier, added.samples, released.samples, serial)
+    added.remove(serial, entry.sample)
+    released.remove(serial, before.sample)
+  }
+
+  prove every serial, _ in added.samples { serial >= end }
+  prove every serial, sample in released.samples { @as_released(earlier, serial) == sample }
+  prove every row in 0..row_count {
+    weight_from(added.samples, end, row) == sums.weight_in(added.samples, row)
+      and @released_among(released.samples, earlier, row) == sums.weight_in(released.samples, row)
+  }
+
+  Changes { added: added.tallies(row_count), released: released.tallies(row_count) }
+}
+
+proof fn common_event_is_no_change(
+  later: Samples,
+  earlier: Samples,
+  added: SpecMap<Int, Sample>,
+  released: SpecMap<Int, Sample>,
+  serial: Int,
+) {
+  end = earlier.ledger.next_serial()
+
+  require serial < end, later.has(serial)
+
+  claim every row: Size {
+    weight_from(added.without(serial), end, row) == weight_from(added, end, row)
+  }
+
+  claim every row: Size {
+    later.released_among(released.without(serial), earlier, row)
+      == later.released_among(released, earlier, row)
+  }
+}
+
+fn Samples.changes_by_events(self, earlier: Samples, row_count: Size) -> Changes? {
+  claim if result is some(changes) { changes.are_between(earlier, self, row_count) }
+
+  end = earlier.ledger.next_serial()
+  for place in 0..@ledger.places_before(end) {
+    (serial, _) = @ledger.at_place(place) else continue
+    if serial < end and earlier.ledger.get(serial) is none { return none }
+  }
+
+  added = @tally_by_row(row_count, (serial, sample) => if serial >= end { sample } else { none })
+  released = earlier.tally_by_row(row_count, (serial, _) => @as_released(earlier, serial))
+  Changes { added, released }
+}
+
+// Returns an earlier event at today's weight, if it's gone and wasn't thinned away.
+fn Samples.as_released(self, earlier: Samples, serial: Int) -> Sample? {
+  claim (result is not none) == (not @has(serial) and earlier.outlasts(serial, @odds.rate))
+  claim if result is some(sample) {
+    earlier.events.get(serial) is some(event) and event.known_sample(@odds) == sample
+  }
+
+  if @ledger.get(serial) is not none { return none }
+  sample = try earlier.ledger.get(serial)?.sample
+  if @odds.rate == earlier.odds.rate { return sample }
+  event = event_of(earlier.ledger, earlier.eras, serial, sample)
+  if event.survives_thinnings(earlier.odds.rate, @odds) { event.weighed(@odds) } else { none }
+}
