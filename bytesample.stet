@@ -8,6 +8,8 @@
 
 pub module
 
+part proofs/growth
+
 import random
 import ./countdown { Countdown }
 import ./dice { Dice }
@@ -147,6 +149,7 @@ pub inline fn Sampler.release(edit self, ticket: Ticket) -> ignorable Volume {
   }
 
   claim @weight(ticket) is none
+    and @store.samples.follow_removal((old self).store.samples, ticket.serial)
   claim every other: Ticket {
     other == ticket or @weight(other) == (old self).weight(other)
   }
@@ -247,15 +250,15 @@ spec fn counted_in(before: Sampler, after: Sampler, size: Size, row: Int, ticket
 }
 
 // Where a label is counted. The labels that have no row of their own share the last one.
-pub spec fn Sampler.row_of(self, label: [u8]) -> Int { @totals.labels.names.row_of(label) }
+internal spec fn Sampler.row_of(self, label: [u8]) -> Int { @totals.labels.names.row_of(label) }
 
 // The sum of the weights of the stored events that were counted in a row.
-pub spec fn Sampler.live_in(self, row: Int) -> Int { @store.samples.live_in(row) }
+internal spec fn Sampler.live_in(self, row: Int) -> Int { @store.samples.live_in(row) }
 
-pub spec fn Sampler.total_in(self, row: Int) -> Int { @totals.rows.get(row)?.weight else 0 }
+internal spec fn Sampler.total_in(self, row: Int) -> Int { @totals.rows.get(row)?.weight else 0 }
 
 // Whether a label is told apart from the others.
-pub spec fn Sampler.has_own_row(self, label: [u8]) -> Bool {
+internal spec fn Sampler.has_own_row(self, label: [u8]) -> Bool {
   @row_of(label) < @totals.labels.names.count()
 }
 

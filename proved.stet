@@ -56,6 +56,49 @@ pub fn report_now(sampler: Sampler) -> Report {
   sampler.snapshot().report()
 }
 
+// Whatever else happens between two snapshots, a label shows no growth if no event was recorded
+// under it and none of its events was released.
+pub fn growth_after(edit sampler: Sampler, label: Str, steps: [Step]) -> ProofOnly<Bool> {
+  claim if succeeds { result }
+
+  spec start = sampler
+  spec var is_idle = true
+  before = sampler.snapshot()
+  proof bytesample.starts_idle(sampler, label)
+  for step in steps {
+    invariant if is_idle { sampler.is_idle_since(start, label) }
+
+    spec last = sampler
+    match step {
+      :record(size, other) => {
+        ticket = sampler.record(size, other)
+        spec is_idle = is_idle and other != label
+        proof if is_idle {
+          bytesample.idle_after_record(start, last, sampler, label, size, other, ticket)
+        }
+      }
+      :record_by(size, other) => {
+        ticket = sampler.record_by(size, () => other)
+        spec is_idle = is_idle and other != label
+        proof if is_idle {
+          bytesample.idle_after_record(start, last, sampler, label, size, other, ticket)
+        }
+      }
+      :release(ticket) => {
+        spec is_idle = is_idle and not sampler.is_stored_under(label, ticket)
+        sampler.release(ticket)
+        proof if is_idle {
+          bytesample.idle_after_release(start, last, sampler, label, ticket)
+        }
+      }
+    }
+  }
+
+  proof if is_idle { bytesample.idle_label_is_unchanged(start, sampler, label) }
+  usage = sampler.snapshot().growth_since(before).usage(label)
+  proof_only(if is_idle { usage.total.value == 0 and usage.live.value == 0 })
+}
+
 fn take_step(edit sampler: Sampler, step: Step) {
   match step {
     :record(size, label) => _ = sampler.record(size, label)

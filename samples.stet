@@ -1,5 +1,5 @@
 // Stores the chosen events that are still live, and thins them to stay within a cap.
-part changes
+part changes, proofs/idle
 
 import ./eras { Era, Eras }
 import ./estimates { Tally }
@@ -295,11 +295,22 @@ spec fn Samples.survives(self, serial: Int, odds: Odds) -> Bool {
   @has(serial) and @events.get(serial) is some(event) and event.survives(odds)
 }
 
+// Whether these are the samples of `before` without one event, and otherwise the same.
+pub spec fn Samples.follow_removal(self, before: Samples, serial: Int) -> Bool {
+  identical(@odds, before.odds)
+    and identical(@events, before.events)
+    and @ledger.next_serial() == before.ledger.next_serial()
+    and not @has(serial)
+    and every other: Int {
+      other == serial or @ledger.get(other)?.sample == before.ledger.get(other)?.sample
+    }
+}
+
 // Removes an event and returns its weight, or returns none if it isn't stored.
 pub simd fn Store.remove(edit self, serial: Int) -> Volume? {
   spec before = old @samples
 
-  claim result == before.weight(serial)
+  claim result == before.weight(serial) and @samples.follow_removal(before, serial)
   claim @samples.weight(serial) is none and @samples.sums.live == before.sums.live - (result else 0)
   claim if result is none { identical(self, old self) }
   claim every other: Int {
