@@ -73,6 +73,7 @@ type Index { slots: List<u32>, others: Map<Text, Size> }
 
 pub type Labels { pub readonly names: Names, index: Index }
   claim @index.covers(@names, @names.count())
+  claim @index.slots.size <= 2 * slots_per_label * max(@names.count(), 1)
 
 pub fn Labels.new() -> Labels {
   claim result.names.count() == 0
@@ -128,7 +129,7 @@ fn Index.place(edit self, names: Names, row: Size) {
   require row < vacant
   proved require row < names.count() and @covers(names, row)
 
-  claim @covers(names, row + 1)
+  claim @covers(names, row + 1) and @slots.size == old @slots.size
 
   label = names.at(row)
   first = first_slot(label, @slots.size)

@@ -79,6 +79,7 @@ inline fn wrapped(at: Int, size: Size) -> Int {
 
 pub fn Ledger.new(first_serial: Serial) -> Ledger {
   claim result.next_serial() == first_serial and every serial: Int { result.get(serial) is none }
+  claim result.fits(0)
 
   Ledger {
     first_queued: first_serial,
@@ -108,6 +109,31 @@ pub inline fn Ledger.get(self, serial: Int) -> Entry? {
   if @slot_of(serial) is some(slot) { @ring[slot].entry() } else { @others.get(serial)?.0 }
 }
 
+// Whether the ring and the pages are no larger than this many samples at once can make them.
+pub spec fn Ledger.fits(self, cap: Int) -> Bool {
+  @full_pages.size * page_size <= 2 * cap + page_size and 2 * @ring.size <= 5 * cap + 9 * page_size
+}
+
+// The same in bare numbers, for all three places where samples are kept.
+pub spec fn Ledger.is_small(self, cap: Int) -> Bool {
+  lucks = @full_pages.items().sum(page => page.size) + @last_page.size
+  2 * @ring.size <= 5 * cap + 2304 and lucks <= 2 * cap + 512 and @others.size <= cap
+}
+
+pub proof fn Ledger.small_if_it_fits(self, order: [Int], cap: Int) {
+  require @fits(cap), order.size <= cap
+  require every serial: Int {
+    if @get(serial) is some(entry) { order.get(entry.rank) == serial }
+  }
+
+  claim @is_small(cap)
+
+  prove @full_pages.items().sum(page => page.size) == @full_pages.size * page_size
+  prove every serial, (entry, _) in @others { @get(serial) == entry }
+
+  pigeonhole_in_range(@others.entry_list(), other => other.value.0.rank, 0, order.size)
+}
+
 // Whether a ledger differs from an earlier one in nothing but this serial number's entry.
 pub spec fn Ledger.only_changed(self, before: Ledger, serial: Int) -> Bool {
   every other: Int { other == serial or @get(other) == before.get(other) }
@@ -135,6 +161,9 @@ pub inline fn Ledger.add(edit self, entry: Entry, luck: Luck) {
 
   claim @next_serial() == serial + 1 and @get(serial) == entry and @only_changed(old self, serial)
   claim identical(@lucks, (old @lucks).with_entry(serial, luck))
+  claim every cap: Size {
+    if (old self).fits(cap) and entry.rank <= cap { @fits(cap) }
+  }
 
   if @queued % page_size == 0 { @turn_page(entry.rank) }
   if Line.of(entry) is some(line) {
@@ -154,6 +183,7 @@ fn Ledger.turn_page(edit self, sample_count: Size) {
   require @queued % page_size == 0
 
   claim @has_same_entries(old self) and @queued < @ring.size and @last_page.is_empty()
+  claim @fits(sample_count)
 
   if not @last_page.is_empty() {
     @full_pages.push_back(Frozen.of(@last_page.take()))

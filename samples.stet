@@ -32,6 +32,8 @@ pub type Samples {
   // The sums are over just the events that are stored.
   claim every serial: Int { @sums.samples.get(serial) == @ledger.get(serial)?.sample }
   claim @ledger.has_distinct_ranks()
+  // There's at most one era for each doubling of the rate.
+  claim @odds.rate >= 1 << (@eras.list.size - 1)
 
 spec fn is_kept(ledger: Ledger, eras: Eras, serial: Int, event: Event) -> Bool {
   ledger.get(serial) is some(entry)
@@ -54,7 +56,7 @@ inline fn event_of(ledger: Ledger, eras: Eras, serial: Int, sample: Sample) -> E
 // `order` has the stored events' serial numbers, and an event's rank is its place there. Sums that
 // are too large to be exact are added up in this order, which decides how they're rounded.
 pub type Store { pub readonly cap: Cap, pub readonly samples: Samples, order: List<Int> }
-  claim @order.size <= @cap
+  claim @order.size <= @cap and @samples.ledger.fits(@cap)
   claim every rank, serial in @order { @samples.ledger.get(serial)?.rank == rank }
   claim is_listed(@samples.ledger, @order)
 
@@ -81,6 +83,13 @@ pub fn Store.new(cap: Cap, rate: Rate, first_serial: Serial) -> Store {
   }
 
   Store { cap, samples, order: [] }
+}
+
+// However long a store has been in use, what holds its events is in proportion to its cap.
+pub proof fn memory_is_capped(store: Store) {
+  claim store.samples.ledger.is_small(store.cap)
+
+  store.samples.ledger.small_if_it_fits(store.order, store.cap)
 }
 
 pub fn Store.count(self) -> Size { @order.size }
@@ -190,6 +199,7 @@ fn Store.make_room(edit self, newcomer: Event) -> Bool {
   spec serial = before.ledger.next_serial()
 
   proved require @samples.is_ready() and identical(newcomer.chosen_at, before.odds)
+  proved require @order.size == @cap
 
   claim @samples.odds.rate >= before.odds.rate and @cap == old @cap
   claim @samples.ledger.next_serial() == serial and identical(@samples.events, before.events)
@@ -206,6 +216,7 @@ fn Store.make_room(edit self, newcomer: Event) -> Bool {
   while survives and @order.size == @cap {
     invariant @samples.odds.rate >= before.odds.rate and @samples.ledger.next_serial() == serial
     invariant @samples.are_survivors_of(before)
+    invariant @samples.odds.rate >= 2 * before.odds.rate or (survives and @order.size == @cap)
     invariant before.had_no_room_below(@samples.odds.rate, newcomer)
     invariant if @order.size == @cap {
       every other: Int {
@@ -249,7 +260,7 @@ fn Store.thin(edit self) {
   for rank in 0..@order.size {
     invariant 0 <= kept <= rank and @order.size == old @order.size and @cap == old @cap
     invariant @samples.ledger.next_serial() == before.ledger.next_serial()
-    invariant identical(@samples.ledger.lucks, before.ledger.lucks)
+    invariant identical(@samples.ledger.lucks, before.ledger.lucks) and @samples.ledger.fits(@cap)
     invariant every at in 0..@order.size {
       if at < kept or at >= rank { @samples.ledger.get(@order[at])?.rank == at }
     }
