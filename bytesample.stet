@@ -171,7 +171,7 @@ pub fn Sampler.snapshot(self) -> Snapshot { reports.snapshot(@store.samples, @to
 pub fn Sampler.weight(self, ticket: Ticket) -> Volume? { @store.samples.weight(ticket.serial) }
 
 // Returns the estimate of all the volume that's live, which is the sum of the stored weights.
-pub fn Sampler.live(self) -> Volume { @store.samples.sums.live }
+pub fn Sampler.live(self) -> Volume { @store.samples.live }
 
 pub fn Sampler.rate(self) -> Rate { @store.samples.odds.rate }
 

@@ -69,7 +69,7 @@ pub fn snapshot(take samples: Samples, totals: totals.Totals) -> Snapshot {
 
 pub fn Snapshot.report(self) -> Report {
   claim result.all.total.value == @totals.sum(row => row.weight)
-  claim result.all.live.value == @samples.sums.live
+  claim result.all.live.value == @samples.live
   claim result.names_just(@names) and result.is_in_order()
   claim every label, usage in result.labels { @is_usage_of(@names.row_of(label), usage) }
   claim if result.pooled is some(usage) {

@@ -14,6 +14,7 @@ pub type Cap = Size where it >= 1
 pub type Samples {
   pub readonly odds: Odds,
   pub readonly ledger: Ledger,
+  pub readonly live: Volume,
   pub readonly sums: Sums,
   eras: Eras,
 
@@ -31,6 +32,7 @@ pub type Samples {
   }
   // The sums are over just the events that are stored.
   claim every serial: Int { @sums.samples.get(serial) == @ledger.get(serial)?.sample }
+  claim @live == sums.weight_of(@sums.samples)
   claim @ledger.has_distinct_ranks()
   // There's at most one era for each doubling of the rate.
   claim @odds.rate >= 1 << (@eras.list.size - 1)
@@ -77,6 +79,7 @@ pub fn Store.new(cap: Cap, rate: Rate, first_serial: Serial) -> Store {
   samples = Samples {
     odds,
     ledger: Ledger(first_serial),
+    live: 0,
     sums: Sums(),
     eras: Eras(Era { first_serial, odds }),
     events: proof_only(SpecMap<Int, Event>()),
@@ -187,6 +190,7 @@ pub inline fn Store.offer(edit self, size: ChosenSize, row: Size, luck: Luck) ->
   sample = event.weighed(@samples.odds)
   @samples.ledger.add(Entry { sample, rank: @order.size }, luck)
   @order.push(serial)
+  @samples.live += sample.weight
   @samples.sums.add(serial, sample)
   @samples.events = proof_only(@samples.events.with_entry(serial, event))
   proof listed_ranks_differ(@samples.ledger, @order)
@@ -254,6 +258,7 @@ fn Store.thin(edit self) {
   }
 
   @samples.odds = Odds(@samples.odds.rate * 2)
+  @samples.live = 0
   @samples.sums = Sums()
 
   var kept = 0
@@ -261,6 +266,7 @@ fn Store.thin(edit self) {
     invariant 0 <= kept <= rank and @order.size == old @order.size and @cap == old @cap
     invariant @samples.ledger.next_serial() == before.ledger.next_serial()
     invariant identical(@samples.ledger.lucks, before.ledger.lucks) and @samples.ledger.fits(@cap)
+    invariant @samples.live == sums.weight_of(@samples.sums.samples)
     invariant every at in 0..@order.size {
       if at < kept or at >= rank { @samples.ledger.get(@order[at])?.rank == at }
     }
@@ -293,6 +299,7 @@ fn Store.thin(edit self) {
 
     sample = event.weighed(@samples.odds)
     @samples.ledger.set(serial, Entry { sample, rank: kept })
+    @samples.live += sample.weight
     @samples.sums.add(serial, sample)
     @order[kept] = serial
     kept += 1
@@ -322,7 +329,7 @@ pub simd fn Store.remove(edit self, serial: Int) -> Volume? {
   spec before = old @samples
 
   claim result == before.weight(serial) and @samples.follow_removal(before, serial)
-  claim @samples.weight(serial) is none and @samples.sums.live == before.sums.live - (result else 0)
+  claim @samples.weight(serial) is none and @samples.live == before.live - (result else 0)
   claim if result is none { identical(self, old self) }
   claim every other: Int {
     other == serial or @samples.weight(other) == before.weight(other)
@@ -335,6 +342,7 @@ pub simd fn Store.remove(edit self, serial: Int) -> Volume? {
     @samples.ledger.lower_rank(last, entry.rank)
   }
 
+  @samples.live -= entry.sample.weight
   @samples.sums.remove(serial, entry.sample)
   proof listed_ranks_differ(@samples.ledger, @order)
   entry.sample.weight

@@ -11,13 +11,13 @@ fn weights(store: Store) -> List<(Int, Volume)> {
 test "a store fills right up to its cap before it thins" {
   var store = Store.new(cap: 2, rate: 1, first_serial: 10)
   expect store.offer_one_byte(0.9) == 10 and store.offer_one_byte(0.1) == 11
-  expect store.samples.odds.rate == 1 and store.samples.sums.live == 2
+  expect store.samples.odds.rate == 1 and store.samples.live == 2
 }
 
 test "a full store doubles its rate until there's room, and the survivors weigh more" {
   var store = Store.new(cap: 2, rate: 1, first_serial: 10)
   for draw in [0.3, 0.1, 0.2] { expect store.offer_one_byte(draw) is not none }
-  expect store.samples.odds.rate == 4 and store.samples.sums.live == 8
+  expect store.samples.odds.rate == 4 and store.samples.live == 8
   expect weights(store) == [(11, 4), (12, 4)]
 }
 
@@ -31,13 +31,13 @@ test "thinning stops as soon as it drops the newcomer" {
 test "events that tie are dropped together" {
   var store = Store.new(cap: 2, rate: 1, first_serial: 10)
   for _ in 0..3 { _ = store.offer_one_byte(0.3) }
-  expect store.samples.odds.rate == 4 and store.count() == 0 and store.samples.sums.live == 0
+  expect store.samples.odds.rate == 4 and store.count() == 0 and store.samples.live == 0
 }
 
 test "a removal takes off the present weight, once, and makes room" {
   var store = Store.new(cap: 2, rate: 1, first_serial: 10)
   for draw in [0.3, 0.1, 0.2] { _ = store.offer_one_byte(draw) }
-  expect store.remove(11) == 4 and store.samples.sums.live == 4
-  expect store.remove(11) is none and store.remove(10) is none and store.samples.sums.live == 4
+  expect store.remove(11) == 4 and store.samples.live == 4
+  expect store.remove(11) is none and store.remove(10) is none and store.samples.live == 4
   expect store.offer_one_byte(0.2) == 13 and store.samples.odds.rate == 4
 }

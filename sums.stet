@@ -1,7 +1,6 @@
 // Keeps the sums over each row's samples up to date, so that a report needn't visit the samples.
 import ./estimates { Tally }
 import ./events { Sample }
-import ./odds { Volume }
 
 // A float holds every whole number below this. So until a variance gets there it isn't rounded, a
 // sample can be taken out again, and the order that the samples came in makes no difference.
@@ -9,16 +8,14 @@ const exact_limit = 1 << 53
 
 data Row { weight: Int = 0, seen: Int = 0, variance: Int = 0 }
 
-// Once `is_exact` is false, the rows mean nothing.
+// Once `is_exact` is false, the sums mean nothing.
 pub type Sums {
-  pub readonly live: Volume,
   rows: List<Row>,
   pub readonly is_exact: Bool,
 
   // The samples that have been added and not taken out, by serial number.
   pub readonly samples: ProofOnly<SpecMap<Int, Sample>>,
 }
-  claim @live == @samples.entry_list().sum(entry => entry.value.weight)
   claim if @is_exact {
     every _, sample in @samples { sample.row < @rows.size }
   }
@@ -29,6 +26,12 @@ pub type Sums {
         and sums.variance == variance_in(@samples, row)
     }
   }
+
+pub spec fn weight_of(samples: SpecMap<Int, Sample>) -> Int {
+  opaque
+
+  samples.entry_list().sum(entry => entry.value.weight)
+}
 
 pub spec fn weight_in(samples: SpecMap<Int, Sample>, row: Int) -> Int {
   samples.entry_list().sum(entry => if entry.value.row == row { entry.value.weight } else { 0 })
@@ -46,18 +49,18 @@ spec fn variance_in(samples: SpecMap<Int, Sample>, row: Int) -> Int {
 spec fn variance_of(sample: Sample) -> Int { sample.weight * (sample.weight - sample.size) }
 
 pub fn Sums.new() -> Sums {
-  claim result.samples.is_empty() and result.live == 0
+  claim result.samples.is_empty() and weight_of(result.samples) == 0
 
-  Sums { live: 0, rows: [], is_exact: true, samples: proof_only(SpecMap<Int, Sample>()) }
+  Sums { rows: [], is_exact: true, samples: proof_only(SpecMap<Int, Sample>()) }
 }
 
 pub inline fn Sums.add(edit self, serial: Int, sample: Sample) {
   proved require not @samples.has(serial)
 
   claim identical(@samples, (old @samples).with_entry(serial, sample))
+  claim weight_of(@samples) == weight_of(old @samples) + sample.weight
 
   @samples = proof_only(@samples.with_entry(serial, sample))
-  @live += sample.weight
   if not @is_exact { return }
   if sample.row >= @rows.size { @rows.grow_to(sample.row + 1, Row {}) }
   edit sums = @rows[sample.row]
@@ -79,10 +82,10 @@ pub inline fn Sums.remove(edit self, serial: Int, sample: Sample) {
   proved require @samples.get(serial) == sample
 
   claim identical(@samples, (old @samples).without(serial))
-  claim @live == old @live - sample.weight and @is_exact == old @is_exact
+  claim @is_exact == old @is_exact
+  claim weight_of(@samples) == weight_of(old @samples) - sample.weight
 
   @samples = proof_only(@samples.without(serial))
-  @live -= sample.weight
   if not @is_exact { return }
   edit sums = @rows[sample.row]
   weight = Int(sample.weight)
@@ -110,7 +113,7 @@ pub proof fn rows_add_up(samples: SpecMap<Int, Sample>, rows: [Tally]) {
   require every _, sample in samples { sample.row < rows.size }
   require every row, tally in rows { tally.weight == weight_in(samples, row) }
 
-  claim rows.sum(tally => tally.weight) == samples.entry_list().sum(entry => entry.value.weight)
+  claim rows.sum(tally => tally.weight) == weight_of(samples)
 
   prove every end in 0..rows.size + 1 {
     rows[..end].sum(tally => tally.weight) == weight_below(samples, end)
