@@ -89,3 +89,13 @@ test "a gap is exact, however near a whole number it is before it's rounded" (se
     expect odds.gap(Wait.of(fraction)) == whole_bytes(-fraction.ln() / odds.decay)
   }
 }
+
+// The proofs say that an event is kept if it survives every thinning. This is why that gives it
+// the chance for the last rate.
+test "doubling the rate never raises a chance" (size: ChosenSize, start: u32, shift: u8) {
+  bytes = max(size >> (shift % 57), 1)
+  for doublings in 0..90 {
+    rate = (i128(start) + 1) << doublings
+    expect Odds(2 * rate).chance(bytes) <= Odds(rate).chance(bytes)
+  }
+}

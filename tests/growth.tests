@@ -66,3 +66,21 @@ test "a snapshot with the same seed is refused if its totals don't fit" {
   _ = theirs.record(size, label)
   expect ours.snapshot().growth_since(theirs.snapshot()) fails NotEarlier {}
 }
+
+// The proof about idle labels says nothing of a call that's refused, so this also tests that none
+// is. Growth visits every event if there's been a thinning, or the sums are too large to be exact.
+test "an idle label's growth is that of an unused one, whichever way it's worked out" (seed: Int) {
+  scale = each(1, 1 << 30)
+  (max_events, is_thinned) = each((2000, false), (100, true))
+  var sampler = Sampler.new(seed, Options { rate: 100 * scale, max_events })
+  for n in 0..100 { _ = sampler.record((1 + 3 * n) * scale, "idle") }
+  before = sampler.snapshot()
+  for n in 0..1500 {
+    ticket = sampler.record(200 * scale, "busy")
+    if n % 2 == 0 { sampler.release(ticket) }
+  }
+
+  growth = sampler.snapshot().growth_since(before)
+  expect (growth.rate >= 4 * before.report().rate) == is_thinned
+  expect growth.labels["idle"] == growth.usage("never used")
+}
