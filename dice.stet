@@ -78,13 +78,7 @@ simd fn Dice.refill(edit self) {
     spec states = states + [rng]
   }
 
-  for at in 0..batch_size {
-    invariant every done in 0..at {
-      identical(@close_waits[done], Wait.of(@fractions[done]).close)
-    }
-
-    @close_waits[at] = Wait.of(@fractions[at]).close
-  }
+  for at in 0..batch_size { @close_waits[at] = Wait.of(@fractions[at]).close }
 
   @rng = rng
   @used = 0

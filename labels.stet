@@ -112,6 +112,7 @@ pub fn Labels.add(edit self, label: Str) {
   if @index.slots.size <= count * slots_per_label {
     @index = Index(2 * @index.slots.size)
     for row in 0..count {
+      // The prover can find this, but only by a long search.
       invariant @index.covers(@names, row)
 
       @index.place(@names, row)
@@ -166,7 +167,6 @@ inline fn is_same(ours: [u8], theirs: [u8]) -> Bool {
   last = ours.size - block
   var differing: u64 = 0
   for word in 0..block / 8 {
-    invariant if ours == theirs { differing == 0 }
     invariant if differing == 0 {
       agree(ours, theirs, 0, 8 * word)
         and agree(ours, theirs, last / 2, last / 2 + 8 * word)

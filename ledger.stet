@@ -128,7 +128,6 @@ pub proof fn Ledger.small_if_it_fits(self, order: [Int], cap: Int) {
 
   claim @is_small(cap)
 
-  prove @full_pages.items().sum(page => page.size) == @full_pages.size * page_size
   prove every serial, (entry, _) in @others { @get(serial) == entry }
 
   pigeonhole_in_range(@others.entry_list(), other => other.value.0.rank, 0, order.size)
@@ -341,7 +340,6 @@ pub fn Ledger.by_rank(self) -> List<Int> {
 
   var serials = List.filled(@others.size + @ring.count(line => line.size != 0), no_serial)
   for place in 0..@places_before(@next_serial()) {
-    invariant every rank, serial in serials { serial == no_serial or @get(serial)?.rank == rank }
     invariant every serial: Int {
       if @get(serial) is some(entry) and @place_of(serial) < place {
         serials.get(entry.rank) == serial

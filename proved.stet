@@ -64,7 +64,6 @@ pub fn growth_after(edit sampler: Sampler, label: Str, steps: [Step]) -> ProofOn
   spec start = sampler
   spec var is_idle = true
   before = sampler.snapshot()
-  proof bytesample.starts_idle(sampler, label)
   for step in steps {
     invariant if is_idle { sampler.is_idle_since(start, label) }
 

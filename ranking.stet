@@ -31,7 +31,6 @@ fn by_keys(pairs: [Pair]) -> List<Int>? {
   start = pairs.first() else return List<Int>()
   var least = start, most = start
   for at, (major, minor) in pairs {
-    invariant least.0 <= most.0 and least.1 <= most.1
     invariant every pair in pairs[..at] {
       least.0 <= pair.0 <= most.0 and least.1 <= pair.1 <= most.1
     }

@@ -218,7 +218,6 @@ fn Store.make_room(edit self, newcomer: Event) -> Bool {
 
   var survives = true
   while survives and @order.size == @cap {
-    invariant @samples.odds.rate >= before.odds.rate and @samples.ledger.next_serial() == serial
     invariant @samples.are_survivors_of(before)
     invariant @samples.odds.rate >= 2 * before.odds.rate or (survives and @order.size == @cap)
     invariant before.had_no_room_below(@samples.odds.rate, newcomer)

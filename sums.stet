@@ -117,17 +117,9 @@ pub proof fn rows_add_up(samples: SpecMap<Int, Sample>, rows: [Tally]) {
 
   prove every end in 0..rows.size + 1 {
     rows[..end].sum(tally => tally.weight) == weight_below(samples, end)
-  } by {
-    if end > 0 { one_more_row(samples, end - 1) }
   }
-
-  prove rows[..rows.size].sum(tally => tally.weight) == weight_below(samples, rows.size)
 }
 
 spec fn weight_below(samples: SpecMap<Int, Sample>, end: Int) -> Int {
   samples.entry_list().sum(entry => if entry.value.row < end { entry.value.weight } else { 0 })
-}
-
-proof fn one_more_row(samples: SpecMap<Int, Sample>, row: Int) {
-  claim weight_below(samples, row + 1) == weight_below(samples, row) + weight_in(samples, row)
 }

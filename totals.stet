@@ -58,13 +58,6 @@ pub fn gains(rows: [Tally], earlier: [Tally]) -> List<Tally>? {
   }
 
   var gained = copy rows
-  for row, before in earlier {
-    invariant gained.size == rows.size and every at, tally in gained {
-      tally.weight == rows[at].weight - if at < row { earlier[at].weight } else { 0 }
-    }
-
-    gained[row] = try gained[row].since(before)
-  }
-
+  for row, before in earlier { gained[row] = try gained[row].since(before) }
   gained
 }

@@ -16,12 +16,6 @@ internal spec fn Sampler.is_idle_since(self, earlier: Sampler, label: [u8]) -> B
     }
 }
 
-internal proof fn starts_idle(sampler: Sampler, label: [u8]) {
-  claim sampler.is_idle_since(sampler, label)
-
-  samples.starts_idle(sampler.store.samples, sampler.row_of(label))
-}
-
 internal proof fn idle_after_record(
   start: Sampler,
   before: Sampler,

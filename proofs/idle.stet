@@ -17,8 +17,6 @@ pub spec fn Samples.is_idle_since(self, earlier: Samples, row: Int) -> Bool {
     }
 }
 
-pub proof fn starts_idle(samples: Samples, row: Int) { claim samples.is_idle_since(samples, row) }
-
 pub proof fn idle_after_offer(
   earlier: Samples,
   before: Samples,

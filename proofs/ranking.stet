@@ -63,9 +63,6 @@ proof fn leading_bits_order(layout: Layout, a: Pair, b: Pair, leading_a: Int, le
   claim is_ordered_by(leading_a, leading_b, a, b, layout.dropped == 0)
 
   if leading_a < leading_b { halves_order(leading_a, leading_b, layout.room) }
-  if a.1 <= b.1 {
-    halves_order(layout.most.1 - b.1, layout.most.1 - a.1, layout.dropped)
-  }
 }
 
 proof fn sorted_keys_group(
@@ -86,10 +83,7 @@ proof fn sorted_keys_group(
   claim is_grouped(pairs, order, keys, bits, 0)
   claim if is_whole { is_ranking(pairs, order) }
 
-  permutation_size(keys, unsorted)
   prove every i, key in keys { 0 <= order[i] < pairs.size and unsorted[order[i]] == key }
-  prove unsorted.all_distinct(key => key)
-  prove keys.all_distinct(key => key)
   prove every j in 0..keys.size {
     every i in 0..j { keys[i] < keys[j] }
   }
