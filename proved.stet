@@ -44,6 +44,19 @@ pub fn keep_row(edit sampler: Sampler, label: Str, other: Str, steps: [Step]) {
   }
 }
 
+// This has the claims of `record_by` proved for a closure that has effects, too.
+pub fn labels_made(edit sampler: Sampler, size: Size, label: Str) -> (Ticket, Int) {
+  claim result.1 <= 1 and if result.0.was_chosen() { result.1 == 1 }
+
+  var made = 0
+  ticket = sampler.record_by(size, () => {
+    made += 1
+    label
+  })
+
+  (ticket, made)
+}
+
 // A report's figures are the sampler's own, each under the right label.
 pub fn report_now(sampler: Sampler) -> Report {
   claim result.all.live.value == sampler.live()
