@@ -85,26 +85,60 @@ and a `live` estimate, each with a `value` and a 95% range from `low` to `high`,
   at a rate of 1 MiB, and so does growth across a thinning. bench/unusual.stet times such cases.
 
 ## What's proved
-These hold for every call that returns.
+These hold for every call that returns. The rules about several calls are in proved.stet.
+
+**Caps**
 - A sampler never stores more than `max_events` events or `max_labels` labels.
-- The live total is the sum of the stored events' weights, and none weighs less than its size.
+- However long it runs, its ring has at most 2.5 × `max_events` + 1,152 lines, its pages hold the
+  random numbers of at most 2 × `max_events` + 512 events, and its Map of older events has at most
+  `max_events`. These count items. The bytes that are allocated for them were only measured.
+
+**Recording and releasing**
+- An event that ends inside the gap does nothing but shorten the gap, whatever its label. After any
+  other, the gap is drawn from the generator's next numbers, at the rate after any thinning.
+- Every stored weight is the one for the current rate, and none is less than its event's size. The
+  live total is their sum.
 - Releasing a stored event takes exactly its present weight off the live total, and leaves the other
   events and the labels' totals alone. Releasing any other event changes nothing, and that includes
   one that was released before, whatever has happened since.
-- An event that ends inside the gap does nothing but shorten the gap, whatever its label.
-- Nothing is thinned until storage is full.
-- `record` adds a chosen event's weight to one total, and changes no other. That it's the right
-  label's total is only tested.
+
+**Thinning**
+- Nothing is thinned until storage is full, and the rate is only doubled again if the last doubling
+  dropped nothing.
+- The events that are left are just those that survive each doubling, and the newcomer is stored
+  just if it survives them too.
+- An event keeps its own size, row and random numbers, and the rate that it was chosen at.
+
+**Labels**
+- `record` and `record_by` add a chosen event's weight to its label's total, and change no other. If
+  the closure given to `record_by` has effects, it's only proved that one total gains the weight.
+- A chosen event's label gets a row of its own unless `max_labels` others have one. It keeps that
+  row for good, and no other label is counted there.
+
+**Reports and growth**
+- A report lists just the labels that have a row, by live volume and then by total. Each one's
+  values are its total and the sum of its stored events' weights, and so are the pool's. The overall
+  values are the sum of the totals, and the sampler's live total.
+- A label's growth is what its total has gained, and the weight of its new events less that of its
+  released ones, at the later rate. That holds for both ways of working it out.
+- A label with no activity between two snapshots shows no growth, whatever the other labels do and
+  however often the events are thinned.
 
 ## What's only tested
+- The formulas for a chance, a weight and a gap, and for whether an event survives. The proofs show
+  that each is applied to the right event at the right rate, and not that it's the right formula.
 - All that involves chance: that an event's chance depends only on its size and the rate, that large
   events are caught, that estimates are right on average, and that the ranges hold the truth at
   least about 95% of the time. The ranges are approximate, and are cautious when samples are few.
-- The figures in reports and in growth, against a plain list of every event, and that thinning isn't
-  taken for growth.
-- That the shortcuts for speed change no answer. Every weight, gap, range and order is compared with
-  those of a plain sampler, which is in tests/plain.tests.
+- A new sampler's first gap, the ends of each range, the figures for `all` in growth, and the order
+  of labels whose live volumes and totals are both equal.
+- That `growth_since` accepts an earlier snapshot of the same sampler, and refuses a later one.
+- That the approximations for speed change no answer. Every weight, gap, range and order is compared
+  with those of a plain sampler, which is in tests/plain.tests.
 - That another sampler's tickets and snapshots are told apart. That rests on a random 62-bit number
   from the seed, so it doesn't work for a copy of a sampler, or one with the same seed.
+- That valid calls end, and don't panic.
 
-A size outside 0 to 2^56, or a `rate` or `max_events` below 1, is checked at run time, and panics.
+## What's checked at run time
+A size outside 0 to 2^56, or a `rate` or `max_events` below 1, panics. So would an index out of
+range or an overflow inside the package, and a report that found a gap in the stored events' ranks.
