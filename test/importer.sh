@@ -1,6 +1,8 @@
 #!/bin/sh
-# Adds the package to a new project, as a user would, and releases the README's example there. An
-# importer proves some of the package's claims again, so one that's proved here can still fail.
+# Adds the package to a new project, as a user would, and releases a program there. An importer
+# proves some of the package's claims again, so one that's proved here can still fail.
+#
+# The program is the README's example, and then the other calls, with claims that rest on ours.
 set -eu
 package=$PWD
 project=$(mktemp -d)
@@ -10,5 +12,41 @@ cd "$project"
 stet new . tool empty
 stet add "$package" local/bytesample
 awk '/^```stet/ { on = 1; next } /^```/ { on = 0 } on' "$package/README.md" > src/main.stet
+cat >> src/main.stet <<'END'
+
+pub fn allocate(edit sampler: Sampler, size: Size) -> bytesample.Ticket {
+  claim if result.was_chosen() { sampler.weight(result) is some(weight) and weight >= size }
+  claim sampler.stored() <= sampler.max_events() and sampler.rate() >= (old sampler).rate()
+
+  sampler.record_by(size, () => "site {Random.below(5)}")
+}
+
+pub fn free(edit sampler: Sampler, ticket: bytesample.Ticket) {
+  claim sampler.live() == (old sampler).live() - ((old sampler).weight(ticket) else 0)
+
+  sampler.release(ticket)
+}
+
+pub fn reported_live(sampler: Sampler) -> bytesample.Volume {
+  claim result == sampler.live()
+
+  sampler.snapshot().report().all.live.value
+}
+
+pub fn growth(now: bytesample.Snapshot, before: bytesample.Snapshot) -> bytesample.Report {
+  claim if succeeds and result.labels.size >= 2 {
+    entries = result.labels.entry_list()
+    entries[0].value.live.value >= entries[1].value.live.value
+  }
+
+  now.growth_since(before)
+}
+
+pub fn usage(report: bytesample.Report, label: Str) -> bytesample.Usage {
+  claim if report.pooled is none { succeeds }
+
+  report.usage(label)
+}
+END
 stet release
 out/main | grep -q '^session grew by '
