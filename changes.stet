@@ -83,7 +83,17 @@ fn Samples.changes_by_sums(self, earlier: Samples, row_count: Size) -> Changes? 
 
     // The two only differ if they're from copies of a sampler that went separate ways.
     before = try earlier.ledger.get(serial)
-    proof common_event_is_no_change(self, earlier, added.samples, released.samples, serial)
+
+    // An event that both have is no change. As a lemma, this isn't proved in an importer's project.
+    prove every row: Size {
+      weight_from(added.samples.without(serial), end, row) == weight_from(added.samples, end, row)
+    }
+
+    prove every row: Size {
+      @released_among(released.samples.without(serial), earlier, row)
+        == @released_among(released.samples, earlier, row)
+    }
+
     added.remove(serial, entry.sample)
     released.remove(serial, before.sample)
   }
@@ -96,27 +106,6 @@ fn Samples.changes_by_sums(self, earlier: Samples, row_count: Size) -> Changes? 
   }
 
   Changes { added: added.tallies(row_count), released: released.tallies(row_count) }
-}
-
-proof fn common_event_is_no_change(
-  later: Samples,
-  earlier: Samples,
-  added: SpecMap<Int, Sample>,
-  released: SpecMap<Int, Sample>,
-  serial: Int,
-) {
-  end = earlier.ledger.next_serial()
-
-  require serial < end, later.has(serial)
-
-  claim every row: Size {
-    weight_from(added.without(serial), end, row) == weight_from(added, end, row)
-  }
-
-  claim every row: Size {
-    later.released_among(released.without(serial), earlier, row)
-      == later.released_among(released, earlier, row)
-  }
 }
 
 fn Samples.changes_by_events(self, earlier: Samples, row_count: Size) -> Changes? {
