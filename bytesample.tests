@@ -22,6 +22,16 @@ test "another sampler's ticket releases nothing" {
   expect ours.release(theirs.record(10, "a")) == 0 and ours.live() == 10
 }
 
+test "seeds that are the same in their low 64 bits make different samplers" {
+  (process, thread) = (i128(4242), 7)
+  var ours = Sampler.new((process << 64) + thread, Options { rate: 1 })
+  var theirs = Sampler.new(((process + 1) << 64) + thread, Options { rate: 1 })
+  _ = ours.record(10, "a")
+  ticket = theirs.record(99, "a")
+  expect theirs.snapshot().growth_since(ours.snapshot()) fails NotEarlier {}
+  expect ours.release(ticket) == 0 and ours.live() == 10
+}
+
 test "a large event is caught among small ones, and outlasts their thinning" (seed: Int) {
   var sampler = Sampler.new(seed, Options { rate: 16, max_events: 20 })
   large = sampler.record(1 << 30, "large")
