@@ -32,6 +32,20 @@ test "seeds that are the same in their low 64 bits make different samplers" {
   expect ours.release(ticket) == 0 and ours.live() == 10
 }
 
+test "each bit of a seed has a say in the tickets and the choices" (start: i128) {
+  var seeds = Set.of([start, ~start])
+  for bit in 0..128 {
+    for other in [bit, (bit + 1) % 128, (bit + 64) % 128] {
+      seeds.add(start ^ ((i128(1) <<% bit) | (i128(1) <<% other)))
+    }
+  }
+
+  samplers = seeds.keys().map(seed => Sampler.new(seed, Options { rate: 1 << 60 }))
+  expect Set.of(samplers.map(sampler => sampler.store.samples.ledger.next_serial())).size
+    == seeds.size
+  expect Set.of(samplers.map(sampler => sampler.countdown)).size == seeds.size
+}
+
 test "a large event is caught among small ones, and outlasts their thinning" (seed: Int) {
   var sampler = Sampler.new(seed, Options { rate: 16, max_events: 20 })
   large = sampler.record(1 << 30, "large")
