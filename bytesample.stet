@@ -73,7 +73,7 @@ pub fn Sampler.new(seed: i128, options: Options = Options {}) -> Sampler {
   claim result.totals.max_labels == options.max_labels
   claim result.stored() == 0 and result.live() == 0
 
-  var rng = random.new(seed)
+  var rng = generator_for(seed)
 
   // Serial numbers start at random, so that those of two samplers are all but sure not to overlap.
   first_serial = not_chosen + 1 + rng.below(1 << 62)
@@ -85,6 +85,13 @@ pub fn Sampler.new(seed: i128, options: Options = Options {}) -> Sampler {
     store,
     totals: Totals.new(options.max_labels),
   }
+}
+
+// `random.new` only reads 64 bits, so any others are scrambled into those.
+fn generator_for(seed: i128) -> random.Rng {
+  if seed >> 64 == 0 { return random.new(seed) }
+  var high = random.new(seed >> 64)
+  random.new(seed ^ high.next())
 }
 
 // Reports an event. Unless it's chosen, that costs a comparison and a subtraction.

@@ -99,7 +99,9 @@ pub data PlainSampler {
 }
 
 pub fn PlainSampler.new(seed: Int, options: Options) -> PlainSampler {
-  var rng = random.new(seed)
+  // An Int has no high bits but its sign.
+  var sign = random.new(-1)
+  var rng = random.new(if seed < 0 { u64.wrap(seed) ^ sign.next() } else { u64(seed) })
   first_serial = 1 + rng.below(1 << 62)
   gap = draw_gap(edit rng, options.rate)
   PlainSampler { options, rng, gap, rate: options.rate, first_serial, next_serial: first_serial }
