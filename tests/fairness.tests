@@ -120,3 +120,24 @@ test "a range is about as wide as the errors call for" {
   // A 95% range for a normal distribution is 3.92 standard deviations wide.
   expect 3.5 <= (widths / 200.0) / (squared_errors / 200.0).sqrt() <= 4.7
 }
+
+// Each of these events is seldom missed, so the volume that's unseen is nearly always close to 0,
+// and now and then is a whole event.
+test "the range of growth holds the truth when large events are replaced by as many again" {
+  (rate, size, count) = each((512 << 10, 4 << 20, 140), (2, 5, 5))
+  var held = 0
+  for seed in 0..runs {
+    var sampler = Sampler.new(seed, Options { rate })
+    tickets = List.filled_by(count, _ => sampler.record(size, "buffer"))
+    before = sampler.snapshot()
+    for ticket in tickets {
+      sampler.release(ticket)
+      _ = sampler.record(size, "buffer")
+    }
+
+    growth = sampler.snapshot().growth_since(before).usage("buffer").live
+    held += Int(growth.low <= 0 <= growth.high)
+  }
+
+  expect held >= runs * 95 / 100
+}
