@@ -1,10 +1,8 @@
 import random { Rng }
 
 fn repeated(count: Int, size: odds.ChosenSize, weight: Volume) -> Tally {
-  var tally = Tally {}
-  for _ in 0..count { tally.add(Tally.of(Sample { size, weight, row: 0 })) }
-
-  tally
+  one = Tally.of(Sample { size, weight, row: 0 })
+  Tally { weight: one.weight * count, seen: one.seen * count, variance: one.variance * F64(count) }
 }
 
 test "at a rate of 1 there's no error" {
@@ -64,4 +62,73 @@ test "ranges of differences hold the truth" {
   }
 
   expect held >= 940
+}
+
+// Returns each number of successes that isn't too unlikely to matter, with its chance.
+fn binomial(tries: Int, chance: F64) -> List<(Int, F64)> {
+  var counts = List<(Int, F64)>(), exactly = (1.0 - chance).powi(tries), covered = 0.0
+  for count in 0..=tries {
+    if covered > 0.9999 { break }
+    counts.push((count, exactly))
+    covered += exactly
+    exactly *= F64(tries - count) / F64(count + 1) * chance / (1.0 - chance)
+  }
+
+  counts
+}
+
+// Returns the tallies that `count` events of one size can give, each with its chance. Some events
+// are missed, and some of the others have their weights rounded up.
+fn outcomes(rate: Int, size: odds.ChosenSize, count: Int) -> List<(Tally, F64)> {
+  miss = (1.0 - 1.0 / F64(rate)).powi(size)
+  unseen = F64(size) * miss / (1.0 - miss)
+  (lower, share_up) = (size + odds.whole_bytes(unseen), unseen - unseen.floor())
+  var found = List<(Tally, F64)>()
+  for (missed, chance) in binomial(count, miss) {
+    mean_up = F64(count - missed) * share_up
+    ups: List<(Int, F64)> = if mean_up < 10.0 {
+      binomial(count - missed, share_up)
+    } else {
+      [(whole(mean_up), 1.0)]
+    }
+
+    for (up, up_chance) in ups {
+      var tally = repeated(count - missed - up, size, lower)
+      tally.add(repeated(up, size, lower + 1))
+      found.push((tally, chance * up_chance))
+    }
+  }
+
+  found
+}
+
+fn whole(number: F64) -> Int { number.round().to_int() else panic("a count fits in an Int") }
+
+// The chances are added up, and not sampled, so there's no noise to hide a range that's too narrow.
+// Counts are whole numbers, which leaves some cases a little short of 95%.
+test "ranges hold the truth at any rate, for events of any size, however seldom they're missed" {
+  var rng = random.new(each(0..10))
+  for _ in 0..100 {
+    rate = whole(2.0.pow(20.0.pow(rng.float())))
+    size = rng.between(1, 16 * rate)
+    miss = (1.0 - 1.0 / F64(rate)).powi(size)
+    expected_misses = 0.01 * 500.0.pow(rng.float())
+    more = 1 + whole(expected_misses / miss)
+    less = if rng.chance(0.5) { more } else { rng.below(2 * more) }
+
+    var held = 0.0, difference_held = 0.0
+    released = outcomes(rate, size, less)
+    for (tally, chance) in outcomes(rate, size, more) {
+      estimate = tally.estimate(rate)
+      if estimate.low <= more * size <= estimate.high { held += chance }
+      for (other, other_chance) in released {
+        change = difference(tally, other, rate)
+        if change.low <= (more - less) * size <= change.high {
+          difference_held += chance * other_chance
+        }
+      }
+    }
+
+    expect held >= 0.945 and difference_held >= 0.945
+  }
 }
