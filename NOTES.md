@@ -33,7 +33,8 @@
   are compared byte for byte, and their length isn't limited. If `max_labels` allows 2^32 or more,
   `record` panics at the 2^32nd.
 - A label that's never had an event chosen is left out of a report's `labels`. `usage` gives it
-  estimates of 0, whose ranges reach about 4 times the rate. But once any label has been pooled,
-  `usage` fails for it, since it can't be told from a pooled one.
+  estimates of 0, whose ranges reach about 4 times the rate, and at least 16 bytes unless the rate
+  is 1. But once any label has been pooled, `usage` fails for it, since it can't be told from a
+  pooled one.
 - Labels with equal live volumes are listed by total, and then in the order they were first chosen.
 - The range of a total or a live volume never starts below the bytes that were actually sampled.

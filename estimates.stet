@@ -75,13 +75,27 @@ fn Tally.margin_below(self) -> Volume {
 // interval (1997), this supposes that one more small event was only just missed, and takes the
 // unseen volume to have a gamma distribution. Its quantile is the normal one plus a term for skew.
 fn Tally.margin_above(self, rate: Rate) -> Volume {
-  missed = to_float(rate - 1)
-  unseen = to_float(@weight - @seen) + missed
-  if unseen == 0.0 { return 0 }
+  if rate == 1 { return 0 }
 
+  missed = to_float(max(rate - 1, least_missed))
   variance = @variance + missed * missed
-  skew = (deviations * deviations - 1.0) / 3.0 * variance / unseen
-  round_up(missed + deviations * variance.sqrt() + skew)
+
+  // The skew goes by the weight of a typical missed event.
+  supposed = supposed_share * missed
+  typical = (@variance + supposed * missed) / (to_float(@weight - @seen) + supposed)
+  skew = (deviations * deviations - 1.0) / 3.0 * typical
+
+  // Events are missed whole, so the truth moves in steps that the smooth curve can fall between.
+  step = max(typical - missed, 0.0) / 4.0
+  round_up(missed + deviations * variance.sqrt() + skew + step)
 }
+
+// Weights are whole bytes, so events of up to about 15 bytes can all be rounded down to their own
+// sizes, and show no variance though one was missed. This leaves room for that one.
+const least_missed = 4
+
+// A large event is seldom missed, and adds little to the unseen volume. Counted in full, the
+// supposed event would outweigh hundreds of them, and leave no room for one that's missed.
+const supposed_share = 0.125
 
 fn round_up(bytes: F64) -> Volume { odds.whole_bytes(bytes.ceil()) }

@@ -65,13 +65,13 @@ fn Tally.margin_below(self) -> Volume {
 }
 
 fn Tally.margin_above(self, rate: Volume) -> Volume {
-  missed = F64(rate - 1)
-  unseen = F64(@weight - @seen) + missed
-  if unseen == 0.0 { return 0 }
+  if rate == 1 { return 0 }
 
+  missed = F64(max(rate - 1, 4))
   variance = @variance + missed * missed
-  skew = (deviations * deviations - 1.0) / 3.0 * variance / unseen
-  round_up(missed + deviations * variance.sqrt() + skew)
+  typical = (@variance + missed * missed / 8.0) / (F64(@weight - @seen) + missed / 8.0)
+  skew = (deviations * deviations - 1.0) / 3.0 * typical
+  round_up(missed + deviations * variance.sqrt() + skew + max(typical - missed, 0.0) / 4.0)
 }
 
 fn Tally.estimate(self, rate: Volume) -> Estimate {
