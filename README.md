@@ -88,7 +88,7 @@ and a `live` estimate, each with a `value` and a 95% range from `low` to `high`,
 These hold for every call that returns. The rules about several calls are in proved.stet.
 
 **Caps**
-- A sampler never stores more than `max_events` events or `max_labels` labels.
+- A sampler starts empty, and never stores more than `max_events` events or `max_labels` labels.
 - However long it runs, its ring has at most 2.5 × `max_events` + 1,152 lines, its pages hold the
   random numbers of at most 2 × `max_events` + 512 events, and its Map of older events has at most
   `max_events`. These count items. The bytes that are allocated for them were only measured.
@@ -120,7 +120,8 @@ These hold for every call that returns. The rules about several calls are in pro
   values are its total and the sum of its stored events' weights, and so are the pool's. The overall
   values are the sum of the totals, and the sampler's live total.
 - A label's growth is what its total has gained, and the weight of its new events less that of its
-  released ones, at the later rate. That holds for both ways of working it out.
+  released ones, at the later rate. That holds for both ways of working it out, and for the pool,
+  which is listed whenever anything has been pooled. The overall growth is the sum of them all.
 - A label with no activity between two snapshots shows no growth, whatever the other labels do and
   however often the events are thinned.
 
@@ -130,8 +131,8 @@ These hold for every call that returns. The rules about several calls are in pro
 - All that involves chance: that an event's chance depends only on its size and the rate, that large
   events are caught, that estimates are right on average, and that the ranges hold the truth at
   least about 95% of the time. The ranges are approximate, and are cautious when samples are few.
-- A new sampler's first gap, the ends of each range, the figures for `all` in growth, and the order
-  of labels whose live volumes and totals are both equal.
+- A new sampler's first gap, the ends of each range, and the order of labels whose live volumes and
+  totals are both equal.
 - That `growth_since` accepts an earlier snapshot of the same sampler, and refuses a later one.
 - That the approximations for speed change no answer. Every weight, gap, range and order is compared
   with those of a plain sampler, which is in tests/plain.tests.

@@ -72,6 +72,7 @@ pub fn Sampler.new(seed: i128, options: Options = Options {}) -> Sampler {
   claim result.max_events() == options.max_events and result.rate() == options.rate
   claim result.totals.max_labels == options.max_labels
   claim result.stored() == 0 and result.live() == 0
+  claim result.total() == 0 and result.pool_row() == 0
 
   var rng = generator_for(seed)
 
@@ -263,6 +264,10 @@ internal spec fn Sampler.row_of(self, label: [u8]) -> Int { @totals.labels.names
 internal spec fn Sampler.live_in(self, row: Int) -> Int { @store.samples.live_in(row) }
 
 internal spec fn Sampler.total_in(self, row: Int) -> Int { @totals.rows.get(row)?.weight else 0 }
+
+internal spec fn Sampler.total(self) -> Int { @totals.rows.sum(row => row.weight) }
+
+internal spec fn Sampler.pool_row(self) -> Int { @totals.labels.names.count() }
 
 // Whether a label is told apart from the others.
 internal spec fn Sampler.has_own_row(self, label: [u8]) -> Bool {

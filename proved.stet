@@ -59,7 +59,16 @@ pub fn labels_made(edit sampler: Sampler, size: Size, label: Str) -> (Ticket, In
 
 // A report's figures are the sampler's own, each under the right label.
 pub fn report_now(sampler: Sampler) -> Report {
-  claim result.all.live.value == sampler.live()
+  spec pool = sampler.pool_row()
+
+  claim result.all.live.value == sampler.live() and result.rate == sampler.rate()
+  claim result.all.total.value == sampler.total()
+  claim if result.pooled is some(usage) {
+    usage.live.value == sampler.live_in(pool) and usage.total.value == sampler.total_in(pool)
+  } else {
+    sampler.live_in(pool) == 0 and sampler.total_in(pool) == 0
+  }
+
   claim every label: Text { result.labels.has(label) == sampler.has_own_row(label) }
   claim every label, usage in result.labels {
     row = sampler.row_of(label)

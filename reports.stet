@@ -69,7 +69,7 @@ pub fn snapshot(take samples: Samples, totals: totals.Totals) -> Snapshot {
 
 pub fn Snapshot.report(self) -> Report {
   claim result.all.total.value == @totals.sum(row => row.weight)
-  claim result.all.live.value == @samples.live
+  claim result.all.live.value == @samples.live and result.rate == @samples.odds.rate
   claim result.names_just(@names) and result.is_in_order()
   claim every label, usage in result.labels { @is_usage_of(@names.row_of(label), usage) }
   claim if result.pooled is some(usage) {
@@ -127,8 +127,18 @@ pub fn Snapshot.growth_since(self, earlier: Snapshot) -> Report fails NotEarlier
     every label, usage in result.labels { @is_growth_of(earlier, @names.row_of(label), usage) }
   }
 
+  claim if succeeds {
+    (result.pooled is not none) == (@totals[@names.count()].weight > 0)
+  }
+
   claim if succeeds and result.pooled is some(usage) {
     @is_growth_of(earlier, @names.count(), usage)
+  }
+
+  claim if succeeds {
+    result.rate == @samples.odds.rate
+      and result.all.total.value == range_list(0, @totals.size).sum(row => @gain_in(earlier, row))
+      and result.all.live.value == range_list(0, @totals.size).sum(row => @growth_in(earlier, row))
   }
 
   if not @names.starts_with(earlier.names) { fail NotEarlier {} }
@@ -147,10 +157,15 @@ pub fn Snapshot.growth_since(self, earlier: Snapshot) -> Report fails NotEarlier
 }
 
 spec fn Snapshot.is_growth_of(self, earlier: Snapshot, row: Int, usage: Usage) -> Bool {
-  (total, total_before) = (@totals.get(row)?.weight else 0, earlier.totals.get(row)?.weight else 0)
-  added = @samples.added_in(earlier.samples, row)
-  usage.total.value == total - total_before
-    and usage.live.value == added - @samples.released_in(earlier.samples, row)
+  usage.total.value == @gain_in(earlier, row) and usage.live.value == @growth_in(earlier, row)
+}
+
+spec fn Snapshot.gain_in(self, earlier: Snapshot, row: Int) -> Int {
+  (@totals.get(row)?.weight else 0) - (earlier.totals.get(row)?.weight else 0)
+}
+
+spec fn Snapshot.growth_in(self, earlier: Snapshot, row: Int) -> Int {
+  @samples.added_in(earlier.samples, row) - @samples.released_in(earlier.samples, row)
 }
 
 fn growth_of(recorded: Tally, added: Tally, released: Tally, rate: Rate) -> Usage {
@@ -161,6 +176,7 @@ fn growth_of(recorded: Tally, added: Tally, released: Tally, rate: Rate) -> Usag
 fn Snapshot.arrange(self, all: Usage, rows: [Usage], unseen: Usage) -> Report {
   proved require rows.size == @totals.size and unseen.total.value == 0 and unseen.live.value == 0
 
+  claim result.rate == @samples.odds.rate
   claim result.all == all and result.names_just(@names) and result.is_in_order()
   claim every label, usage in result.labels { rows.get(@names.row_of(label)) == usage }
   claim result.pooled == if @totals[@names.count()].weight > 0 { rows.last() } else { none }
