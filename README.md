@@ -1,8 +1,8 @@
 # bytesample
 A package for profilers. You report each event's size and label, such as an allocation and where it
 was made. It keeps a random sample, by the byte, and estimates each label's total and still-live
-volume, with error ranges, in a fixed amount of memory. Large events are caught, small ones are
-estimated fairly, and most cost only a comparison and a subtraction.
+volume, with error ranges, and caps how many events and labels it stores. Large events are caught,
+small ones are estimated fairly, and most cost only a comparison and a subtraction.
 
 Add it to your program with `stet add DIR local/bytesample`, where DIR is this folder.
 
@@ -85,7 +85,8 @@ and a `live` estimate, each with a `value` and a 95% range from `low` to `high`,
   at a rate of 1 MiB, and so does growth across a thinning. bench/unusual.stet times such cases.
 
 ## What's proved
-These hold for every call that returns. The rules about several calls are in proved.stet.
+These hold for every call that returns. The rules about several calls are in proved.stet. What's said
+of `record_by` is proved here for the closures that this project gives it.
 
 **Caps**
 - A sampler starts empty, and never stores more than `max_events` events or `max_labels` labels.
@@ -131,6 +132,7 @@ These hold for every call that returns. The rules about several calls are in pro
 - All that involves chance: that an event's chance depends only on its size and the rate, that large
   events are caught, that estimates are right on average, and that the ranges hold the truth at
   least about 95% of the time. The ranges are approximate, and are cautious when samples are few.
+  How often they hold is worked out exactly for events of one size, and only sampled for mixed ones.
 - A new sampler's first gap, the ends of each range, and the order of labels whose live volumes and
   totals are both equal.
 - That `growth_since` accepts an earlier snapshot of the same sampler, and refuses a later one.
@@ -139,6 +141,7 @@ These hold for every call that returns. The rules about several calls are in pro
 - That another sampler's tickets and snapshots are told apart. That rests on a random 62-bit number
   from the seed, so it doesn't work for a copy of a sampler, or one with the same seed.
 - That valid calls end, and don't panic.
+- That a program which imports the package can be proved and released. test/importer.sh tries one.
 
 ## What's checked at run time
 A size outside 0 to 2^56, or a `rate` or `max_events` below 1, panics. So would an index out of

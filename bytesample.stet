@@ -1,5 +1,5 @@
 // Samples sized events, such as allocations or transfers, and estimates each label's total and
-// still-live volume in a fixed amount of memory.
+// still-live volume, with a cap on how many events and labels it stores.
 //
 //     var sampler = Sampler.new(seed)
 //     ticket = sampler.record(4096, "cache")
