@@ -220,6 +220,8 @@ fn Store.make_room(edit self, newcomer: Event) -> Bool {
   while survives and @order.size == @cap {
     invariant @samples.are_survivors_of(before)
     invariant @samples.odds.rate >= 2 * before.odds.rate or (survives and @order.size == @cap)
+
+    // The rate is only doubled again if the last doubling dropped nothing.
     invariant before.had_no_room_below(@samples.odds.rate, newcomer)
     invariant if @order.size == @cap {
       every other: Int {
