@@ -1,4 +1,4 @@
-// Works out what has been added to a store and released from it since an earlier copy.
+// Works out what has been added to a store, released from it and kept in it since an earlier copy.
 part of samples
 
 // Each row's samples that weren't in an earlier copy of the store, and those that have left it.
@@ -44,16 +44,35 @@ spec fn Changes.are_between(self, earlier: Samples, later: Samples, row_count: S
 pub fn Samples.changes_since(self, earlier: Samples, row_count: Size) -> Changes? {
   claim if result is some(changes) { changes.are_between(earlier, self, row_count) }
 
-  can_follow = @eras.list[0].first_serial == earlier.eras.list[0].first_serial
-    and @ledger.next_serial() >= earlier.ledger.next_serial()
-    and @odds.rate >= earlier.odds.rate
-  if not can_follow { return none }
+  if not @is_as_late_as(earlier) { return none }
 
   if @sums.is_exact and earlier.sums.is_exact and @odds.rate == earlier.odds.rate {
     @changes_by_sums(earlier, row_count)
   } else {
     @changes_by_events(earlier, row_count)
   }
+}
+
+// Whether these samples can be what `earlier` has become.
+pub fn Samples.can_follow(self, earlier: Samples) -> Bool {
+  @is_as_late_as(earlier) and not @has_event_gone_from(earlier)
+}
+
+// Whether the two started alike, and these have come at least as far.
+fn Samples.is_as_late_as(self, earlier: Samples) -> Bool {
+  @eras.list[0].first_serial == earlier.eras.list[0].first_serial
+    and @ledger.next_serial() >= earlier.ledger.next_serial()
+    and @odds.rate >= earlier.odds.rate
+}
+
+fn Samples.has_event_gone_from(self, other: Samples) -> Bool {
+  end = other.ledger.next_serial()
+  for place in 0..@ledger.places_before(end) {
+    (serial, _) = @ledger.at_place(place) else continue
+    if serial < end and other.ledger.get(serial) is none { return true }
+  }
+
+  false
 }
 
 // Takes the events that the two have in common out of each one's sums, and visits no others.
@@ -111,12 +130,9 @@ fn Samples.changes_by_sums(self, earlier: Samples, row_count: Size) -> Changes? 
 fn Samples.changes_by_events(self, earlier: Samples, row_count: Size) -> Changes? {
   claim if result is some(changes) { changes.are_between(earlier, self, row_count) }
 
-  end = earlier.ledger.next_serial()
-  for place in 0..@ledger.places_before(end) {
-    (serial, _) = @ledger.at_place(place) else continue
-    if serial < end and earlier.ledger.get(serial) is none { return none }
-  }
+  if @has_event_gone_from(earlier) { return none }
 
+  end = earlier.ledger.next_serial()
   added = @tally_by_row(row_count, (serial, sample) => if serial >= end { sample } else { none })
   released = earlier.tally_by_row(row_count, (serial, _) => @as_released(earlier, serial))
   Changes { added, released }
@@ -134,4 +150,23 @@ fn Samples.as_released(self, earlier: Samples, serial: Int) -> Sample? {
   if @odds.rate == earlier.odds.rate { return sample }
   event = event_of(earlier.ledger, earlier.eras, serial, sample)
   if event.survives_thinnings(earlier.odds.rate, @odds) { event.weighed(@odds) } else { none }
+}
+
+// The sum of the weights of a row's stored events that came between two earlier copies.
+pub spec fn Samples.retained_in(self, start: Samples, end: Samples, row: Int) -> Int {
+  @sums.samples.entry_list()
+    .sum(entry => if came_between(start, end, entry.key) { share(entry.value, row) } else { 0 })
+}
+
+pub fn Samples.retained_by_row(self, start: Samples, end: Samples, row_count: Size) -> List<Tally> {
+  claim result.size == row_count
+  claim every row, tally in result { tally.weight == @retained_in(start, end, row) }
+
+  @tally_by_row(row_count, (serial, sample) => {
+    if came_between(start, end, serial) { sample } else { none }
+  })
+}
+
+inline fn came_between(start: Samples, end: Samples, serial: Int) -> Bool {
+  start.ledger.next_serial() <= serial < end.ledger.next_serial()
 }

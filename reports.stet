@@ -9,7 +9,8 @@ import ./totals
 
 // `total` is all that was recorded, and `live` is the part that hasn't been released. They're
 // estimated separately, so after a thinning `live` can come out above `total`. In a report of
-// growth, each is the change between two snapshots, and `live` may be negative.
+// growth, each is the change between two snapshots, and `live` may be negative. In one of
+// retention, both count only the events that were recorded in its period.
 pub data Usage { total: Estimate, live: Estimate }
 
 pub type Report {
@@ -78,13 +79,13 @@ pub fn Snapshot.report(self) -> Report {
     @totals[@names.count()].weight <= 0 and @samples.live_in(@names.count()) == 0
   }
 
-  rate = @samples.odds.rate
+  rates = Coarsest { total: @samples.odds.rate, live: @samples.odds.rate }
   live = @samples.live_by_row(@totals.size)
   proof sums.rows_add_up(@samples.sums.samples, live)
   @arrange(
-    all: usage_of(sum(@totals), sum(live), rate),
-    rows: List.filled_by(live.size, row => usage_of(@totals[row], live[row], rate)),
-    unseen: usage_of(Tally {}, Tally {}, rate),
+    all: usage_of(sum(@totals), sum(live), rates),
+    rows: List.filled_by(live.size, row => usage_of(@totals[row], live[row], rates)),
+    unseen: usage_of(Tally {}, Tally {}, rates),
   )
 }
 
@@ -106,8 +107,11 @@ spec fn Report.is_in_order(self) -> Bool {
   }
 }
 
-fn usage_of(total: Tally, live: Tally, rate: Rate) -> Usage {
-  Usage { total: total.estimate(rate), live: live.estimate(rate) }
+// The coarsest rates that could have missed an event, which the two ranges have to allow for.
+data Coarsest { total: Rate, live: Rate }
+
+fn usage_of(total: Tally, live: Tally, rates: Coarsest) -> Usage {
+  Usage { total: total.estimate(rates.total), live: live.estimate(rates.live) }
 }
 
 // A snapshot that should be the earlier of two was taken later, or from another sampler.
@@ -141,9 +145,7 @@ pub fn Snapshot.growth_since(self, earlier: Snapshot) -> Report fails NotEarlier
       and result.all.live.value == range_list(0, @totals.size).sum(row => @growth_in(earlier, row))
   }
 
-  if not @names.starts_with(earlier.names) { fail NotEarlier {} }
-  recorded = totals.gains(@totals, earlier.totals) else fail NotEarlier {}
-
+  recorded = @recorded_since(earlier)
   rate = @samples.odds.rate
   samples.Changes { added, released } = @samples.changes_since(earlier.samples, recorded.size)
     else fail NotEarlier {}
@@ -154,6 +156,18 @@ pub fn Snapshot.growth_since(self, earlier: Snapshot) -> Report fails NotEarlier
   })
 
   @arrange(all: growth_of(sum(recorded), sum(added), sum(released), rate), rows, unseen)
+}
+
+// Returns what each row's total has gained.
+fn Snapshot.recorded_since(self, earlier: Snapshot) -> List<Tally> fails NotEarlier {
+  claim if succeeds {
+    result.size == @totals.size
+      and earlier.totals.size <= @totals.size
+      and every row, tally in result { tally.weight == @gain_in(earlier, row) }
+  }
+
+  if not @names.starts_with(earlier.names) { fail NotEarlier {} }
+  totals.gains(@totals, earlier.totals) else fail NotEarlier {}
 }
 
 spec fn Snapshot.is_growth_of(self, earlier: Snapshot, row: Int, usage: Usage) -> Bool {
@@ -170,6 +184,55 @@ spec fn Snapshot.growth_in(self, earlier: Snapshot, row: Int) -> Int {
 
 fn growth_of(recorded: Tally, added: Tally, released: Tally, rate: Rate) -> Usage {
   Usage { total: recorded.estimate(rate), live: estimates.difference(added, released, rate) }
+}
+
+// Reports what each label recorded between two earlier snapshots, and how much of that is still
+// live in this one. Neighboring snapshots may be the same one.
+pub fn Snapshot.retention_between(self, start: Snapshot, end: Snapshot) -> Report fails NotEarlier {
+  claim if succeeds { @is_retention(start, end, result) }
+
+  if not (end.samples.can_follow(start.samples) and @samples.can_follow(end.samples)) {
+    fail NotEarlier {}
+  }
+
+  // What came after the period isn't counted, but it has to fit, and its labels are listed.
+  _ = @recorded_since(end)
+  var recorded = end.recorded_since(start)
+  recorded.grow_to(@totals.size, Tally {})
+  retained = @samples.retained_by_row(start.samples, end.samples, @totals.size)
+
+  rates = Coarsest { total: end.samples.odds.rate, live: @samples.odds.rate }
+  @arrange(
+    all: usage_of(sum(recorded), sum(retained), rates),
+    rows: List.filled_by(retained.size, row => usage_of(recorded[row], retained[row], rates)),
+    unseen: usage_of(Tally {}, Tally {}, rates),
+  )
+}
+
+spec fn Snapshot.is_retention(self, start: Snapshot, end: Snapshot, report: Report) -> Bool {
+  rows = range_list(0, @totals.size)
+  report.names_just(@names)
+    and report.is_in_order()
+    and report.rate == @samples.odds.rate
+    and (every label, usage in report.labels {
+      @is_retention_of(start, end, @names.row_of(label), usage)
+    })
+    and (report.pooled is not none) == (@totals[@names.count()].weight > 0)
+    and (if report.pooled is some(usage) { @is_retention_of(start, end, @names.count(), usage) })
+    and report.all.total.value == rows.sum(row => end.gain_in(start, row))
+    and report.all.live.value
+      == rows.sum(row => @samples.retained_in(start.samples, end.samples, row))
+}
+
+spec fn Snapshot.is_retention_of(
+  self,
+  start: Snapshot,
+  end: Snapshot,
+  row: Int,
+  usage: Usage,
+) -> Bool {
+  usage.total.value == end.gain_in(start, row)
+    and usage.live.value == @samples.retained_in(start.samples, end.samples, row)
 }
 
 // Names each row's usage, and puts the largest first.

@@ -177,6 +177,26 @@ pub fn PlainSampler.growth_since(self, earlier: PlainSampler) -> PlainReport? {
   })
 }
 
+// Returns none where the real one fails.
+pub fn PlainSampler.retention_between(
+  self,
+  start: PlainSampler,
+  end: PlainSampler,
+) -> PlainReport? {
+  if end.growth_since(start) is none or @growth_since(end) is none { return none }
+
+  var recorded = List.filled(@totals.size, Tally {})
+  for row, total in end.totals {
+    recorded[row] = try total.since(start.totals.get(row) else Tally {})
+  }
+
+  kept = @samples.filter((serial, _) => end.samples.has(serial) and not start.samples.has(serial))
+  live = @tally_by_row(kept.values())
+  @arrange(recorded, live, live, (total, now, _) => {
+    Usage { total: total.estimate(end.rate), live: now.estimate(@rate) }
+  })
+}
+
 fn PlainSampler.tally_by_row(self, samples: [Sample]) -> List<Tally> {
   var rows = List.filled(@totals.size, Tally {})
   for sample in samples { rows[sample.event.row].add(Tally.of(sample)) }

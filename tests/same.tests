@@ -39,6 +39,15 @@ fn Pair.compare_growth(self, earlier: Pair) {
   }
 }
 
+fn Pair.compare_retention(self, start: Pair, end: Pair) {
+  (first, second, third) = (start.real.snapshot(), end.real.snapshot(), @real.snapshot())
+  if @plain.retention_between(start.plain, end.plain) is some(retention) {
+    expect_same(third.retention_between(first, second), retention)
+  } else {
+    expect third.retention_between(first, second) fails
+  }
+}
+
 fn Pair.compare(self, earlier: Pair) {
   expect @real.live() == @plain.live()
   expect @tickets.all(((ticket, serial)) => @real.weight(ticket) == @plain.weight(serial))
@@ -72,6 +81,9 @@ test "generated steps give the same answers" (
     }
 
     pair.compare(earlier)
+    pair.compare_retention(start, earlier)
+    pair.compare_retention(earlier, start)
+    earlier.compare_retention(start, pair)
   }
 }
 
@@ -118,6 +130,8 @@ test "long runs give the same answers" (seed: Int, lifetimes: Lifetimes) {
 
     pair.compare(earlier)
     pair.compare_growth(first)
+    pair.compare_retention(first, earlier)
+    pair.compare_retention(earlier, pair)
   }
 }
 
