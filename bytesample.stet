@@ -43,6 +43,9 @@ pub data Options {
 
   // The most labels that are told apart. Those that are first chosen after that are pooled.
   max_labels: Size = 10_000,
+
+  // Whether the rate returns to `rate` when a release leaves at most a quarter of `max_events`.
+  recovery: Bool = false,
 } where rate >= 1 and max_events >= 1
 
 // Stands for a recorded event, so that it can be released. It takes eight bytes.
@@ -56,14 +59,17 @@ const not_chosen = 0
 // Whether the event was stored when it was recorded. If not, there's no need to keep its ticket.
 pub fn Ticket.was_chosen(self) -> Bool { @serial != not_chosen }
 
-pub type Sampler { countdown: Countdown, dice: Dice, store: Store, totals: Totals }
+pub type Sampler { countdown: Countdown, dice: Dice, store: Store, totals: Totals, recovery: Bool }
   claim @store.samples.ledger.next_serial() > not_chosen
     and @store.samples.ledger.get(not_chosen) is none
   claim @store.samples.is_ready() and @store.samples.are_counted_in(@totals.rows)
+  claim @recovery or @store.samples.peaks.list.is_empty()
   claim every pub method {
     @max_events() == (old self).max_events()
       and @totals.max_labels == old @totals.max_labels
-      and @rate() >= (old self).rate()
+      and @recovery == old @recovery
+      and @starting_rate() == (old self).starting_rate()
+      and (@recovery or @rate() >= (old self).rate())
   }
 
 // The same seed and events give the same results. Give each sampler its own seed, since that's also
@@ -71,6 +77,7 @@ pub type Sampler { countdown: Countdown, dice: Dice, store: Store, totals: Total
 pub fn Sampler.new(seed: i128, options: Options = Options {}) -> Sampler {
   claim result.max_events() == options.max_events and result.rate() == options.rate
   claim result.totals.max_labels == options.max_labels
+  claim result.recovery == options.recovery and result.starting_rate() == options.rate
   claim result.stored() == 0 and result.live() == 0
   claim result.total() == 0 and result.pool_row() == 0
 
@@ -85,6 +92,7 @@ pub fn Sampler.new(seed: i128, options: Options = Options {}) -> Sampler {
     dice: Dice(rng),
     store,
     totals: Totals.new(options.max_labels),
+    recovery: options.recovery,
   }
 }
 
@@ -147,6 +155,7 @@ simd fn Sampler.choose(edit self, size: odds.ChosenSize, label: Str) -> Ticket {
 
 // Reports that an event is no longer live, and returns the weight that this took off the live
 // total. That's 0 for one that wasn't chosen, was thinned away or has been released already.
+// With recovery, this is also where the rate returns to the starting one.
 pub inline fn Sampler.release(edit self, ticket: Ticket) -> ignorable Volume {
   claim if (old self).weight(ticket) is some(weight) {
     result == weight
@@ -162,14 +171,27 @@ pub inline fn Sampler.release(edit self, ticket: Ticket) -> ignorable Volume {
     other == ticket or @weight(other) == (old self).weight(other)
   }
 
-  claim identical(self, Sampler { ..old self, store: @store }) and @rate() == (old self).rate()
+  claim identical(@totals, old @totals) and recovered_just_if_due(old self, self, ticket)
   claim if (old self).weight(ticket) is not none { @has_ended(ticket) }
   claim every other: Ticket {
     if (old self).has_ended(other) { @has_ended(other) }
   }
 
   if not ticket.was_chosen() { return 0 }
-  @store.remove(ticket.serial) else 0
+  weight = @store.remove(ticket.serial) else return 0
+  if @recovery and @stored() <= @max_events() / 4 and @rate() > @starting_rate() { @recover() }
+  weight
+}
+
+// What's left of the gap was drawn for the coarser rate, so the next event needs a new one.
+simd fn Sampler.recover(edit self) {
+  proved require @recovery
+
+  claim drew_afresh(old self, self)
+
+  @store.recover()
+  (_, wait) = @dice.roll()
+  @countdown = Countdown.new(@store.samples.odds.gap(wait))
 }
 
 // Copies the stored events and the labels' totals, to report on now or later.
@@ -182,6 +204,8 @@ pub fn Sampler.weight(self, ticket: Ticket) -> Volume? { @store.samples.weight(t
 pub fn Sampler.live(self) -> Volume { @store.samples.live }
 
 pub fn Sampler.rate(self) -> Rate { @store.samples.odds.rate }
+
+fn Sampler.starting_rate(self) -> Rate { @store.samples.peaks.start }
 
 // Returns how many events are stored.
 pub fn Sampler.stored(self) -> Size { @store.count() }
@@ -215,11 +239,26 @@ spec fn drew_afresh(before: Sampler, after: Sampler) -> Bool {
 fn known_gap(odds: odds.Odds, wait: odds.Wait) -> Volume? { odds.gap(wait) }
 
 spec fn thinned_only_if_full(before: Sampler, after: Sampler, ticket: Ticket) -> Bool {
-  if before.stored() < before.max_events() {
-    after.rate() == before.rate() and every other: Ticket {
-      other == ticket or after.weight(other) == before.weight(other)
+  after.rate() >= before.rate()
+    and if before.stored() < before.max_events() {
+      after.rate() == before.rate() and every other: Ticket {
+        other == ticket or after.weight(other) == before.weight(other)
+      }
     }
-  }
+}
+
+// The rate returns, from the very next event, if releasing a stored one leaves at most a quarter of
+// the cap. Any other release leaves the rate and the gap alone.
+spec fn recovered_just_if_due(before: Sampler, after: Sampler, ticket: Ticket) -> Bool {
+  is_due = before.recovery
+    and before.weight(ticket) is not none
+    and 4 * after.stored() <= before.max_events()
+  after.rate() == (if is_due { before.starting_rate() } else { before.rate() })
+    and if after.rate() == before.rate() {
+      identical(after, Sampler { ..before, store: after.store })
+    } else {
+      drew_afresh(before, after)
+    }
 }
 
 // A chosen event gets an unused ticket and weighs at least its size, and no other event comes back.

@@ -16,7 +16,7 @@ spec fn weight_from(samples: SpecMap<Int, Sample>, first_serial: Int, row: Int) 
     .sum(entry => if entry.key >= first_serial { share(entry.value, row) } else { 0 })
 }
 
-// The sum of the weights, at today's rate, of a row's events that have been released since.
+// The sum of the weights, as they'd be today, of a row's events that have been released since.
 pub spec fn Samples.released_in(self, earlier: Samples, row: Int) -> Int {
   @released_among(earlier.sums.samples, earlier, row)
 }
@@ -39,14 +39,14 @@ spec fn Changes.are_between(self, earlier: Samples, later: Samples, row_count: S
     and every row, tally in @released { tally.weight == later.released_in(earlier, row) }
 }
 
-// Returns none if these samples can't be what `earlier` has become. Released events are weighed at
-// today's rate, and those that it wouldn't keep are left out, so thinning isn't taken for release.
+// Returns none if these samples can't be what `earlier` has become. Released events are thinned
+// and weighed as if they had stayed stored, so thinning isn't taken for release.
 pub fn Samples.changes_since(self, earlier: Samples, row_count: Size) -> Changes? {
   claim if result is some(changes) { changes.are_between(earlier, self, row_count) }
 
   if not @is_as_late_as(earlier) { return none }
 
-  if @sums.is_exact and earlier.sums.is_exact and @odds.rate == earlier.odds.rate {
+  if @sums.is_exact and earlier.sums.is_exact and @has_same_rates_as(earlier) {
     @changes_by_sums(earlier, row_count)
   } else {
     @changes_by_events(earlier, row_count)
@@ -62,7 +62,11 @@ pub fn Samples.can_follow(self, earlier: Samples) -> Bool {
 fn Samples.is_as_late_as(self, earlier: Samples) -> Bool {
   @eras.list[0].first_serial == earlier.eras.list[0].first_serial
     and @ledger.next_serial() >= earlier.ledger.next_serial()
-    and @odds.rate >= earlier.odds.rate
+    and (@peaks.recoveries(), @odds.rate) >= (earlier.peaks.recoveries(), earlier.odds.rate)
+}
+
+fn Samples.has_same_rates_as(self, earlier: Samples) -> Bool {
+  @odds.rate == earlier.odds.rate and @peaks == earlier.peaks
 }
 
 fn Samples.has_event_gone_from(self, other: Samples) -> Bool {
@@ -77,7 +81,7 @@ fn Samples.has_event_gone_from(self, other: Samples) -> Bool {
 
 // Takes the events that the two have in common out of each one's sums, and visits no others.
 fn Samples.changes_by_sums(self, earlier: Samples, row_count: Size) -> Changes? {
-  proved require @odds.rate == earlier.odds.rate
+  proved require @has_same_rates_as(earlier)
 
   claim if result is some(changes) { changes.are_between(earlier, self, row_count) }
 
@@ -140,16 +144,21 @@ fn Samples.changes_by_events(self, earlier: Samples, row_count: Size) -> Changes
 
 // Returns an earlier event at today's weight, if it's gone and wasn't thinned away.
 fn Samples.as_released(self, earlier: Samples, serial: Int) -> Sample? {
-  claim (result is not none) == (not @has(serial) and earlier.outlasts(serial, @odds.rate))
+  claim (result is not none) == (not @has(serial) and earlier.outlasts(serial, @own_rate(serial)))
   claim if result is some(sample) {
-    earlier.events.get(serial) is some(event) and event.known_sample(@odds) == sample
+    earlier.events.get(serial) is some(event)
+      and event.known_sample(own_odds(@odds, @peaks, serial)) == sample
   }
 
   if @ledger.get(serial) is not none { return none }
   sample = try earlier.ledger.get(serial)?.sample
-  if @odds.rate == earlier.odds.rate { return sample }
+  from = max(earlier.odds.rate, earlier.peaks.since_event(serial))
+  to = max(@odds.rate, @peaks.since_event(serial))
+  if to == from { return sample }
+
+  own = if to == @odds.rate { @odds } else { Odds(to) }
   event = event_of(earlier.ledger, earlier.eras, serial, sample)
-  if event.survives_thinnings(earlier.odds.rate, @odds) { event.weighed(@odds) } else { none }
+  if event.survives_thinnings(from, own) { event.weighed(own) } else { none }
 }
 
 // The sum of the weights of a row's stored events that came between two earlier copies.

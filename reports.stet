@@ -14,7 +14,7 @@ import ./totals
 pub data Usage { total: Estimate, live: Estimate }
 
 pub type Report {
-  // The rate that the live volumes were estimated at.
+  // The sampler's rate at the latest snapshot. After a recovery, an event's own may be coarser.
   pub readonly rate: Rate,
 
   // All events together, whatever their label.
@@ -79,7 +79,7 @@ pub fn Snapshot.report(self) -> Report {
     @totals[@names.count()].weight <= 0 and @samples.live_in(@names.count()) == 0
   }
 
-  rates = Coarsest { total: @samples.odds.rate, live: @samples.odds.rate }
+  rates = Coarsest { total: @samples.coarsest(), live: @samples.coarsest() }
   live = @samples.live_by_row(@totals.size)
   proof sums.rows_add_up(@samples.sums.samples, live)
   @arrange(
@@ -123,7 +123,7 @@ pub NotEarlier is Shown {
 
 // Reports how much each label's total and live volume have changed since an earlier snapshot.
 //
-// Both snapshots are weighed at the later one's rate, so an event that was live all along adds
+// Both snapshots are weighed at the later one's rates, so an event that was live all along adds
 // neither growth nor error. Subtracting two reports would show each thinning as growth.
 pub fn Snapshot.growth_since(self, earlier: Snapshot) -> Report fails NotEarlier {
   claim if succeeds { result.names_just(@names) and result.is_in_order() }
@@ -146,16 +146,18 @@ pub fn Snapshot.growth_since(self, earlier: Snapshot) -> Report fails NotEarlier
   }
 
   recorded = @recorded_since(earlier)
-  rate = @samples.odds.rate
   samples.Changes { added, released } = @samples.changes_since(earlier.samples, recorded.size)
     else fail NotEarlier {}
-  unseen = growth_of(Tally {}, Tally {}, Tally {}, rate)
+
+  // An event that was released between the two could have been missed at any time before.
+  rates = Coarsest { total: @samples.coarsest_since(earlier.samples), live: @samples.coarsest() }
+  unseen = growth_of(Tally {}, Tally {}, Tally {}, rates)
   rows = List.filled_by(added.size, row => {
     is_idle = recorded[row].is_empty() and added[row].is_empty() and released[row].is_empty()
-    if is_idle { unseen } else { growth_of(recorded[row], added[row], released[row], rate) }
+    if is_idle { unseen } else { growth_of(recorded[row], added[row], released[row], rates) }
   })
 
-  @arrange(all: growth_of(sum(recorded), sum(added), sum(released), rate), rows, unseen)
+  @arrange(all: growth_of(sum(recorded), sum(added), sum(released), rates), rows, unseen)
 }
 
 // Returns what each row's total has gained.
@@ -182,8 +184,11 @@ spec fn Snapshot.growth_in(self, earlier: Snapshot, row: Int) -> Int {
   @samples.added_in(earlier.samples, row) - @samples.released_in(earlier.samples, row)
 }
 
-fn growth_of(recorded: Tally, added: Tally, released: Tally, rate: Rate) -> Usage {
-  Usage { total: recorded.estimate(rate), live: estimates.difference(added, released, rate) }
+fn growth_of(recorded: Tally, added: Tally, released: Tally, rates: Coarsest) -> Usage {
+  Usage {
+    total: recorded.estimate(rates.total),
+    live: estimates.difference(added, released, rates.live),
+  }
 }
 
 // Reports what each label recorded between two earlier snapshots, and how much of that is still
@@ -201,7 +206,11 @@ pub fn Snapshot.retention_between(self, start: Snapshot, end: Snapshot) -> Repor
   recorded.grow_to(@totals.size, Tally {})
   retained = @samples.retained_by_row(start.samples, end.samples, @totals.size)
 
-  rates = Coarsest { total: end.samples.odds.rate, live: @samples.odds.rate }
+  rates = Coarsest {
+    total: end.samples.coarsest_since(start.samples),
+    live: @samples.coarsest_since(start.samples),
+  }
+
   @arrange(
     all: usage_of(sum(recorded), sum(retained), rates),
     rows: List.filled_by(retained.size, row => usage_of(recorded[row], retained[row], rates)),

@@ -6,6 +6,7 @@ import ./estimates { Tally }
 import ./events { Event, Luck, Sample }
 import ./ledger { Entry, Ledger, Serial }
 import ./odds { ChosenSize, Odds, Rate, Volume }
+import ./peaks { Peaks }
 import ./sums { Sums }
 
 pub type Cap = Size where it >= 1
@@ -16,17 +17,18 @@ pub type Samples {
   pub readonly ledger: Ledger,
   pub readonly live: Volume,
   pub readonly sums: Sums,
+  pub readonly peaks: Peaks,
   eras: Eras,
 
   // Each event that's ever been stored, as it was offered. Only `offer` writes to this.
   pub readonly events: ProofOnly<SpecMap<Int, Event>>,
 }
-  // What's kept of a stored event is its own, and its weight is the one for the current rate.
+  // What's kept of a stored event is its own, and its weight is the one for its own rate.
   claim every serial: Int {
     if @ledger.get(serial) is some(entry) {
       @events.get(serial) is some(event)
         and is_kept(@ledger, @eras, serial, event)
-        and event.known_sample(@odds) == entry.sample
+        and event.known_sample(own_odds(@odds, @peaks, serial)) == entry.sample
         and entry.sample.weight >= entry.sample.size
     }
   }
@@ -34,8 +36,16 @@ pub type Samples {
   claim every serial: Int { @sums.samples.get(serial) == @ledger.get(serial)?.sample }
   claim @live == sums.weight_of(@sums.samples)
   claim @ledger.has_distinct_ranks()
-  // There's at most one era for each doubling of the rate.
-  claim @odds.rate >= 1 << (@eras.list.size - 1)
+  claim odds.is_doubled(@peaks.start, @odds.rate) and @peaks.all_end_by(@ledger.next_serial())
+  // Until a recovery, there's at most one era for each doubling of the rate.
+  claim if @peaks.list.is_empty() { @odds.rate >= 1 << (@eras.list.size - 1) }
+
+// An event's own rate is the coarsest that has been in force since it was chosen.
+spec fn own_odds(current: Odds, peaks: Peaks, serial: Int) -> Odds {
+  if peaks.at(serial) > current.rate { Odds(peaks.at(serial)) } else { current }
+}
+
+pub spec fn Samples.own_rate(self, serial: Int) -> Rate { max(@odds.rate, @peaks.at(serial)) }
 
 spec fn is_kept(ledger: Ledger, eras: Eras, serial: Int, event: Event) -> Bool {
   ledger.get(serial) is some(entry)
@@ -81,6 +91,7 @@ pub fn Store.new(cap: Cap, rate: Rate, first_serial: Serial) -> Store {
     ledger: Ledger(first_serial),
     live: 0,
     sums: Sums(),
+    peaks: Peaks(rate),
     eras: Eras(Era { first_serial, odds }),
     events: proof_only(SpecMap<Int, Event>()),
   }
@@ -134,9 +145,13 @@ pub spec fn Samples.follow_offer(self, before: Samples, newcomer: Event, is_stor
 
 // Whether the earlier events that are here are just those that outlast the thinnings since.
 spec fn Samples.are_survivors_of(self, before: Samples) -> Bool {
-  odds.is_doubled(before.odds.rate, @odds.rate) and every serial: Int {
-    if serial < before.ledger.next_serial() { @has(serial) == before.outlasts(serial, @odds.rate) }
-  }
+  odds.is_doubled(before.odds.rate, @odds.rate)
+    and identical(@peaks, before.peaks)
+    and every serial: Int {
+      if serial < before.ledger.next_serial() {
+        @has(serial) == before.outlasts(serial, @odds.rate)
+      }
+    }
 }
 
 // Whether the last thinning up to this rate was needed, since those before it had dropped nothing.
@@ -241,13 +256,14 @@ fn Store.make_room(edit self, newcomer: Event) -> Bool {
   survives
 }
 
-// Doubles the rate, and leaves the samples that there would be if it had always been so.
+// Doubles the rate, and leaves the samples that there would be if it had never been finer.
 fn Store.thin(edit self) {
   spec before = old @samples
 
   claim @samples.odds.rate == 2 * before.odds.rate and @cap == old @cap
   claim @samples.ledger.next_serial() == before.ledger.next_serial()
   claim identical(@samples.events, before.events) and identical(@samples.eras, before.eras)
+  claim identical(@samples.peaks, before.peaks)
   claim every serial: Int {
     @samples.has(serial) == before.survives(serial, @samples.odds)
   }
@@ -284,7 +300,7 @@ fn Store.thin(edit self) {
           and @order.get(thinned.rank) == serial
           and counted == thinned.sample
           and before.events.get(serial) is some(event)
-          and event.known_sample(@samples.odds) == thinned.sample
+          and event.known_sample(own_odds(@samples.odds, before.peaks, serial)) == thinned.sample
       } else {
         now is none and counted is none and (kept < rank or not before.has(serial))
       }
@@ -292,13 +308,17 @@ fn Store.thin(edit self) {
 
     serial = @order[rank]
     entry = @samples.ledger.get(serial) else panic("a ranked event is in the ledger")
-    event = event_of(@samples.ledger, @samples.eras, serial, entry.sample)
-    if not event.survives(@samples.odds) {
-      @samples.ledger.remove(serial)
-      continue
+    var sample = entry.sample
+    if @samples.peaks.since_event(serial) < @samples.odds.rate {
+      event = event_of(@samples.ledger, @samples.eras, serial, sample)
+      if not event.survives(@samples.odds) {
+        @samples.ledger.remove(serial)
+        continue
+      }
+
+      sample = event.weighed(@samples.odds)
     }
 
-    sample = event.weighed(@samples.odds)
     @samples.ledger.set(serial, Entry { sample, rank: kept })
     @samples.live += sample.weight
     @samples.sums.add(serial, sample)
@@ -311,12 +331,46 @@ fn Store.thin(edit self) {
 }
 
 spec fn Samples.survives(self, serial: Int, odds: Odds) -> Bool {
-  @has(serial) and @events.get(serial) is some(event) and event.survives(odds)
+  @has(serial)
+    and @events.get(serial) is some(event)
+    and (@own_rate(serial) >= odds.rate or event.survives(odds))
 }
 
-// Whether these are the samples of `before` without one event, and otherwise the same.
+// Returns to the starting rate. The stored events keep their own.
+pub fn Store.recover(edit self) {
+  spec before = old @samples
+
+  proved require @samples.is_ready()
+
+  claim @samples.is_ready() and @cap == old @cap and @order == old @order
+  claim @samples.odds.rate == before.peaks.start and @samples.keep_own_rates(before)
+  claim identical(@samples.ledger, before.ledger) and identical(@samples.events, before.events)
+  claim @samples.live == before.live
+
+  next_serial = @samples.ledger.next_serial()
+  @samples.peaks.add(next_serial, @samples.odds.rate)
+  @samples.odds = Odds(@samples.peaks.start)
+  @samples.eras.begin(Era { first_serial: next_serial, odds: @samples.odds })
+}
+
+// This covers released events too, since growth weighs them as if they were still stored.
+spec fn Samples.keep_own_rates(self, before: Samples) -> Bool {
+  @peaks.start == before.peaks.start and every serial: Int {
+    if serial < before.ledger.next_serial() { @own_rate(serial) == before.own_rate(serial) }
+  }
+}
+
+// Returns the coarsest rate that has ever been in force.
+pub fn Samples.coarsest(self) -> Rate { max(@odds.rate, @peaks.since_recovery(0)) }
+
+// Returns the coarsest rate that has been in force since an earlier copy was made.
+pub fn Samples.coarsest_since(self, earlier: Samples) -> Rate {
+  max(@odds.rate, @peaks.since_recovery(earlier.peaks.recoveries()))
+}
+
+// Whether these are the samples of `before` without one event, at the same own rates.
 pub spec fn Samples.follow_removal(self, before: Samples, serial: Int) -> Bool {
-  identical(@odds, before.odds)
+  @keep_own_rates(before)
     and identical(@events, before.events)
     and @ledger.next_serial() == before.ledger.next_serial()
     and not @has(serial)
@@ -331,6 +385,7 @@ pub simd fn Store.remove(edit self, serial: Int) -> Volume? {
 
   claim result == before.weight(serial) and @samples.follow_removal(before, serial)
   claim @samples.weight(serial) is none and @samples.live == before.live - (result else 0)
+  claim identical(@samples.odds, before.odds) and identical(@samples.peaks, before.peaks)
   claim if result is none { identical(self, old self) }
   claim every other: Int {
     other == serial or @samples.weight(other) == before.weight(other)

@@ -19,12 +19,12 @@ fn draw_gap(edit rng: Rng, rate: Volume) -> Volume {
 }
 
 data Event { size: Size, draw: F64, rounding: F64, row: Size }
-data Sample { event: Event, weight: Volume }
+data Sample { event: Event, own_rate: Volume, weight: Volume }
 
 fn Event.sample_at(self, rate: Volume) -> Sample? {
   if chance(@size, rate) < @draw { return none }
   unseen = F64(@size) / (F64(@size) * decay(rate)).expm1()
-  Sample { event: self, weight: @size + whole_bytes(unseen + @rounding) }
+  Sample { event: self, own_rate: rate, weight: @size + whole_bytes(unseen + @rounding) }
 }
 
 data Tally { weight: Volume = 0, seen: Volume = 0, variance: F64 = 0.0 }
@@ -91,6 +91,7 @@ pub data PlainSampler {
   rng: Rng,
   gap: Volume,
   rate: Volume,
+  rates: List<Volume>,  // Every rate that has been in force, up to the current one.
   first_serial: Int,
   next_serial: Int,
   samples: Map<Int, Sample> = Map(),
@@ -104,7 +105,15 @@ pub fn PlainSampler.new(seed: Int, options: Options) -> PlainSampler {
   var rng = random.new(if seed < 0 { u64.wrap(seed) ^ sign.next() } else { u64(seed) })
   first_serial = 1 + rng.below(1 << 62)
   gap = draw_gap(edit rng, options.rate)
-  PlainSampler { options, rng, gap, rate: options.rate, first_serial, next_serial: first_serial }
+  PlainSampler {
+    options,
+    rng,
+    gap,
+    rate: options.rate,
+    rates: [options.rate],
+    first_serial,
+    next_serial: first_serial,
+  }
 }
 
 pub fn PlainSampler.record(edit self, size: Size, label: Str) -> Int {
@@ -133,13 +142,31 @@ pub fn PlainSampler.record(edit self, size: Size, label: Str) -> Int {
 
 fn PlainSampler.thin(edit self) {
   @rate *= 2
+  @rates.push(@rate)
   var kept = Map<Int, Sample>()
-  for serial, before in @samples { kept[serial] = before.event.sample_at(@rate) else continue }
+  for serial, before in @samples {
+    kept[serial] = before.event.sample_at(max(before.own_rate, @rate)) else continue
+  }
+
   @samples = kept
 }
 
 pub fn PlainSampler.release(edit self, ticket: Int) -> Volume {
-  @samples.swap_remove(ticket)?.weight else 0
+  sample = @samples.swap_remove(ticket) else return 0
+  if @options.recovery and @samples.size <= @options.max_events / 4 and @rate != @options.rate {
+    @rate = @options.rate
+    @rates.push(@rate)
+    _ = (@rng.float(), @rng.float())  // The real one draws its numbers three at a time.
+    @gap = draw_gap(edit @rng, @rate)
+  }
+
+  sample.weight
+}
+
+fn PlainSampler.coarsest(self) -> Volume { @rates.max() else panic("a rate is in force") }
+
+fn PlainSampler.coarsest_since(self, earlier: PlainSampler) -> Volume {
+  @rates[earlier.rates.size - 1..].max() else panic("a rate is in force")
 }
 
 pub fn PlainSampler.weight(self, ticket: Int) -> Volume? { @samples.get(ticket)?.weight }
@@ -151,7 +178,7 @@ pub data PlainReport { all: Usage, labels: List<(Text, Usage)>, pooled: Usage?, 
 pub fn PlainSampler.report(self) -> PlainReport {
   live = @tally_by_row(@samples.values())
   @arrange(@totals, live, live, (total, now, _) => {
-    Usage { total: total.estimate(@rate), live: now.estimate(@rate) }
+    Usage { total: total.estimate(@coarsest()), live: now.estimate(@coarsest()) }
   })
 }
 
@@ -159,7 +186,7 @@ pub fn PlainSampler.report(self) -> PlainReport {
 pub fn PlainSampler.growth_since(self, earlier: PlainSampler) -> PlainReport? {
   can_follow = @first_serial == earlier.first_serial
     and @next_serial >= earlier.next_serial
-    and @rate >= earlier.rate
+    and @rates.size >= earlier.rates.size
     and @samples.all((serial, _) => serial >= earlier.next_serial or earlier.samples.has(serial))
     and earlier.labels.all(label => @labels.position(label) == earlier.labels.position(label))
   if not can_follow { return none }
@@ -169,11 +196,15 @@ pub fn PlainSampler.growth_since(self, earlier: PlainSampler) -> PlainReport? {
 
   added = @samples.filter((serial, _) => not earlier.samples.has(serial)).values()
   released = earlier.samples.filter_map((serial, sample) => {
-    if @samples.has(serial) { none } else { sample.event.sample_at(@rate) }
+    own_rate = max(sample.own_rate, @coarsest_since(earlier))
+    if @samples.has(serial) { none } else { sample.event.sample_at(own_rate) }
   })
 
   @arrange(recorded, @tally_by_row(added), @tally_by_row(released), (total, more, less) => {
-    Usage { total: total.estimate(@rate), live: difference(more, less, @rate) }
+    Usage {
+      total: total.estimate(@coarsest_since(earlier)),
+      live: difference(more, less, @coarsest()),
+    }
   })
 }
 
@@ -193,7 +224,10 @@ pub fn PlainSampler.retention_between(
   kept = @samples.filter((serial, _) => end.samples.has(serial) and not start.samples.has(serial))
   live = @tally_by_row(kept.values())
   @arrange(recorded, live, live, (total, now, _) => {
-    Usage { total: total.estimate(end.rate), live: now.estimate(@rate) }
+    Usage {
+      total: total.estimate(end.coarsest_since(start)),
+      live: now.estimate(@coarsest_since(start)),
+    }
   })
 }
 

@@ -1,7 +1,7 @@
 import bytesample { LabelPooled, NotEarlier, Options, Report, Sampler, Snapshot, Ticket, Volume }
 
-fn three_snapshots(seed: Int) -> (Snapshot, Snapshot, Snapshot) {
-  var sampler = Sampler.new(seed, Options { rate: 1, max_events: 100 })
+fn three_snapshots(seed: Int, recovery: Bool) -> (Snapshot, Snapshot, Snapshot) {
+  var sampler = Sampler.new(seed, Options { rate: 1, max_events: 100, recovery })
   first = sampler.record(500, "old")
   a = sampler.snapshot()
 
@@ -19,7 +19,7 @@ fn listed(report: Report) -> Text {
 }
 
 test "retention is what was recorded in a period, and how much of it is still live" {
-  (a, b, c) = three_snapshots(1)
+  (a, b, c) = three_snapshots(1, recovery: each(false, true))
   first = c.retention_between(a, b)
   expect listed(first) == "leak 140/100, temp 300/0, old 0/0, late 0/0"
   expect "{first.all.total}, {first.all.live}" == "440 (440 to 440), 100 (100 to 100)"
@@ -37,11 +37,12 @@ test "retention is what was recorded in a period, and how much of it is still li
 }
 
 test "retention refuses snapshots that are out of order, or from another sampler" {
-  (a, b, c) = three_snapshots(1)
+  recovery = each(false, true)
+  (a, b, c) = three_snapshots(1, recovery)
   expect c.retention_between(b, a) fails NotEarlier {}
   expect b.retention_between(a, c) fails NotEarlier {}
 
-  (other_a, other_b, other_c) = three_snapshots(2)
+  (other_a, other_b, other_c) = three_snapshots(2, recovery)
   expect c.retention_between(other_a, b) fails NotEarlier {}
   expect c.retention_between(a, other_b) fails NotEarlier {}
   expect other_c.retention_between(a, b) fails NotEarlier {}
@@ -58,7 +59,7 @@ test "retention refuses snapshots that are out of order by just a release" {
 }
 
 test "pooled labels are retained together" {
-  var sampler = Sampler.new(1, Options { rate: 1, max_events: 100, max_labels: 1 })
+  var sampler = Sampler.new(1, Options { rate: 1, max_events: 100, max_labels: 1, recovery: true })
   _ = sampler.record(10, "a")
   a = sampler.snapshot()
   ticket = sampler.record(20, "b")
@@ -73,7 +74,7 @@ test "pooled labels are retained together" {
 }
 
 test "labels that only replace their events retain nothing, so a leak stands out" {
-  var sampler = Sampler.new(each(0..3), Options { rate: 4096, max_events: 100_000 })
+  var sampler = Sampler.new(each(0..3), Options { rate: 4096, max_events: 100_000, recovery: true })
   var held = List.filled(500, List<Ticket>()), snapshots = List<Snapshot>()
   for _ in 0..3 {
     for n in 0..500 {
@@ -104,9 +105,11 @@ fn values(report: Report) -> List<Volume> {
 test "periods add up, and the whole run is the ordinary report" (
   seed: Int,
   cap: u8,
+  recovery: Bool,
   periods: [List<Step>; 4],
 ) {
-  var sampler = Sampler.new(seed, Options { rate: 8, max_events: 1 + cap % 8, max_labels: 3 })
+  var sampler =
+    Sampler.new(seed, Options { rate: 8, max_events: 1 + cap % 8, max_labels: 3, recovery })
   var tickets = List<Ticket>(), snapshots: List<Snapshot> = [sampler.snapshot()]
   for steps in periods {
     for step in steps {

@@ -87,6 +87,39 @@ test "generated steps give the same answers" (
   }
 }
 
+// Small caps make the rate rise and fall often, and to many different heights.
+test "any snapshots among many recoveries give the same answers" (seed: Int) {
+  var rng = random.new(seed)
+  options = Options {
+    rate: rng.between(1, 5),
+    max_events: rng.between(1, 16),
+    max_labels: rng.between(0, 5),
+    recovery: true,
+  }
+
+  var pair = Pair.new(seed, options)
+  var copies: List<Pair> = [pair]
+  for _ in 0..12 {
+    (count, largest) = (rng.between(1, 40), 1 << rng.between(1, 12))
+    for step in 0..2 * count {
+      if step < count {
+        pair.record(rng.between(1, largest), "{rng.below(4)}")
+      } else {
+        pair.release(if rng.chance(0.9) { step - count } else { rng.below(pair.tickets.size) })
+      }
+
+      if rng.chance(0.1) { copies.push(pair) }
+    }
+  }
+
+  pair.compare(copies[0])
+  for at, end in copies {
+    (start, now) = (copies[rng.below(at + 1)], copies[rng.below(copies.size)])
+    now.compare(end)
+    now.compare_retention(start, end)
+  }
+}
+
 type Lifetimes = oldest_first | newest_first | any_order | in_bursts
 
 // Labels of every length up to 200 bytes, some of which differ in just one byte.
@@ -101,7 +134,7 @@ fn draw_label(edit rng: Rng, variety: Int) -> Text {
   }
 }
 
-test "long runs give the same answers" (seed: Int, lifetimes: Lifetimes) {
+test "long runs give the same answers" (seed: Int, lifetimes: Lifetimes, recovery: Bool) {
   set_time_limit(120s)
   var rng = random.new(seed)
   bits = rng.between(1, 56)
@@ -109,6 +142,7 @@ test "long runs give the same answers" (seed: Int, lifetimes: Lifetimes) {
     rate: rng.between(1, 1 << rng.between(0, bits)),
     max_events: rng.between(1, 600),
     max_labels: rng.between(0, 400),
+    recovery,
   }
 
   variety = rng.between(1, 400)

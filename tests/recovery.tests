@@ -1,0 +1,81 @@
+import bytesample { NotEarlier, Options, Sampler, Ticket }
+
+fn record_many(edit sampler: Sampler, count: Int, size: Size, label: Str) -> List<Ticket> {
+  List.filled_by(count, _ => sampler.record(size, label))
+}
+
+fn release_all(edit sampler: Sampler, tickets: [Ticket]) {
+  for ticket in tickets { sampler.release(ticket) }
+}
+
+// Fills storage with large events, and sets off a thinning with one that's dropped.
+fn overfill(edit sampler: Sampler) -> List<Ticket> {
+  tickets = record_many(edit sampler, sampler.max_events(), 1 << 30, "large")
+  expect not sampler.record(1, "small").was_chosen()
+  expect sampler.stored() == tickets.size and sampler.rate() >= 2
+  tickets
+}
+
+test "the rate returns when a release leaves a quarter of the cap, rounded down" {
+  (max_events, left) = each((8, 2), (3, 0))
+  var sampler = Sampler.new(each(0..100), Options { rate: 1, max_events, recovery: true })
+  tickets = overfill(edit sampler)
+  coarse = sampler.rate()
+  release_all(edit sampler, tickets[left + 1..])
+  expect sampler.rate() == coarse
+
+  expect sampler.release(tickets[left]) == 1 << 30
+  expect sampler.live() == left << 30 and sampler.rate() == 1
+  next = sampler.record(1, "small")
+  expect sampler.weight(next) == 1
+}
+
+test "by default, the rate doesn't return" {
+  var sampler = Sampler.new(each(0..100), Options { rate: 1, max_events: 8 })
+  tickets = overfill(edit sampler)
+  coarse = sampler.rate()
+  release_all(edit sampler, tickets)
+  expect sampler.rate() == coarse
+}
+
+test "neither a thinning that empties storage nor a release of nothing brings the rate back" {
+  var emptied = 0
+  for seed in 0..20 {
+    var sampler = Sampler.new(seed, Options { rate: 1, max_events: 1, recovery: true })
+    tickets = record_many(edit sampler, 2, 1, "a")
+    if sampler.stored() > 0 { continue }
+    emptied += 1
+    release_all(edit sampler, tickets)
+    expect sampler.rate() > 1
+  }
+
+  expect emptied > 0
+}
+
+test "snapshots are ordered by time, and not by rate" {
+  var sampler = Sampler.new(1, Options { rate: 1, max_events: 8, recovery: true })
+  tickets = overfill(edit sampler)
+  coarse = sampler.snapshot()
+  release_all(edit sampler, tickets)
+  fine = sampler.snapshot()
+  expect fine.growth_since(coarse).all.live.value == -8 << 30
+  expect fine.growth_since(coarse).rate == 1 and fine.retention_between(coarse, coarse).rate == 1
+  expect coarse.growth_since(fine) fails NotEarlier {}
+  expect fine.retention_between(fine, coarse) fails NotEarlier {}
+}
+
+test "retention allows for a coarse rate at which nothing was chosen, until it has ended" {
+  var sampler = Sampler.new(each(0..20), Options { rate: 1, max_events: 8, recovery: true })
+  tickets = record_many(edit sampler, 8, 1 << 30, "large")
+  a = sampler.snapshot()
+  expect not sampler.record(1, "missed").was_chosen()
+  release_all(edit sampler, tickets)
+  b = sampler.snapshot()
+  _ = sampler.record(7, "leak")
+  c = sampler.snapshot()
+
+  missed = c.retention_between(a, b).usage("missed")
+  expect missed.total.high >= 1 and missed.live.high >= 1
+  later = c.retention_between(b, c).all
+  expect "{later.total}, {later.live}" == "7 (7 to 7), 7 (7 to 7)"
+}
