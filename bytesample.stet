@@ -185,7 +185,7 @@ pub inline fn Sampler.release(edit self, ticket: Ticket) -> ignorable Volume {
 
 // What's left of the gap was drawn for the coarser rate, so the next event needs a new one.
 simd fn Sampler.recover(edit self) {
-  proved require @recovery
+  proved require @recovery and @stored() <= @max_events() / 4
 
   claim drew_afresh(old self, self)
 

@@ -1,5 +1,5 @@
-// Remembers the odds that each event was chosen at. They only change at a thinning, so that takes
-// one item for each run of serial numbers, and none for each event.
+// Remembers the odds that each event was chosen at. They only change at a thinning or a recovery,
+// so that takes one item for each run of serial numbers, and none for each event.
 import ./odds { Odds }
 
 // The events from a serial number on were chosen at these odds, up to the next era.
@@ -39,4 +39,24 @@ pub fn Eras.begin(edit self, era: Era) {
   }
 
   @list.push(era)
+}
+
+// Forgets all that these events don't need, except the first era, which tells stores apart.
+pub fn Eras.keep_only(edit self, serials: [Int]) {
+  claim @list.size <= serials.size + 1 and identical(@list[0], old @list[0])
+  claim every serial in serials { identical(@at(serial), (old self).at(serial)) }
+  claim @list.size == 1 or serials.has(@latest().first_serial)
+
+  var kept = Eras(@list[0])
+  sorted = serials.sorted()
+  for done, serial in sorted {
+    invariant kept.list.size <= done + 1 and identical(kept.list[0], @list[0])
+    invariant every at in 0..done { identical(kept.at(sorted[at]), @at(sorted[at])) }
+    invariant kept.list.size == 1 or any at in 0..done { sorted[at] == kept.latest().first_serial }
+
+    odds = @odds_for(serial)
+    if odds.rate != kept.odds_for(serial).rate { kept.begin(Era { first_serial: serial, odds }) }
+  }
+
+  self = kept
 }

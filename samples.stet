@@ -37,8 +37,6 @@ pub type Samples {
   claim @live == sums.weight_of(@sums.samples)
   claim @ledger.has_distinct_ranks()
   claim odds.is_doubled(@peaks.start, @odds.rate) and @peaks.all_end_by(@ledger.next_serial())
-  // Until a recovery, there's at most one era for each doubling of the rate.
-  claim if @peaks.list.is_empty() { @odds.rate >= 1 << (@eras.list.size - 1) }
 
 // An event's own rate is the coarsest that has been in force since it was chosen.
 spec fn own_odds(current: Odds, peaks: Peaks, serial: Int) -> Odds {
@@ -71,6 +69,12 @@ pub type Store { pub readonly cap: Cap, pub readonly samples: Samples, order: Li
   claim @order.size <= @cap and @samples.ledger.fits(@cap)
   claim every rank, serial in @order { @samples.ledger.get(serial)?.rank == rank }
   claim is_listed(@samples.ledger, @order)
+  claim @samples.odds.rate >= 1 << doubled_eras(@samples.eras, @samples.peaks, @cap)
+
+// Beyond the few that a recovery leaves, there's at most one era for each doubling of the rate.
+spec fn doubled_eras(eras: Eras, peaks: Peaks, cap: Int) -> Int {
+  max(eras.list.size - if peaks.list.is_empty() { 1 } else { cap / 4 + 2 }, 0)
+}
 
 spec fn is_listed(ledger: Ledger, order: [Int]) -> Bool {
   every serial: Int {
@@ -340,7 +344,7 @@ spec fn Samples.survives(self, serial: Int, odds: Odds) -> Bool {
 pub fn Store.recover(edit self) {
   spec before = old @samples
 
-  proved require @samples.is_ready()
+  proved require @samples.is_ready() and @order.size <= @cap / 4
 
   claim @samples.is_ready() and @cap == old @cap and @order == old @order
   claim @samples.odds.rate == before.peaks.start and @samples.keep_own_rates(before)
@@ -350,6 +354,7 @@ pub fn Store.recover(edit self) {
   next_serial = @samples.ledger.next_serial()
   @samples.peaks.add(next_serial, @samples.odds.rate)
   @samples.odds = Odds(@samples.peaks.start)
+  @samples.eras.keep_only(@order)
   @samples.eras.begin(Era { first_serial: next_serial, odds: @samples.odds })
 }
 

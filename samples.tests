@@ -41,3 +41,17 @@ test "a removal takes off the present weight, once, and makes room" {
   expect store.remove(11) is none and store.remove(10) is none and store.samples.live == 4
   expect store.offer_one_byte(0.2) == 13 and store.samples.odds.rate == 4
 }
+
+test "what's remembered of past rates stays small, while some events outlive many recoveries" {
+  var store = Store.new(cap: 8, rate: 1, first_serial: 10)
+  for wave in 0..1000 {
+    for _ in 0..9 { _ = store.offer_one_byte(0.9 / F64(1 + wave % 50)) }
+    _ = store.offer(size: 1 << 30, row: 0, luck: Luck { draw: 0.5, rounding: 0.5 })
+    while store.count() > 2 { _ = store.remove(store.order[Int(wave % 100 != 0)]) }
+
+    before = weights(store)
+    store.recover()
+    expect weights(store) == before
+    expect store.samples.eras.list.size <= 4 and store.samples.peaks.list.size <= 6
+  }
+}

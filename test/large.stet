@@ -39,7 +39,29 @@ fn large_caps() {
   check(sampler.live() == growth.usage("site 7").live.value, "only the later events are live")
 }
 
+// The rate rises and falls a million times.
+fn endless_waves() {
+  var sampler = Sampler.new(1, Options { rate: 1, max_events: 8, recovery: true })
+  _ = sampler.record(5, "idle")
+  before = sampler.snapshot()
+  for _ in 0..1_000_000 {
+    tickets = List.filled_by(20, _ => {
+      ticket = sampler.record(1000, "wave")
+      check(sampler.stored() <= 8, "the events keep to their cap")
+      ticket
+    })
+
+    for ticket in tickets { sampler.release(ticket) }
+  }
+
+  growth = sampler.snapshot().growth_since(before)
+  idle = growth.usage("idle")
+  check(idle.total.value == 0 and idle.live.value == 0, "an idle label doesn't grow")
+  check(growth.usage("wave").live.value == 0, "the waves leave nothing")
+}
+
 fn main() {
   endless_labels()
   large_caps()
+  endless_waves()
 }
