@@ -91,7 +91,7 @@ pub fn Sampler.new(seed: i128, options: Options = Options {}) -> Sampler {
     countdown: Countdown.new(store.samples.odds.gap(wait)),
     dice: Dice(rng),
     store,
-    totals: Totals.new(options.max_labels),
+    totals: Totals.new(options.max_labels, options.recovery),
     recovery: options.recovery,
   }
 }

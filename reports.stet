@@ -58,14 +58,24 @@ pub fn Report.usage(self, label: Str) -> Usage fails LabelPooled {
 }
 
 // A sampler's state at one moment, which later events don't change.
-pub type Snapshot { samples: Samples, names: Names, totals: List<Tally> }
+pub type Snapshot {
+  samples: Samples,
+  names: Names,
+  totals: List<Tally>,
+  exact_variances: List<i128>?,
+}
   claim @totals.size == @names.count() + 1
   claim @samples.are_counted_in(@totals)
 
 pub fn snapshot(take samples: Samples, totals: totals.Totals) -> Snapshot {
   proved require samples.are_counted_in(totals.rows)
 
-  Snapshot { samples, names: totals.labels.names, totals: totals.rows }
+  Snapshot {
+    samples,
+    names: totals.labels.names,
+    totals: totals.rows,
+    exact_variances: totals.exact_variances,
+  }
 }
 
 pub fn Snapshot.report(self) -> Report {
@@ -169,7 +179,12 @@ fn Snapshot.recorded_since(self, earlier: Snapshot) -> List<Tally> fails NotEarl
   }
 
   if not @names.starts_with(earlier.names) { fail NotEarlier {} }
-  totals.gains(@totals, earlier.totals) else fail NotEarlier {}
+  var gained = totals.gains(@totals, earlier.totals) else fail NotEarlier {}
+  if @exact_variances is some(now) and earlier.exact_variances is some(before) {
+    totals.restore_variances(edit gained, now, before)
+  }
+
+  gained
 }
 
 spec fn Snapshot.is_growth_of(self, earlier: Snapshot, row: Int, usage: Usage) -> Bool {

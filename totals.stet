@@ -1,6 +1,7 @@
 // Keeps the total of each label, up to a cap on how many labels there are.
 import ./estimates { Tally }
 import ./labels { Labels, Names }
+import ./odds { to_float }
 
 // Each label has a row, which is its number in `labels`, and never changes. There's one more row
 // at the end, which is empty until `labels` is full and then pools all the labels that come later.
@@ -8,13 +9,18 @@ pub type Totals {
   pub readonly max_labels: Size,
   pub readonly labels: Labels,
   pub readonly rows: List<Tally>,
+
+  // Each row's variance again, modulo 2^128. It's only kept if the rate can become finer, since
+  // then a period can add too little to change the float that a burst has left in `rows`.
+  pub readonly exact_variances: List<i128>?,
 }
   claim @labels.names.count() <= @max_labels
   claim @rows.size == @labels.names.count() + 1
   claim every tally in @rows { tally.weight >= 0 }
 
-pub fn Totals.new(max_labels: Size) -> Totals {
-  Totals { max_labels, labels: Labels(), rows: [Tally {}] }
+pub fn Totals.new(max_labels: Size, recovery: Bool = false) -> Totals {
+  exact_variances: List<i128>? = if recovery { [0] } else { none }
+  Totals { max_labels, labels: Labels(), rows: [Tally {}], exact_variances }
 }
 
 // Returns the row that a label is to be counted in.
@@ -36,6 +42,7 @@ pub spec fn Totals.has_gained(self, before: Totals, row: Int, gain: Int) -> Bool
     }
 }
 
+// Counts the tally of one event.
 pub inline fn Totals.add(edit self, label: Str, row: Size, tally: Tally) {
   proved require row == @labels.names.row_of(label) and tally.weight > 0
 
@@ -46,6 +53,11 @@ pub inline fn Totals.add(edit self, label: Str, row: Size, tally: Tally) {
   if row == @rows.size - 1 and row < @max_labels {
     @labels.add(label)
     @rows.push(Tally {})
+  }
+
+  if edit @exact_variances is some(variances) {
+    variances.grow_to(@rows.size, 0)
+    variances[row] = variances[row] +% tally.weight *% (tally.weight - tally.seen)
   }
 }
 
@@ -60,4 +72,23 @@ pub fn gains(rows: [Tally], earlier: [Tally]) -> List<Tally>? {
   var gained = copy rows
   for row, before in earlier { gained[row] = try gained[row].since(before) }
   gained
+}
+
+// A gain in variance that's below this as a float is far from wrapping around in an i128. A larger
+// one isn't lost in a float.
+const unwrapped_limit = 2.0.powi(120)
+
+// Gives each row's gain the variance that its float may have lost.
+pub fn restore_variances(edit gained: List<Tally>, exact: [i128], earlier: [i128]) {
+  claim gained.size == old gained.size
+  claim every row, tally in gained { tally.weight == (old gained)[row].weight }
+
+  for row, now in exact {
+    added = now -% (earlier.get(row) else 0)
+
+    // Copies of a sampler that went separate ways can make it negative.
+    if gained[row].variance < unwrapped_limit and added >= 0 {
+      gained[row].variance = to_float(added)
+    }
+  }
 }

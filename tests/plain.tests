@@ -97,6 +97,7 @@ pub data PlainSampler {
   samples: Map<Int, Sample> = Map(),
   labels: Set<Text> = Set(),
   totals: List<Tally> = [Tally {}],
+  counted: List<Sample> = [],  // All that has been added to the totals.
 }
 
 pub fn PlainSampler.new(seed: Int, options: Options) -> PlainSampler {
@@ -130,6 +131,7 @@ pub fn PlainSampler.record(edit self, size: Size, label: Str) -> Int {
 
   sample = event.sample_at(@rate) else return 0
   @totals[row].add(Tally.of(sample))
+  @counted.push(sample)
   if row == @labels.size and row < @options.max_labels {
     @labels.add(label)
     @totals.push(Tally {})
@@ -191,9 +193,7 @@ pub fn PlainSampler.growth_since(self, earlier: PlainSampler) -> PlainReport? {
     and earlier.labels.all(label => @labels.position(label) == earlier.labels.position(label))
   if not can_follow { return none }
 
-  var recorded = copy @totals
-  for row, before in earlier.totals { recorded[row] = try recorded[row].since(before) }
-
+  recorded = try @recorded_since(earlier)
   added = @samples.filter((serial, _) => not earlier.samples.has(serial)).values()
   released = earlier.samples.filter_map((serial, sample) => {
     own_rate = max(sample.own_rate, @coarsest_since(earlier))
@@ -216,10 +216,8 @@ pub fn PlainSampler.retention_between(
 ) -> PlainReport? {
   if end.growth_since(start) is none or @growth_since(end) is none { return none }
 
-  var recorded = List.filled(@totals.size, Tally {})
-  for row, total in end.totals {
-    recorded[row] = try total.since(start.totals.get(row) else Tally {})
-  }
+  var recorded = try end.recorded_since(start)
+  recorded.grow_to(@totals.size, Tally {})
 
   kept = @samples.filter((serial, _) => end.samples.has(serial) and not start.samples.has(serial))
   live = @tally_by_row(kept.values())
@@ -229,6 +227,20 @@ pub fn PlainSampler.retention_between(
       live: now.estimate(@coarsest_since(start)),
     }
   })
+}
+
+// With recovery, a variance that fits in an i128 is added up from the period's own events.
+fn PlainSampler.recorded_since(self, earlier: PlainSampler) -> List<Tally>? {
+  var recorded = copy @totals
+  for row, before in earlier.totals { recorded[row] = try recorded[row].since(before) }
+  if not @options.recovery { return recorded }
+
+  for row, samples in @counted[earlier.counted.size..].group_by(sample => sample.event.row) {
+    if recorded[row].variance >= 2.0.powi(120) { continue }
+    recorded[row].variance = F64(samples.sum(one => one.weight * (one.weight - one.event.size)))
+  }
+
+  recorded
 }
 
 fn PlainSampler.tally_by_row(self, samples: [Sample]) -> List<Tally> {

@@ -79,3 +79,18 @@ test "retention allows for a coarse rate at which nothing was chosen, until it h
   later = c.retention_between(b, c).all
   expect "{later.total}, {later.live}" == "7 (7 to 7), 7 (7 to 7)"
 }
+
+// In a float, the burst's variance would swallow all that's added to it afterward.
+test "a huge burst under the same label neither narrows nor widens a later period's ranges" {
+  var sampler = Sampler.new(1, Options { rate: 64, max_events: 1000, recovery: true })
+  burst = record_many(edit sampler, 20_000, 1 << each(20, 30, 40, 56), "a")
+  release_all(edit sampler, burst)
+  a = sampler.snapshot()
+  _ = record_many(edit sampler, 2000, 10, "a")
+  b = sampler.snapshot()
+
+  // Nothing was released or thinned, so the total and the live volume have the same samples.
+  usage = b.retention_between(a, b).usage("a")
+  expect usage.total == usage.live and b.growth_since(a).usage("a").total == usage.live
+  expect 3500 <= usage.live.high - usage.live.low <= 5000
+}
