@@ -1,4 +1,4 @@
-import bytesample { NotEarlier, Options, Sampler, Ticket }
+import bytesample { Estimate, NotEarlier, Options, Sampler, Ticket }
 
 fn record_many(edit sampler: Sampler, count: Int, size: Size, label: Str) -> List<Ticket> {
   List.filled_by(count, _ => sampler.record(size, label))
@@ -93,4 +93,98 @@ test "a huge burst under the same label neither narrows nor widens a later perio
   usage = b.retention_between(a, b).usage("a")
   expect usage.total == usage.live and b.growth_since(a).usage("a").total == usage.live
   expect 3500 <= usage.live.high - usage.live.low <= 5000
+}
+
+// Returns the tickets of the events that were recorded while the rate was at its coarsest.
+fn burst_hiding(edit sampler: Sampler, hidden_count: Int) -> List<Ticket> {
+  var burst = List<Ticket>()
+  for _ in 0..1_000_000 {
+    ticket = sampler.record(4096, "burst")
+    if ticket.was_chosen() { burst.push(ticket) }
+  }
+
+  hidden = record_many(edit sampler, hidden_count, 100, "hidden")
+  release_all(edit sampler, burst)
+  hidden
+}
+
+test "a small leak is found after a burst" {
+  set_time_limit(120s)
+  var found = 0
+  for seed in 0..40 {
+    var sampler = Sampler.new(seed, Options { rate: 4096, max_events: 2000, recovery: true })
+    _ = burst_hiding(edit sampler, 0)
+    expect sampler.rate() == 4096
+    a = sampler.snapshot()
+    _ = record_many(edit sampler, 10_000, 100, "leak")
+    b = sampler.snapshot()
+
+    retention = b.retention_between(a, b)
+    expect retention.labels.keys()[0] == "leak"
+    live = retention.usage("leak").live
+    found += Int(700_000 <= live.low and live.high <= 1_400_000)
+  }
+
+  expect found >= 38
+}
+
+test "ranges allow for what a burst hid" {
+  set_time_limit(120s)
+  var report_held = 0, growth_held = 0
+  for seed in 0..400 {
+    var sampler = Sampler.new(seed, Options { rate: 4096, max_events: 2000, recovery: true })
+    hidden = burst_hiding(edit sampler, 5000)
+    _ = record_many(edit sampler, 10_000, 100, "leak")
+    b = sampler.snapshot()
+    release_all(edit sampler, hidden)
+
+    usage = b.report().usage("hidden")
+    report_held += Int(holds(usage.total, 500_000) and holds(usage.live, 500_000))
+    growth_held += Int(holds(sampler.snapshot().growth_since(b).usage("hidden").live, -500_000))
+  }
+
+  expect report_held >= 370 and growth_held >= 370
+}
+
+fn holds(estimate: Estimate, truth: Int) -> Bool { estimate.low <= truth <= estimate.high }
+
+// Releases a burst, and expects no release to change the weight of another event.
+fn release_watching(edit sampler: Sampler, burst: [Ticket], others: [Ticket]) {
+  var stored =
+    (others + burst).filter_map(ticket => sampler.weight(ticket).map(weight => (ticket, weight)))
+  for ticket in burst {
+    if sampler.release(ticket) == 0 { continue }
+    stored.retain(((other, _)) => other != ticket)
+    expect stored.all(((other, weight)) => sampler.weight(other) == weight)
+    expect sampler.stored() == stored.size
+  }
+}
+
+test "through three bursts, weights stay put, an idle label doesn't grow, and the means are right" {
+  set_time_limit(120s)
+  var errors = Map<Text, List<F64>>()
+  for seed in 0..2000 {
+    var sampler = Sampler.new(seed, Options { rate: 64, max_events: 100, recovery: true })
+    var kept = record_many(edit sampler, 50, 100, "idle")
+    a = sampler.snapshot()
+    for _ in 0..3 {
+      burst = record_many(edit sampler, 1000, 1000, "burst")
+      kept += record_many(edit sampler, 100, 100, "during")
+      release_watching(edit sampler, burst, kept)
+      kept += record_many(edit sampler, 100, 100, "after")
+    }
+
+    b = sampler.snapshot()
+    idle = b.growth_since(a).usage("idle")
+    expect idle.total.value == 0 and idle.live.value == 0
+    for (label, truth) in [("idle", 5000), ("during", 30_000), ("after", 30_000)] {
+      errors.get_or_insert(label, []).push(F64(b.report().usage(label).live.value - truth))
+    }
+  }
+
+  for _, sample in errors {
+    mean = sample.sum() / 2000.0
+    variance = sample.map(error => (error - mean).powi(2)).sum() / 1999.0
+    expect mean.abs() <= 4.0 * (variance / 2000.0).sqrt()
+  }
 }
