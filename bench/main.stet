@@ -58,6 +58,7 @@ fn plain_ways() {
 fn main() {
   record_only()
   record_and_release("record and release, with the defaults", 250_000, Options {})
+  record_and_release("record and release, with recovery", 250_000, Options { recovery: true })
   record_and_release("record and release, with every event chosen", 1000, Options { rate: 1 })
   plain_ways()
 }
