@@ -17,6 +17,31 @@ pub spec fn is_doubled(from: Rate, to: Rate) -> Bool {
   to == from or (to > from and to % 2 == 0 and is_doubled(from, to / 2))
 }
 
+// Of two rates that were doubled from the same one, the coarser was doubled from the finer.
+pub proof fn doubled_in_turn(start: Rate, finer: Rate, coarser: Rate) {
+  require is_doubled(start, finer), is_doubled(start, coarser), finer <= coarser
+
+  claim is_doubled(finer, coarser) and (coarser == finer or coarser >= 2 * finer)
+
+  if coarser > finer and finer > start {
+    doubled_in_turn(start, finer / 2, coarser / 2)
+    doubled_in_turn(start, finer, coarser / 2)
+  }
+}
+
+// A rate has 127 bits.
+pub proof fn few_doublings(rate: Rate, count: Int) {
+  require count >= 0, rate >= 1 << count
+
+  claim count <= 126
+
+  if count > 126 {
+    shift_of_sum(63, count - 63)
+    shift_of_sum(63, count - 126)
+    shift_of_sum(1, count - 127)
+  }
+}
+
 // The size of an event that can be chosen. An empty one has no byte to mark.
 pub type ChosenSize = Size where it >= 1
 

@@ -53,7 +53,30 @@ pub fn Peaks.add(edit self, end: Int, rate: Rate) {
     if serial < end { @at(serial) == max((old self).at(serial), rate) }
   }
 
+  prove every peak in @list { peak.rate <= rate or peak.rate >= 2 * rate } by {
+    if peak.rate > rate { odds.doubled_in_turn(@start, rate, peak.rate) }
+  }
+
   recovery = @recoveries() + 1
   @list.truncate(@list.find_where(peak => peak.rate <= rate) else @list.size)
   @list.push(Peak { recovery, end, rate })
+}
+
+// However many recoveries there have been, few peaks are kept.
+pub proof fn Peaks.are_few(self) {
+  claim @list.size <= 127
+
+  if @list.size > 0 {
+    @doubles_toward_first(0)
+    odds.few_doublings(@list[0].rate, @list.size - 1)
+  }
+}
+
+proof fn Peaks.doubles_toward_first(self, at: Int) {
+  require 0 <= at < @list.size
+  decreases @list.size - at
+
+  claim @list[at].rate >= 1 << (@list.size - 1 - at)
+
+  if at < @list.size - 1 { @doubles_toward_first(at + 1) }
 }

@@ -106,7 +106,13 @@ pub fn Store.new(cap: Cap, rate: Rate, first_serial: Serial) -> Store {
 // However long a store has been in use, what holds its events is in proportion to its cap.
 pub proof fn memory_is_capped(store: Store) {
   claim store.samples.ledger.is_small(store.cap)
+  claim store.samples.peaks.list.size <= 127 and store.samples.eras.list.size <= store.cap / 4 + 128
 
+  store.samples.peaks.are_few()
+  odds.few_doublings(
+    store.samples.odds.rate,
+    doubled_eras(store.samples.eras, store.samples.peaks, store.cap),
+  )
   store.samples.ledger.small_if_it_fits(store.order, store.cap)
 }
 
@@ -169,7 +175,7 @@ spec fn Samples.had_no_room_below(self, rate: Rate, newcomer: Event) -> Bool {
 
 // Whether an event is stored, and would still be after thinning up to this rate.
 pub spec fn Samples.outlasts(self, serial: Int, rate: Rate) -> Bool {
-  @has(serial) and @events.get(serial) is some(event) and event.outlasts(@odds.rate, rate)
+  @has(serial) and @events.get(serial) is some(event) and event.outlasts(@own_rate(serial), rate)
 }
 
 // Stores an event and returns its serial number and sample. A full store is thinned first, and the

@@ -1,4 +1,4 @@
-// Why a row that nothing is recorded in or released from shows no change, however it's thinned.
+// Why a row that nothing is recorded in or released from shows no change, whatever the rate does.
 part of samples
 
 // Whether none of a row's events is new, and any that's gone was thinned away.
@@ -6,15 +6,16 @@ pub spec fn Samples.is_idle_since(self, earlier: Samples, row: Int) -> Bool {
   opaque
 
   end = earlier.ledger.next_serial()
-  odds.is_doubled(earlier.odds.rate, @odds.rate)
-    and @ledger.next_serial() >= end
-    and every serial: Int {
-      (if serial < end { identical(@events.get(serial), earlier.events.get(serial)) })
-        and (if @ledger.get(serial)?.sample.row == row { serial < end })
-        and if earlier.ledger.get(serial)?.sample.row == row {
-          @has(serial) or not earlier.outlasts(serial, @odds.rate)
-        }
-    }
+  @peaks.start == earlier.peaks.start and @ledger.next_serial() >= end and every serial: Int {
+    (if serial < end {
+      identical(@events.get(serial), earlier.events.get(serial))
+        and @own_rate(serial) >= earlier.own_rate(serial)
+    })
+      and (if @ledger.get(serial)?.sample.row == row { serial < end })
+      and if earlier.ledger.get(serial)?.sample.row == row {
+        @has(serial) or not earlier.outlasts(serial, @own_rate(serial))
+      }
+  }
 }
 
 pub proof fn idle_after_offer(
@@ -30,14 +31,17 @@ pub proof fn idle_after_offer(
 
   claim after.is_idle_since(earlier, row)
 
-  (first, middle, last) = (earlier.odds.rate, before.odds.rate, after.odds.rate)
-  doublings_add_up(first, middle, last)
   prove every serial: Int {
-    if earlier.outlasts(serial, last) and earlier.events.get(serial) is some(event) {
-      event.outlasts(first, middle) and event.outlasts(middle, last)
+    if earlier.outlasts(serial, after.own_rate(serial))
+        and earlier.events.get(serial) is some(event) {
+      event.outlasts(earlier.own_rate(serial), before.own_rate(serial))
+        and event.outlasts(before.own_rate(serial), after.odds.rate)
     }
   } by {
-    if earlier.events.get(serial) is some(event) {
+    if earlier.has(serial) and earlier.events.get(serial) is some(event) {
+      (first, middle, last) =
+        (earlier.own_rate(serial), before.own_rate(serial), after.own_rate(serial))
+      odds.doubled_in_turn(before.peaks.start, middle, last)
       outlasts_in_two_parts(event, first, middle, last)
     }
   }
@@ -68,14 +72,6 @@ pub proof fn idle_row_is_unchanged(earlier: Samples, later: Samples, row: Int) {
   prove every serial, _ in earlier.sums.samples {
     share(later.as_released(earlier, serial), row) == 0
   }
-}
-
-proof fn doublings_add_up(first: Rate, middle: Rate, last: Rate) {
-  require odds.is_doubled(first, middle), odds.is_doubled(middle, last)
-
-  claim odds.is_doubled(first, last)
-
-  if last > middle { doublings_add_up(first, middle, last / 2) }
 }
 
 proof fn outlasts_in_two_parts(event: Event, first: Rate, middle: Rate, last: Rate) {
