@@ -308,6 +308,15 @@ internal spec fn Sampler.total(self) -> Int { @totals.rows.sum(row => row.weight
 
 internal spec fn Sampler.pool_row(self) -> Int { @totals.labels.names.count() }
 
+internal spec fn Sampler.has_own_rate(self, ticket: Ticket, rate: Int) -> Bool {
+  ticket.serial < @store.samples.ledger.next_serial()
+    and @store.samples.own_rate(ticket.serial) == rate
+}
+
+internal spec fn Sampler.stores_only_events_since(self, earlier: Sampler) -> Bool {
+  @store.samples.all_came_since(earlier.store.samples)
+}
+
 // Whether a label is told apart from the others.
 internal spec fn Sampler.has_own_row(self, label: [u8]) -> Bool {
   @row_of(label) < @totals.labels.names.count()

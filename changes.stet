@@ -176,6 +176,13 @@ pub fn Samples.retained_by_row(self, start: Samples, end: Samples, row_count: Si
   })
 }
 
+pub spec fn Samples.all_came_since(self, earlier: Samples) -> Bool {
+  first = earlier.ledger.next_serial()
+  @ledger.next_serial() >= first and every serial: Int {
+    if @has(serial) { serial >= first }
+  }
+}
+
 inline fn came_between(start: Samples, end: Samples, serial: Int) -> Bool {
   start.ledger.next_serial() <= serial < end.ledger.next_serial()
 }

@@ -1,5 +1,6 @@
 // Rules about several calls. This file is only here for its proofs, and users can't import it.
-import ./bytesample { Options, Report, Sampler, Ticket }
+import ./bytesample { Options, Report, Sampler, Snapshot, Ticket }
+import ./reports
 
 pub type Step = record(Size, Text) | record_by(Size, Text) | release(Ticket)
 
@@ -118,6 +119,57 @@ pub fn growth_after(edit sampler: Sampler, label: Str, steps: [Step]) -> ProofOn
   proof if is_idle { bytesample.idle_label_is_unchanged(start, sampler, label) }
   usage = sampler.snapshot().growth_since(before).usage(label)
   proof_only(if is_idle { usage.total.value == 0 and usage.live.value == 0 })
+}
+
+// An event's own rate, which it's weighed at, is the coarsest since it was chosen.
+pub fn own_rate_after(
+  edit sampler: Sampler,
+  size: Size,
+  label: Str,
+  steps: [Step],
+) -> ProofOnly<Bool> {
+  claim result
+
+  ticket = sampler.record(size, label)
+  spec var coarsest = sampler.rate()
+  for step in steps {
+    invariant if ticket.was_chosen() { sampler.has_own_rate(ticket, coarsest) }
+
+    take_step(edit sampler, step)
+    spec coarsest = max(coarsest, sampler.rate())
+  }
+
+  proof_only(if ticket.was_chosen() { sampler.has_own_rate(ticket, coarsest) })
+}
+
+// Retention counts each event in just one period.
+pub fn split_period(a: Snapshot, b: Snapshot, c: Snapshot, now: Snapshot) -> ProofOnly<Bool> {
+  claim if succeeds { result }
+
+  first = now.retention_between(a, b)
+  second = now.retention_between(b, c)
+  both = now.retention_between(a, c)
+  proof reports.periods_add_up(a, b, c, now, first, second, both)
+  proof_only(both.is_sum_of(first, second))
+}
+
+// From a new sampler's snapshot up to now, retention has the ordinary report's values.
+pub fn retain_whole_run(seed: i128, options: Options, steps: [Step]) -> ProofOnly<Bool> {
+  claim if succeeds { result }
+
+  var sampler = Sampler.new(seed, options)
+  spec new = sampler
+  start = sampler.snapshot()
+  for step in steps {
+    invariant sampler.stores_only_events_since(new)
+
+    take_step(edit sampler, step)
+  }
+
+  now = sampler.snapshot()
+  (retention, report) = (now.retention_between(start, now), now.report())
+  proof reports.all_is_retained(start, now, retention, report)
+  proof_only(retention.has_values_of(report))
 }
 
 fn take_step(edit sampler: Sampler, step: Step) {

@@ -1,4 +1,6 @@
 // Turns a copy of a sampler's state into estimates for each label.
+part proofs/retention
+
 import ./estimates { Estimate, Tally }
 import ./odds { Rate }
 import ./samples { Samples }
@@ -79,15 +81,7 @@ pub fn snapshot(take samples: Samples, totals: totals.Totals) -> Snapshot {
 }
 
 pub fn Snapshot.report(self) -> Report {
-  claim result.all.total.value == @totals.sum(row => row.weight)
-  claim result.all.live.value == @samples.live and result.rate == @samples.odds.rate
-  claim result.names_just(@names) and result.is_in_order()
-  claim every label, usage in result.labels { @is_usage_of(@names.row_of(label), usage) }
-  claim if result.pooled is some(usage) {
-    @is_usage_of(@names.count(), usage)
-  } else {
-    @totals[@names.count()].weight <= 0 and @samples.live_in(@names.count()) == 0
-  }
+  claim @is_report(result)
 
   rates = Coarsest { total: @samples.coarsest(), live: @samples.coarsest() }
   live = @samples.live_by_row(@totals.size)
@@ -97,6 +91,21 @@ pub fn Snapshot.report(self) -> Report {
     rows: List.filled_by(live.size, row => usage_of(@totals[row], live[row], rates)),
     unseen: usage_of(Tally {}, Tally {}, rates),
   )
+}
+
+spec fn Snapshot.is_report(self, report: Report) -> Bool {
+  pool = @names.count()
+  report.all.total.value == @totals.sum(row => row.weight)
+    and report.all.live.value == @samples.live
+    and report.rate == @samples.odds.rate
+    and report.names_just(@names)
+    and report.is_in_order()
+    and (every label, usage in report.labels { @is_usage_of(@names.row_of(label), usage) })
+    and if report.pooled is some(usage) {
+      @totals[pool].weight > 0 and @is_usage_of(pool, usage)
+    } else {
+      @totals[pool].weight <= 0 and @samples.live_in(pool) == 0
+    }
 }
 
 spec fn Snapshot.is_usage_of(self, row: Int, usage: Usage) -> Bool {
@@ -115,6 +124,34 @@ spec fn Report.is_in_order(self) -> Bool {
     above.live.value > below.live.value
       or (above.live.value == below.live.value and above.total.value >= below.total.value)
   }
+}
+
+// Whether three reports have the same rows, and this one's values are the sums of the others'.
+internal spec fn Report.is_sum_of(self, first: Report, second: Report) -> Bool {
+  add_up(first.all, second.all, @all)
+    and add_up(first.pooled, second.pooled, @pooled)
+    and every label: Text {
+      add_up(first.labels.get(label), second.labels.get(label), @labels.get(label))
+    }
+}
+
+spec fn add_up(first: Usage?, second: Usage?, both: Usage?) -> Bool {
+  if first is some(one) and second is some(other) and both is some(whole) {
+    one.total.value + other.total.value == whole.total.value
+      and one.live.value + other.live.value == whole.live.value
+  } else {
+    first is none and second is none and both is none
+  }
+}
+
+internal spec fn Report.has_values_of(self, other: Report) -> Bool {
+  agree(@all, other.all)
+    and agree(@pooled, other.pooled)
+    and every label: Text { agree(@labels.get(label), other.labels.get(label)) }
+}
+
+spec fn agree(one: Usage?, other: Usage?) -> Bool {
+  one?.total.value == other?.total.value and one?.live.value == other?.live.value
 }
 
 // The coarsest rates that could have missed an event, which the two ranges have to allow for.
@@ -210,6 +247,7 @@ fn growth_of(recorded: Tally, added: Tally, released: Tally, rates: Coarsest) ->
 // live in this one. Neighboring snapshots may be the same one.
 pub fn Snapshot.retention_between(self, start: Snapshot, end: Snapshot) -> Report fails NotEarlier {
   claim if succeeds { @is_retention(start, end, result) }
+  claim if succeeds { start.is_no_later_than(end) and end.is_no_later_than(self) }
 
   if not (end.samples.can_follow(start.samples) and @samples.can_follow(end.samples)) {
     fail NotEarlier {}
@@ -231,6 +269,10 @@ pub fn Snapshot.retention_between(self, start: Snapshot, end: Snapshot) -> Repor
     rows: List.filled_by(retained.size, row => usage_of(recorded[row], retained[row], rates)),
     unseen: usage_of(Tally {}, Tally {}, rates),
   )
+}
+
+spec fn Snapshot.is_no_later_than(self, other: Snapshot) -> Bool {
+  @samples.ledger.next_serial() <= other.samples.ledger.next_serial()
 }
 
 spec fn Snapshot.is_retention(self, start: Snapshot, end: Snapshot, report: Report) -> Bool {

@@ -120,6 +120,16 @@ pub proof fn rows_add_up(samples: SpecMap<Int, Sample>, rows: [Tally]) {
   }
 }
 
+pub proof fn Sums.all_rows_add_up(self, row_count: Size) {
+  require every _, sample in @samples { sample.row < row_count }
+
+  claim range_list(0, row_count).sum(row => weight_in(@samples, row)) == weight_of(@samples)
+
+  prove every end in 0..row_count + 1 {
+    range_list(0, end).sum(row => weight_in(@samples, row)) == weight_below(@samples, end)
+  }
+}
+
 spec fn weight_below(samples: SpecMap<Int, Sample>, end: Int) -> Int {
   samples.entry_list().sum(entry => if entry.value.row < end { entry.value.weight } else { 0 })
 }
