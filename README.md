@@ -41,6 +41,54 @@ buffer: 0 (0 to 64012) live, of 200538618 (198250050 to 202852651)
 session grew by 9679350 (8897398 to 10491287)
 ```
 
+## Hunting a leak
+In a program that runs for a long time, turn on `recovery`, so that one burst doesn't blind the
+sampler for good. Then ask for *retention*: how much of what was recorded between two snapshots is
+still live at a third.
+
+```stet
+import local/bytesample { Options, Sampler, Ticket }
+
+// Replaces everything in the cache, and leaks a megabyte.
+fn serve(edit sampler: Sampler, edit cache: List<Ticket>) {
+  for ticket in cache { sampler.release(ticket) }
+  cache = List.filled_by(2000, _ => sampler.record(1000, "cache"))
+  for _ in 0..10_000 { _ = sampler.record(100, "session") }
+}
+
+fn main() {
+  seed = Random.bytes(8).load_le64(0)
+  var sampler = Sampler.new(seed, Options { rate: 4096, max_events: 2000, recovery: true })
+  var cache = List<Ticket>()
+
+  // A burst of 4 GB makes the rate coarse, and releasing it brings the rate back.
+  burst = List.filled_by(1_000_000, _ => sampler.record(4096, "import"))
+  for ticket in burst { sampler.release(ticket) }
+
+  start = sampler.snapshot()
+  serve(edit sampler, edit cache)
+  end = sampler.snapshot()
+
+  // Wait until all that the period recorded should have been released.
+  serve(edit sampler, edit cache)
+  for label, usage in sampler.snapshot().retention_between(start, end).labels {
+    if usage.live.low > 0 { Console.print("{label} still holds {usage.live}") }
+  }
+}
+```
+
+```text
+session still holds 999111 (874499 to 1132016)
+```
+
+**Prefer retention to growth** when many labels keep replacing their events, or after a burst.
+Growth subtracts one sample from another, so about one such label in 50 seems to grow by chance, and
+after a burst its live ranges stay wide. In retention, a label that has released the period's events
+has a live value of exactly 0, and a burst that ended before the period doesn't widen the ranges.
+
+Use growth for the net change, including what shrank, or when you can't wait for a third snapshot.
+Retention can't tell a leak from events that just haven't been released yet.
+
 ## Calls
 | Call | What it does |
 |-|-|
@@ -53,6 +101,7 @@ session grew by 9679350 (8897398 to 10491287)
 | `snapshot()` | Keeps the stored events and the totals as they are now. |
 | `snapshot.report()` | Returns a `Report` of that moment. |
 | `snapshot.growth_since(earlier)` | Returns a `Report` of the change. It fails with `NotEarlier` if they're out of order or from different samplers. |
+| `snapshot.retention_between(start, end)` | Returns a `Report` of what was recorded from `start` to `end`, and how much of it is live in `snapshot`. Neighbors may be the same snapshot. It fails as `growth_since` does. |
 
 A `Report` has a `Usage` for each of its `labels`, with the most live volume first, one for `all`,
 and perhaps one for the `pooled` labels. `report.usage(label)` looks one up. A `Usage` has a `total`
@@ -63,26 +112,37 @@ and a `live` estimate, each with a `value` and a 95% range from `low` to `high`,
 | `rate` | 512 KiB | The mean number of bytes between samples, at the start. At 1, estimates are exact until a thinning. |
 | `max_events` | 10,000 | The most events that are stored. If another is chosen, the rate doubles and the events are thinned, until it fits or is dropped itself. |
 | `max_labels` | 10,000 | The most labels that are told apart. Later ones are pooled, and `usage` fails with `LabelPooled` for those. |
+| `recovery` | false | Whether the rate returns to `rate` when releasing a stored event leaves at most a quarter of `max_events`, rounded down. |
 
 ## What to expect
 - An event of s bytes is chosen with a chance of 1 - (1 - 1/rate)^s, and weighs s divided by that.
   One that's 40 times the rate is always chosen.
 - Events stay in storage until they're released. If you only want totals, release each one at once,
-  and the rate will stay as it started. It never gets finer again.
+  and the rate will stay as it started. Without `recovery`, it never gets finer again.
+- Recovery brings no event back, and changes no weight or total. Each stored event is weighed at its
+  *own rate*, the coarsest since it was chosen, and is only thinned when the rate goes beyond that.
+- Ranges allow for what a coarse rate missed. So after a burst, an ordinary report's stay wide, and
+  so do growth's live ones. Retention's only allow for the rates since its first snapshot.
 - Thinning changes live weights, but not totals. So a label that releases little can show more live
   volume than total volume, by sampling error.
-- Growth weighs both snapshots at the later rate, so that thinning doesn't look like growth. After a
-  thinning, it therefore isn't exactly the difference of the two reports.
+- Growth thins and weighs released events as if they had stayed stored, so that thinning doesn't
+  look like growth. After a thinning, it therefore isn't exactly the difference of the two reports.
+- `max_labels` counts labels, and not their bytes: 10,000 labels of 10 KB take 100 MB. So shorten
+  long ones.
+- Copies of a sampler, and samplers with the same seed, aren't told apart. One's ticket can release
+  a different event in the other, and mixing their snapshots can give figures that mean nothing.
 
 ## Speed
 - In bench/main.stet, with the defaults and events of up to 256 bytes, an event took 0.5 ns on
   average, and a chosen one about 35 ns. A program that filled both default caps used 5 MB.
+  A skipped event costs the same with `recovery`.
 - bench/heap.stet records and releases 500 million allocations under 2,000 labels, with a snapshot,
   a report and growth after every million. That took about 0.7 s with the defaults. With a rate of
   4,096 and a cap of 100,000 it took about 3 s, and the sampler and its two snapshots used 9 MB.
 - A report takes time for each label, and growth also for each event that's in both snapshots. They
   visit every stored event if a label's live variance has reached 2^53, as with 8,000 small events
-  at a rate of 1 MiB, and so does growth across a thinning. bench/unusual.stet times such cases.
+  at a rate of 1 MiB, and so does growth across a thinning or a recovery. bench/unusual.stet times
+  some such cases. Retention always visits every stored event.
 
 ## What's proved
 These hold for every call that returns. The rules about several calls are in proved.stet. What's said
@@ -92,22 +152,26 @@ of `record_by` is proved here for the closures that this project gives it.
 - A sampler starts empty, and never stores more than `max_events` events or `max_labels` labels.
 - However long it runs, its ring has at most 2.5 × `max_events` + 1,152 lines, its pages hold the
   random numbers of at most 2 × `max_events` + 512 events, and its Map of older events has at most
-  `max_events`. These count items. The bytes that are allocated for them were only measured.
+  `max_events`. However often the rate rises and falls, it remembers at most `max_events` / 4 + 255
+  rates. These count items. The bytes that are allocated for them were only measured.
 
 **Recording and releasing**
 - An event that ends inside the gap does nothing but shorten the gap, whatever its label. After any
   other, the gap is drawn from the generator's next numbers, at the rate after any thinning.
-- Every stored weight is the one for the current rate, and none is less than its event's size. The
-  live total is their sum.
+- Every stored weight is the one for the coarsest rate since its event was chosen, and none is less
+  than its event's size. The live total is their sum.
 - Releasing a stored event takes exactly its present weight off the live total, and leaves the other
-  events and the labels' totals alone. Releasing any other event changes nothing, and that includes
-  one that was released before, whatever has happened since.
+  events and the labels' totals alone, even if the rate recovers. Releasing any other event changes
+  nothing, and that includes one that was released before, whatever has happened since.
+- With `recovery`, the rate returns to the starting one just when releasing a stored event leaves at
+  most a quarter of the cap, and if that changes it, the gap is drawn again at that rate. Nothing
+  else makes the rate finer.
 
 **Thinning**
 - Nothing is thinned until storage is full, and the rate is only doubled again if the last doubling
   dropped nothing.
-- The events that are left are just those that survive each doubling, and the newcomer is stored
-  just if it survives them too.
+- The events that are left are just those that survive each doubling beyond their own rate, and the
+  newcomer is stored just if it survives them all.
 - An event keeps its own size, row and random numbers, and the rate that it was chosen at.
 
 **Labels**
@@ -121,10 +185,17 @@ of `record_by` is proved here for the closures that this project gives it.
   values are its total and the sum of its stored events' weights, and so are the pool's. The overall
   values are the sum of the totals, and the sampler's live total.
 - A label's growth is what its total has gained, and the weight of its new events less that of its
-  released ones, at the later rate. That holds for both ways of working it out, and for the pool,
-  which is listed whenever anything has been pooled. The overall growth is the sum of them all.
+  released ones, as if those had stayed stored. That holds for both ways of working it out, and for
+  the pool, which is listed whenever anything has been pooled. The overall growth is their sum.
 - A label with no activity between two snapshots shows no growth, whatever the other labels do and
-  however often the events are thinned.
+  however the rate rises and falls.
+
+**Retention,** whenever the snapshots are accepted
+- It lists the third snapshot's labels and pool, by live volume and then by total, and gives that
+  one's rate. Each one's values are what its total gained in the period, and the sum of the present
+  weights of the period's stored events. The overall values are their sums.
+- Seen from the same snapshot, the values for A to B and for B to C add up exactly to those for A to
+  C. From a new sampler's snapshot up to now, they are the ordinary report's values.
 
 ## What's only tested
 - The formulas for a chance, a weight and a gap, and for whether an event survives. The proofs show
@@ -132,10 +203,12 @@ of `record_by` is proved here for the closures that this project gives it.
 - All that involves chance: that an event's chance depends only on its size and the rate, that large
   events are caught, that estimates are right on average, and that the ranges hold the truth at
   least about 95% of the time. The ranges are approximate, and are cautious when samples are few.
-  How often they hold is worked out exactly for events of one size, and only sampled for mixed ones.
-- A new sampler's first gap, the ends of each range, and the order of labels whose live volumes and
-  totals are both equal.
-- That `growth_since` accepts an earlier snapshot of the same sampler, and refuses a later one.
+  How often they hold is worked out exactly for events of one size, and only sampled for mixed ones
+  and across recoveries.
+- A new sampler's first gap, the ends of each range, which rate a range allows for, and the order of
+  labels whose live volumes and totals are both equal.
+- That `growth_since` and `retention_between` accept one sampler's snapshots in order, and refuse
+  them out of order.
 - That the approximations for speed change no answer. Every weight, gap, range and order is compared
   with those of a plain sampler, which is in tests/plain.tests.
 - That another sampler's tickets and snapshots are told apart. That rests on a random 62-bit number

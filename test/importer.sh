@@ -2,16 +2,21 @@
 # Adds the package to a new project, as a user would, and releases a program there. An importer
 # proves some of the package's claims again, so one that's proved here can still fail.
 #
-# The program is the README's example, and then the other calls, with claims that rest on ours.
+# The program is the README's first example, and then the other calls, with claims that rest on
+# ours. The README's leak hunt is released after it.
 set -eu
 package=$PWD
 project=$(mktemp -d)
 trap 'rm -rf "$project"' EXIT
 
+example() {
+  awk -v nth="$1" '/^```stet/ { on = ++seen == nth; next } /^```/ { on = 0 } on' "$package/README.md"
+}
+
 cd "$project"
 stet new . tool empty
 stet add "$package" local/bytesample
-awk '/^```stet/ { on = 1; next } /^```/ { on = 0 } on' "$package/README.md" > src/main.stet
+example 1 > src/main.stet
 cat >> src/main.stet <<'END'
 
 pub fn allocate(edit sampler: Sampler, size: Size) -> bytesample.Ticket {
@@ -50,3 +55,7 @@ pub fn usage(report: bytesample.Report, label: Str) -> bytesample.Usage {
 END
 stet release
 out/main | grep -q '^session grew by '
+
+example 2 > src/main.stet
+stet release
+test "$(out/main | cut -d ' ' -f 1-3)" = 'session still holds'

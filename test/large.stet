@@ -39,6 +39,26 @@ fn large_caps() {
   check(sampler.live() == growth.usage("site 7").live.value, "only the later events are live")
 }
 
+// Each recovery leaves 125,000 events stored, which the next burst has to thin around.
+fn large_recoveries() {
+  cap = 500_000
+  var sampler =
+    Sampler.new(1, Options { rate: 1, max_events: cap, max_labels: cap, recovery: true })
+  start = sampler.snapshot()
+  for n in 0..cap / 4 { _ = sampler.record(1 << 20, "site {n}") }
+  end = sampler.snapshot()
+  for count in [4 * cap, 2 * cap, 8 * cap] {
+    burst = List.filled_by(count, n => sampler.record_by(10, () => "burst {n}"))
+    check(sampler.rate() > 1, "a burst is thinned")
+    for ticket in burst { sampler.release(ticket) }
+    check(sampler.rate() == 1, "the rate returns")
+  }
+
+  retention = sampler.snapshot().retention_between(start, end)
+  check(retention.labels.size == cap, "every label is listed")
+  check(retention.all.live.value == (cap / 4) << 20, "the large events are retained")
+}
+
 // The rate rises and falls a million times.
 fn endless_waves() {
   var sampler = Sampler.new(1, Options { rate: 1, max_events: 8, recovery: true })
@@ -63,5 +83,6 @@ fn endless_waves() {
 fn main() {
   endless_labels()
   large_caps()
+  large_recoveries()
   endless_waves()
 }
