@@ -50,7 +50,6 @@ pub fn Eras.keep_only(edit self, serials: [Int]) {
   var kept = Eras(@list[0])
   sorted = serials.sorted()
   for done, serial in sorted {
-    invariant kept.list.size <= done + 1 and identical(kept.list[0], @list[0])
     invariant every at in 0..done { identical(kept.at(sorted[at]), @at(sorted[at])) }
     invariant kept.list.size == 1 or any at in 0..done { sorted[at] == kept.latest().first_serial }
 

@@ -38,7 +38,6 @@ pub proof fn few_doublings(rate: Rate, count: Int) {
   if count > 126 {
     shift_of_sum(63, count - 63)
     shift_of_sum(63, count - 126)
-    shift_of_sum(1, count - 127)
   }
 }
 

@@ -133,6 +133,7 @@ pub fn own_rate_after(
   ticket = sampler.record(size, label)
   spec var coarsest = sampler.rate()
   for step in steps {
+    // A thinning can only raise it to the new rate, and a recovery leaves it alone.
     invariant if ticket.was_chosen() { sampler.has_own_rate(ticket, coarsest) }
 
     take_step(edit sampler, step)

@@ -290,6 +290,7 @@ fn Store.thin(edit self) {
 
   var kept = 0
   for rank in 0..@order.size {
+    // The ledger keeps its numbering and its luck, and the live total is built up again.
     invariant 0 <= kept <= rank and @order.size == old @order.size and @cap == old @cap
     invariant @samples.ledger.next_serial() == before.ledger.next_serial()
     invariant identical(@samples.ledger.lucks, before.ledger.lucks) and @samples.ledger.fits(@cap)
