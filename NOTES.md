@@ -1,7 +1,11 @@
 # Notes
 
 ## Open questions about the spec
-None.
+- Is it right that `release_label` fails for a label that may have been pooled? The sampler doesn't
+  know a pooled event's label, and keeping those would break rule 3. Releasing the whole pool would
+  take other labels' events, and returning 0 would make a freed arena look like a leak. So it fails,
+  but only while a pooled event is stored. A program that gives each connection a new label meets
+  this once `max_labels` of them have been chosen, since a released label keeps its place.
 
 ## Rules that must always hold
 1. An event's chance depends only on its size and the current rate: not on its label, and not on
@@ -20,6 +24,10 @@ None.
 9. Retention counts each event in just one period. Seen from the same snapshot, the values for A to
    B and for B to C add up exactly to those for A to C. From a new sampler's snapshot up to now,
    they are the ordinary report's values.
+10. Releasing a label takes off just what releasing its events by ticket would have, and counts as
+    that for reports, growth, retention and recovery. If it can't tell which events are the label's,
+    it fails and changes nothing.
+11. A program that never releases a label pays nothing for that call, in its figures or its speed.
 
 ## Other rules
 - An event of 0 bytes is never chosen, and adds nothing to any estimate.
@@ -32,6 +40,7 @@ None.
   estimates of 0, whose ranges reach about 4 times the rate that they allow for, and at least 16
   bytes unless that's 1. But once any label has been pooled, `usage` fails for it, since it can't be
   told from a pooled one.
+- Releasing a label that has nothing stored never brings the rate back, even if storage is empty.
 - Labels with equal live volumes are listed by total, and then in the order they were first chosen.
 - The range of a total or a live volume never starts below the bytes that were actually sampled.
 - A range allows for the coarsest rate that could have missed its events. For a total in growth or
@@ -40,3 +49,4 @@ None.
 - A report's `rate` is the current rate of its latest snapshot, even if some events' own are coarser.
 - Until the rate first returns, a sampler with recovery chooses the same events as one without.
 - Snapshots that differ only by skipped events are alike, so they're accepted in either order.
+- Growth and retention both refuse with "snapshots must be in order, and from the same sampler".
