@@ -165,7 +165,7 @@ fn usage_of(total: Tally, live: Tally, rates: Coarsest) -> Usage {
 pub data NotEarlier {}
 
 pub NotEarlier is Shown {
-  fn text(self) -> Text { "growth needs an earlier snapshot of the same sampler" }
+  fn text(self) -> Text { "snapshots must be in order, and from the same sampler" }
 }
 
 // Reports how much each label's total and live volume have changed since an earlier snapshot.

@@ -52,7 +52,7 @@ test "snapshots in the wrong order are refused" {
   sampler.release(ticket)
   expect empty.growth_since(recorded) fails NotEarlier {}
   expect recorded.growth_since(sampler.snapshot()) fails NotEarlier {}
-  expect "{NotEarlier {}}".contains("earlier snapshot")
+  expect "{NotEarlier {}}" == "snapshots must be in order, and from the same sampler"
 }
 
 test "another sampler's snapshot is refused" {
