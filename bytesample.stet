@@ -183,6 +183,23 @@ pub inline fn Sampler.release(edit self, ticket: Ticket) -> ignorable Volume {
   weight
 }
 
+// Releases every event that's been recorded under a label so far, as if by its ticket, and returns
+// the weight that this took off the live total. It takes time for each stored event, of any label.
+//
+// A pooled event's label isn't kept. So while any is stored, this fails for a label that has no row
+// of its own, and changes nothing.
+pub fn Sampler.release_label(edit self, label: Str) -> ignorable Volume fails LabelPooled {
+  row = @totals.row_for(label)
+  serials = @store.serials_in(row)
+  if row == @totals.labels.names.count() and not serials.is_empty() {
+    fail LabelPooled { max_labels: @totals.max_labels }
+  }
+
+  var removed: Volume = 0
+  for serial in serials { removed += @release(Ticket { serial }) }
+  removed
+}
+
 // What's left of the gap was drawn for the coarser rate, so the next event needs a new one.
 simd fn Sampler.recover(edit self) {
   proved require @recovery and @stored() <= @max_events() / 4

@@ -118,6 +118,11 @@ pub proof fn memory_is_capped(store: Store) {
 
 pub fn Store.count(self) -> Size { @order.size }
 
+// Returns the serial numbers of a row's stored events.
+pub fn Store.serials_in(self, row: Size) -> List<Int> {
+  @order.filter(serial => @samples.ledger.get(serial)?.sample.row == row)
+}
+
 // Returns an event's weight at the current rate, or none if it isn't stored.
 pub fn Samples.weight(self, serial: Int) -> Volume? { @ledger.get(serial)?.sample.weight }
 
