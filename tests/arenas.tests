@@ -1,5 +1,6 @@
 // Releases all of a label's events in one call.
-import bytesample { LabelPooled, NotEarlier, Options, Report, Sampler }
+import bytesample { LabelPooled, NotEarlier, Options, Report, Sampler, Ticket, Volume }
+import random
 
 fn listed(report: Report) -> Text {
   report.labels.map((label, usage) => "{label} {usage.total.value}/{usage.live.value}").join(", ")
@@ -138,4 +139,44 @@ test "with no labels told apart, a label is only refused while an event is store
   expect sampler.release_label("") == 0
   _ = sampler.record(10, "")
   expect sampler.release_label("") fails LabelPooled { max_labels: 0 }
+}
+
+fn expect_same(ours: Report, theirs: Report) {
+  expect ours.rate == theirs.rate and ours.all == theirs.all
+  expect ours.labels.entry_list() == theirs.labels.entry_list()
+}
+
+// Sizes are small, so that no variance is rounded, which would depend on the order of the releases.
+test "releasing a label gives the figures that releasing its tickets in any order does" (
+  seed: Int,
+) {
+  var rng = random.new(seed)
+  (rate, max_events) = (rng.between(1, 20), rng.between(1, 24))
+  options = Options { rate, max_events, recovery: each(false, true) }
+  var by_label = Sampler.new(seed, options), by_ticket = Sampler.new(seed, options)
+  var held = List.filled(3, List<Ticket>())
+  var start = by_label.snapshot()
+  for _ in 0..20 {
+    largest = 1 << rng.between(1, 12)
+    for _ in 0..rng.below(40) {
+      (size, arena) = (rng.between(0, largest), rng.below(1 + rng.below(3)))
+      ticket = by_ticket.record(size, "{arena}")
+      expect by_label.record(size, "{arena}") == ticket
+      held[arena].push(ticket)
+    }
+
+    end = by_label.snapshot()
+    freed = rng.below(3)
+    rng.shuffle(edit held[freed])
+    var removed: Volume = 0
+    for ticket in held[freed] { removed += by_ticket.release(ticket) }
+    expect by_label.release_label("{freed}") == removed
+    expect held[freed].all(ticket => by_label.release(ticket) == 0)
+
+    (ours, theirs) = (by_label.snapshot(), by_ticket.snapshot())
+    expect_same(ours.report(), theirs.report())
+    expect_same(ours.growth_since(start), theirs.growth_since(start))
+    expect_same(ours.retention_between(start, end), theirs.retention_between(start, end))
+    start = end
+  }
 }

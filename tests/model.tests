@@ -1,11 +1,11 @@
 // Runs generated steps on a sampler and on a plain list of every event, which is written from the
 // spec. The model can't know what chance will choose, so it asks the sampler for each ticket's
 // weight, and checks all that should follow from those.
-import bytesample { Options, Report, Sampler, Ticket, Volume }
+import bytesample { LabelPooled, Options, Report, Sampler, Ticket, Volume }
 
 type Label = cache | index | request
 type Scale = bytes | kilobytes | enormous
-type Step = record(u8, Scale, Label) | release(u8)
+type Step = record(u8, Scale, Label) | release(u8) | release_label(Label)
 type Small = Int where 1 <= it <= 4
 
 data Entry {
@@ -51,12 +51,29 @@ fn Model.release(edit self, edit sampler: Sampler, pick: Int) {
   entry.is_released = true
 }
 
+fn Model.release_label(edit self, edit sampler: Sampler, label: Label) {
+  named = @named_labels()
+  stores_pooled = @entries.any(entry => entry.weight > 0 and not named.has(entry.label))
+  if stores_pooled and not named.has(label) {
+    expect sampler.release_label(label.name) fails LabelPooled { .. }
+    return
+  }
+
+  rate = sampler.rate()
+  weight = @sum_for([label], @entries.map(entry => entry.weight))
+  expect sampler.release_label(label.name) == weight and sampler.rate() == rate
+  for edit entry in @entries {
+    if entry.label == label { (entry.weight, entry.is_released) = (0, true) }
+  }
+}
+
 fn Model.step(edit self, edit sampler: Sampler, step: Step) {
   match step {
     :record(n, :bytes, label) => @record(edit sampler, Int(n), label)
     :record(n, :kilobytes, label) => @record(edit sampler, Int(n) << 10, label)
     :record(n, :enormous, label) => @record(edit sampler, Int(n) << 48, label)
     :release(pick) => @release(edit sampler, Int(pick))
+    :release_label(label) => @release_label(edit sampler, label)
   }
 }
 

@@ -165,6 +165,20 @@ pub fn PlainSampler.release(edit self, ticket: Int) -> Volume {
   sample.weight
 }
 
+// Returns none where the real one fails.
+pub fn PlainSampler.release_label(edit self, label: Str) -> Volume? {
+  row = @labels.position(label) else {
+    return if @samples.any((_, sample) => sample.event.row == @labels.size) { none } else { 0 }
+  }
+
+  var removed: Volume = 0
+  for serial, sample in copy @samples {
+    if sample.event.row == row { removed += @release(serial) }
+  }
+
+  removed
+}
+
 fn PlainSampler.coarsest(self) -> Volume { @rates.max() else panic("a rate is in force") }
 
 fn PlainSampler.coarsest_since(self, earlier: PlainSampler) -> Volume {

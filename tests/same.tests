@@ -24,6 +24,16 @@ fn Pair.release(edit self, age: Int) {
   expect @real.release(ticket) == @plain.release(serial)
 }
 
+fn Pair.release_label(edit self, label: Str) {
+  if @plain.release_label(label) is some(removed) {
+    expect @real.release_label(label) == removed
+  } else {
+    expect @real.release_label(label) fails
+  }
+
+  expect @real.rate() == @plain.rate and @real.stored() == @plain.samples.size
+}
+
 fn expect_same(real: Report, plain: PlainReport) {
   expect real.all == plain.all and real.pooled == plain.pooled
   expect real.labels.map((label, usage) => (Text(label), usage)) == plain.labels
@@ -60,7 +70,7 @@ fn Pair.compare(self, earlier: Pair) {
 type Bits = Int where 0 <= it <= 56
 
 // `rewind` goes back to a copy of the sampler, so that growth is also asked of two that diverged.
-type Step = record(u8, Bits, u8) | release(u8) | remember | rewind
+type Step = record(u8, Bits, u8) | release(u8) | release_label(u8) | remember | rewind
 
 test "generated steps give the same answers" (
   seed: Int,
@@ -76,6 +86,7 @@ test "generated steps give the same answers" (
     match step {
       :record(n, bits, label) => pair.record(Int(n) << min(bits, 48), "{label % 5}")
       :release(age) => pair.release(age % 8)
+      :release_label(label) => pair.release_label("{label % 5}")
       :remember => (start, earlier) = (earlier, pair)
       :rewind => pair = start
     }
@@ -120,7 +131,7 @@ test "any snapshots among many recoveries give the same answers" (seed: Int) {
   }
 }
 
-type Lifetimes = oldest_first | newest_first | any_order | in_bursts
+type Lifetimes = oldest_first | newest_first | any_order | in_bursts | by_label
 
 // Labels of every length up to 200 bytes, some of which differ in just one byte.
 fn draw_label(edit rng: Rng, variety: Int) -> Text {
@@ -159,6 +170,7 @@ test "long runs give the same answers" (seed: Int, lifetimes: Lifetimes, recover
         :in_bursts => if n % 300 == 0 {
           for age in 0..rng.below(500) { pair.release(age + 50) }
         }
+        :by_label => if rng.chance(0.2) { pair.release_label(draw_label(edit rng, variety)) }
       }
     }
 
