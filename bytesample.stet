@@ -171,7 +171,8 @@ pub inline fn Sampler.release(edit self, ticket: Ticket) -> ignorable Volume {
     other == ticket or @weight(other) == (old self).weight(other)
   }
 
-  claim identical(@totals, old @totals) and recovered_just_if_due(old self, self, ticket)
+  claim identical(@totals, old @totals)
+  claim recovered_just_if_due(old self, self, (old self).weight(ticket) is not none)
   claim if (old self).weight(ticket) is not none { @has_ended(ticket) }
   claim every other: Ticket {
     if (old self).has_ended(other) { @has_ended(other) }
@@ -189,14 +190,51 @@ pub inline fn Sampler.release(edit self, ticket: Ticket) -> ignorable Volume {
 // A pooled event's label isn't kept. So while any is stored, this fails for a label that has no row
 // of its own, and changes nothing.
 pub fn Sampler.release_label(edit self, label: Str) -> ignorable Volume fails LabelPooled {
+  spec before = old self
+  spec was_stored = before.store.samples.has_any_in(before.row_of(label))
+
+  claim fails == (was_stored and not before.has_own_row(label))
+  claim if fails or not was_stored { identical(self, before) }
+  claim if succeeds {
+    result == before.live_in(before.row_of(label))
+      and @live() == before.live() - result
+      and @store.samples.follow_row_removal(before.store.samples, before.row_of(label))
+      and recovered_just_if_due(before, self, was_stored)
+  }
+
+  claim identical(@totals, before.totals)
+
   row = @totals.row_for(label)
   serials = @store.serials_in(row)
+  prove if serials.first() is some(first) { @store.samples.has_in(row, first) }
   if row == @totals.labels.names.count() and not serials.is_empty() {
     fail LabelPooled { max_labels: @totals.max_labels }
   }
 
   var removed: Volume = 0
-  for serial in serials { removed += @release(Ticket { serial }) }
+  for done, serial in serials {
+    // Only the events that are done have gone, and `removed` is what they weighed.
+    invariant every other: Int {
+      @store.samples.ledger.get(other)?.sample
+        == if serials[..done].has(other) {
+          none
+        } else {
+          before.store.samples.ledger.get(other)?.sample
+        }
+    }
+
+    invariant removed == before.live() - @live() and removed == before.live_in(row) - @live_in(row)
+    invariant @store.samples.keep_own_rates(before.store.samples)
+    invariant recovered_just_if_due(before, self, done > 0)
+    invariant if done == 0 { identical(self, before) }
+
+    spec last = @store.samples
+    removed += @release(Ticket { serial })
+    proof samples.row_loses_weight(last, @store.samples, row, serial)
+  }
+
+  prove every _, sample in @store.samples.sums.samples { sample.row != row }
+  prove @live_in(row) == 0
   removed
 }
 
@@ -266,10 +304,8 @@ spec fn thinned_only_if_full(before: Sampler, after: Sampler, ticket: Ticket) ->
 
 // The rate returns, from the very next event, if releasing a stored one leaves at most a quarter of
 // the cap. Any other release leaves the rate and the gap alone.
-spec fn recovered_just_if_due(before: Sampler, after: Sampler, ticket: Ticket) -> Bool {
-  is_due = before.recovery
-    and before.weight(ticket) is not none
-    and 4 * after.stored() <= before.max_events()
+spec fn recovered_just_if_due(before: Sampler, after: Sampler, was_stored: Bool) -> Bool {
+  is_due = before.recovery and was_stored and 4 * after.stored() <= before.max_events()
   after.rate() == (if is_due { before.starting_rate() } else { before.rate() })
     and if after.rate() == before.rate() {
       identical(after, Sampler { ..before, store: after.store })

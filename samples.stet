@@ -120,6 +120,8 @@ pub fn Store.count(self) -> Size { @order.size }
 
 // Returns the serial numbers of a row's stored events.
 pub fn Store.serials_in(self, row: Size) -> List<Int> {
+  claim every serial: Int { result.has(serial) == @samples.has_in(row, serial) }
+
   @order.filter(serial => @samples.ledger.get(serial)?.sample.row == row)
 }
 
@@ -127,6 +129,14 @@ pub fn Store.serials_in(self, row: Size) -> List<Int> {
 pub fn Samples.weight(self, serial: Int) -> Volume? { @ledger.get(serial)?.sample.weight }
 
 pub spec fn Samples.has(self, serial: Int) -> Bool { @ledger.get(serial) is not none }
+
+pub spec fn Samples.has_in(self, row: Int, serial: Int) -> Bool {
+  @ledger.get(serial)?.sample.row == row
+}
+
+pub spec fn Samples.has_any_in(self, row: Int) -> Bool {
+  any serial: Int { @has_in(row, serial) }
+}
 
 // The sum of the weights of a row's stored events.
 pub spec fn Samples.live_in(self, row: Int) -> Int { sums.weight_in(@sums.samples, row) }
@@ -361,7 +371,7 @@ pub fn Store.recover(edit self) {
   claim @samples.is_ready() and @cap == old @cap and @order == old @order
   claim @samples.odds.rate == before.peaks.start and @samples.keep_own_rates(before)
   claim identical(@samples.ledger, before.ledger) and identical(@samples.events, before.events)
-  claim @samples.live == before.live
+  claim @samples.live == before.live and identical(@samples.sums, before.sums)
 
   next_serial = @samples.ledger.next_serial()
   @samples.peaks.add(next_serial, @samples.odds.rate)
@@ -371,7 +381,7 @@ pub fn Store.recover(edit self) {
 }
 
 // This covers released events too, since growth weighs them as if they were still stored.
-spec fn Samples.keep_own_rates(self, before: Samples) -> Bool {
+pub spec fn Samples.keep_own_rates(self, before: Samples) -> Bool {
   @peaks.start == before.peaks.start and every serial: Int {
     if serial < before.ledger.next_serial() { @own_rate(serial) == before.own_rate(serial) }
   }
@@ -390,9 +400,29 @@ pub spec fn Samples.follow_removal(self, before: Samples, serial: Int) -> Bool {
   @keep_own_rates(before)
     and identical(@events, before.events)
     and @ledger.next_serial() == before.ledger.next_serial()
+    and identical(@sums.samples, before.sums.samples.without(serial))
     and not @has(serial)
     and every other: Int {
       other == serial or @ledger.get(other)?.sample == before.ledger.get(other)?.sample
+    }
+}
+
+pub proof fn row_loses_weight(before: Samples, after: Samples, row: Int, serial: Int) {
+  require after.follow_removal(before, serial), before.has_in(row, serial) or not before.has(serial)
+
+  claim after.live_in(row) == before.live_in(row) - (before.weight(serial) else 0)
+
+  sums.weight_in_without(before.sums.samples, row, serial)
+}
+
+// Whether these are the samples of `before` without one row's events, at the same own rates.
+pub spec fn Samples.follow_row_removal(self, before: Samples, row: Int) -> Bool {
+  @keep_own_rates(before)
+    and identical(@events, before.events)
+    and @ledger.next_serial() == before.ledger.next_serial()
+    and every serial: Int {
+      @ledger.get(serial)?.sample
+        == if before.has_in(row, serial) { none } else { before.ledger.get(serial)?.sample }
     }
 }
 

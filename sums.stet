@@ -109,6 +109,12 @@ pub fn Sums.tallies(self, row_count: Size) -> List<Tally> {
   })
 }
 
+pub proof fn weight_in_without(samples: SpecMap<Int, Sample>, row: Int, serial: Int) {
+  claim weight_in(samples.without(serial), row)
+    == weight_in(samples, row)
+      - if samples.get(serial) is some(sample) and sample.row == row { sample.weight } else { 0 }
+}
+
 pub proof fn rows_add_up(samples: SpecMap<Int, Sample>, rows: [Tally]) {
   require every _, sample in samples { sample.row < rows.size }
   require every row, tally in rows { tally.weight == weight_in(samples, row) }
