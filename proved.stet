@@ -2,7 +2,7 @@
 import ./bytesample { Options, Report, Sampler, Snapshot, Ticket }
 import ./reports
 
-pub type Step = record(Size, Text) | record_by(Size, Text) | release(Ticket)
+pub type Step = record(Size, Text) | record_by(Size, Text) | release(Ticket) | release_label(Text)
 
 // Whatever happens to a sampler, it stores no more than the cap that it was made with.
 pub fn stored_after(seed: Int, options: Options, steps: [Step]) -> Size {
@@ -113,6 +113,13 @@ pub fn growth_after(edit sampler: Sampler, label: Str, steps: [Step]) -> ProofOn
           bytesample.idle_after_release(start, last, sampler, label, ticket)
         }
       }
+      :release_label(other) => {
+        spec is_idle = is_idle and other != label
+        _ = sampler.release_label(other) catch _ { continue }
+        proof if is_idle {
+          bytesample.idle_after_release_label(start, last, sampler, label, other)
+        }
+      }
     }
   }
 
@@ -178,5 +185,6 @@ fn take_step(edit sampler: Sampler, step: Step) {
     :record(size, label) => _ = sampler.record(size, label)
     :record_by(size, label) => _ = sampler.record_by(size, () => label)
     :release(ticket) => sampler.release(ticket)
+    :release_label(label) => _ = sampler.release_label(label) catch _ {}
   }
 }

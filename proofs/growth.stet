@@ -60,6 +60,25 @@ internal proof fn idle_after_release(
   }
 }
 
+internal proof fn idle_after_release_label(
+  start: Sampler,
+  before: Sampler,
+  after: Sampler,
+  label: [u8],
+  other: [u8],
+) {
+  (earlier, was, now) = (start.store.samples, before.store.samples, after.store.samples)
+
+  require before.is_idle_since(start, label), other != label
+  require identical(after.totals, before.totals), now.follow_row_removal(was, before.row_of(other))
+
+  claim after.is_idle_since(start, label)
+
+  if before.has_own_row(label) {
+    samples.idle_after_row_removal(earlier, was, now, start.row_of(label), before.row_of(other))
+  }
+}
+
 internal proof fn idle_label_is_unchanged(start: Sampler, end: Sampler, label: [u8]) {
   (earlier, later, row) = (start.store.samples, end.store.samples, start.row_of(label))
 

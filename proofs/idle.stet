@@ -60,6 +60,19 @@ pub proof fn idle_after_removal(
   claim after.is_idle_since(earlier, row)
 }
 
+pub proof fn idle_after_row_removal(
+  earlier: Samples,
+  before: Samples,
+  after: Samples,
+  row: Int,
+  other: Int,
+) {
+  require before.is_idle_since(earlier, row), other != row
+  require after.follow_row_removal(before, other)
+
+  claim after.is_idle_since(earlier, row)
+}
+
 pub proof fn idle_row_is_unchanged(earlier: Samples, later: Samples, row: Int) {
   require later.is_idle_since(earlier, row)
 
