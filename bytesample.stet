@@ -8,7 +8,7 @@
 
 pub module
 
-part proofs/growth
+part proofs/arenas, proofs/growth
 
 import random
 import ./countdown { Countdown }
@@ -233,8 +233,7 @@ pub fn Sampler.release_label(edit self, label: Str) -> ignorable Volume fails La
     proof samples.row_loses_weight(last, @store.samples, row, serial)
   }
 
-  prove every _, sample in @store.samples.sums.samples { sample.row != row }
-  prove @live_in(row) == 0
+  proof samples.empty_row_weighs_nothing(@store.samples, row)
   removed
 }
 

@@ -1,5 +1,5 @@
 // Rules about several calls. This file is only here for its proofs, and users can't import it.
-import ./bytesample { Options, Report, Sampler, Snapshot, Ticket }
+import ./bytesample { Options, Report, Sampler, Snapshot, Ticket, Volume }
 import ./reports
 
 pub type Step = record(Size, Text) | record_by(Size, Text) | release(Ticket) | release_label(Text)
@@ -43,6 +43,53 @@ pub fn keep_row(edit sampler: Sampler, label: Str, other: Str, steps: [Step]) {
 
     take_step(edit sampler, step)
   }
+}
+
+// Whatever has happened since an event was recorded, releasing its label never leaves it live, and
+// releasing another label never touches it.
+pub fn release_label_later(
+  edit sampler: Sampler,
+  size: Size,
+  label: Str,
+  steps: [Step],
+  freed: Str,
+) -> Bool {
+  claim if succeeds { result }
+
+  ticket = sampler.record(size, label)
+  for step in steps {
+    invariant if ticket.was_chosen() { sampler.was_counted_under(label, ticket) }
+
+    take_step(edit sampler, step)
+  }
+
+  weight = sampler.weight(ticket)
+  sampler.release_label(freed)
+  sampler.weight(ticket) == if freed == label { none } else { weight }
+}
+
+// Releasing a label takes off just what releasing its events by ticket would have. The tickets may
+// be in any order, with repeats, and with any whose events aren't stored.
+pub fn release_both_ways(sampler: Sampler, label: Str, tickets: [Ticket]) -> ProofOnly<Bool> {
+  proved require sampler.are_tickets_of(label, tickets)
+
+  claim if succeeds { result }
+
+  var by_label = copy sampler, by_ticket = copy sampler, removed: Volume = 0
+  for done, ticket in tickets {
+    invariant by_ticket.is_without(sampler, tickets[..done])
+    invariant removed == sampler.live() - by_ticket.live()
+      and removed
+        == sampler.live_in(sampler.row_of(label)) - by_ticket.live_in(sampler.row_of(label))
+
+    spec last = by_ticket
+    removed += by_ticket.release(ticket)
+    proof bytesample.label_loses_weight(last, by_ticket, sampler.row_of(label), ticket)
+  }
+
+  proof bytesample.label_is_emptied(sampler, by_ticket, label, tickets)
+  same = by_label.release_label(label) == removed and by_label.live() == by_ticket.live()
+  proof_only(same and every ticket: Ticket { by_label.weight(ticket) == by_ticket.weight(ticket) })
 }
 
 // This has the claims of `record_by` proved for a closure that has effects, too.

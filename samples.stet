@@ -415,6 +415,14 @@ pub proof fn row_loses_weight(before: Samples, after: Samples, row: Int, serial:
   sums.weight_in_without(before.sums.samples, row, serial)
 }
 
+pub proof fn empty_row_weighs_nothing(samples: Samples, row: Int) {
+  require not samples.has_any_in(row)
+
+  claim samples.live_in(row) == 0
+
+  prove every _, sample in samples.sums.samples { sample.row != row }
+}
+
 // Whether these are the samples of `before` without one row's events, at the same own rates.
 pub spec fn Samples.follow_row_removal(self, before: Samples, row: Int) -> Bool {
   @keep_own_rates(before)
