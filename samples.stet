@@ -407,10 +407,11 @@ pub spec fn Samples.follow_removal(self, before: Samples, serial: Int) -> Bool {
     }
 }
 
+// With `weight` in place of `share`, this isn't proved in an importer's project.
 pub proof fn row_loses_weight(before: Samples, after: Samples, row: Int, serial: Int) {
   require after.follow_removal(before, serial), before.has_in(row, serial) or not before.has(serial)
 
-  claim after.live_in(row) == before.live_in(row) - (before.weight(serial) else 0)
+  claim after.live_in(row) == before.live_in(row) - share(before.sums.samples.get(serial), row)
 
   sums.weight_in_without(before.sums.samples, row, serial)
 }
