@@ -89,6 +89,37 @@ has a live value of exactly 0, and a burst that ended before the period doesn't 
 Use growth for the net change, including what shrank, or when you can't wait for a third snapshot.
 Retention can't tell a leak from events that just haven't been released yet.
 
+## Freeing an arena
+An arena or a connection frees all its memory in one step. Give it a label that nothing else is
+using, and release that, with no tickets to keep.
+
+```stet
+import local/bytesample { Options, Sampler }
+
+fn main() {
+  seed = Random.bytes(8).load_le64(0)
+  var sampler = Sampler.new(seed, Options { rate: 4096 })
+
+  // The arena is filled and freed for each request, and keeps its label.
+  for _ in 0..100 {
+    for _ in 0..1000 { _ = sampler.record(200, "arena") }
+    sampler.release_label("arena")
+  }
+
+  usage = sampler.snapshot().report().usage("arena")
+  Console.print("arena: {usage.live.value} live, of {usage.total}")
+}
+```
+
+```text
+arena: 0 live, of 20289176 (19731068 to 20855437)
+```
+
+**Reuse labels,** as in one for each worker or connection slot. A released label keeps its place
+among the `max_labels`, so a new one for each connection would use them up. Later labels are pooled,
+and their events can only be released by ticket. While any pooled event is stored, `release_label`
+fails with `LabelPooled` for a label that has no place of its own, and changes nothing.
+
 ## Calls
 | Call | What it does |
 |-|-|
@@ -96,6 +127,7 @@ Retention can't tell a leak from events that just haven't been released yet.
 | `record(size, label)` | Reports an event, and returns its `Ticket`. There's no need to keep one unless `ticket.was_chosen()`. |
 | `record_by(size, () => label)` | The same, but makes no label for a skipped event. Use it for a call stack, or any label that has to be built. |
 | `release(ticket)` | Reports that the event is no longer live, and returns the weight that was removed, or 0. |
+| `release_label(label)` | Releases every event recorded under exactly this label so far, as if by its ticket, and returns the weight that was removed, or 0. The label keeps its total. It fails with `LabelPooled` if a stored event that was pooled could be the label's. |
 | `weight(ticket)` | The volume that the event stands for now, or none if it isn't stored. |
 | `live()`, `rate()`, `stored()`, `max_events()` | The live total, the current rate, the number of stored events, and their cap. |
 | `snapshot()` | Keeps the stored events and the totals as they are now. |
@@ -111,7 +143,7 @@ and a `live` estimate, each with a `value` and a 95% range from `low` to `high`,
 |-|-|-|
 | `rate` | 512 KiB | The mean number of bytes between samples, at the start. At 1, estimates are exact until a thinning. |
 | `max_events` | 10,000 | The most events that are stored. If another is chosen, the rate doubles and the events are thinned, until it fits or is dropped itself. |
-| `max_labels` | 10,000 | The most labels that are told apart. Later ones are pooled, and `usage` fails with `LabelPooled` for those. |
+| `max_labels` | 10,000 | The most labels that are told apart. Later ones are pooled, and `usage` fails with `LabelPooled` for those, as `release_label` may. |
 | `recovery` | false | Whether the rate returns to `rate` when releasing a stored event leaves at most a quarter of `max_events`, rounded down. |
 
 ## What to expect
@@ -143,6 +175,8 @@ and a `live` estimate, each with a `value` and a 95% range from `low` to `high`,
   visit every stored event if a label's live variance has reached 2^53, as with 8,000 small events
   at a rate of 1 MiB, and so does growth across a thinning or a recovery. bench/unusual.stet times
   some such cases. Retention always visits every stored event.
+- `release_label` visits every stored event. That took about 1 ns for each, and 7 ns for each that it
+  released, or up to 100 ns for weights of 4 GiB and more.
 
 ## What's proved
 These hold for every call that returns. The rules about several calls are in proved.stet. What's said
@@ -166,6 +200,14 @@ of `record_by` is proved here for the closures that this project gives it.
 - With `recovery`, the rate returns to the starting one just when releasing a stored event leaves at
   most a quarter of the cap, and if that changes it, the gap is drawn again at that rate. Nothing
   else makes the rate finer.
+
+**Releasing a label**
+- It removes all the stored events that were recorded under that label, and no others, whatever has
+  happened since. The other events' weights and all the totals stay as they were.
+- It returns the label's live value, and takes that off the live total. Releasing the events by
+  ticket, in any order, takes off the same and leaves the same events, at the same weights.
+- It fails just when the label has no row and a pooled event is stored. If it fails, or the label
+  has nothing stored, it changes nothing. Otherwise the rate recovers by the rule above.
 
 **Thinning**
 - Nothing is thinned until storage is full, and the rate is only doubled again if the last doubling
@@ -209,6 +251,8 @@ of `record_by` is proved here for the closures that this project gives it.
   labels whose live volumes and totals are both equal.
 - That `growth_since` and `retention_between` accept one sampler's snapshots in order, and refuse
   them out of order.
+- That the ranges, and the choices that come later, are the same after releasing a label as after
+  releasing its tickets. A variance beyond 2^53 is rounded by the order of the releases, either way.
 - That the approximations for speed change no answer. Every weight, gap, range and order is compared
   with those of a plain sampler, which is in tests/plain.tests.
 - That another sampler's tickets and snapshots are told apart. That rests on a random 62-bit number

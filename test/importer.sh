@@ -3,7 +3,7 @@
 # proves some of the package's claims again, so one that's proved here can still fail.
 #
 # The program is the README's first example, and then the other calls, with claims that rest on
-# ours. The README's leak hunt is released after it.
+# ours. The README's leak hunt is released after it, and then its arena is run.
 set -eu
 package=$PWD
 project=$(mktemp -d)
@@ -30,6 +30,12 @@ pub fn free(edit sampler: Sampler, ticket: bytesample.Ticket) {
   claim sampler.live() == (old sampler).live() - ((old sampler).weight(ticket) else 0)
 
   sampler.release(ticket)
+}
+
+pub fn free_all(edit sampler: Sampler, label: Str) -> bytesample.Volume {
+  claim sampler.live() == (old sampler).live() - if succeeds { result } else { 0 }
+
+  sampler.release_label(label)
 }
 
 pub fn reported_live(sampler: Sampler) -> bytesample.Volume {
@@ -59,3 +65,6 @@ out/main | grep -q '^session grew by '
 example 2 > src/main.stet
 stet release
 test "$(out/main | cut -d ' ' -f 1-3)" = 'session still holds'
+
+example 3 > src/main.stet
+stet run src/main.stet | grep -q '^arena: 0 live, of [1-9]'

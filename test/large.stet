@@ -59,6 +59,23 @@ fn large_recoveries() {
   check(retention.all.live.value == (cap / 4) << 20, "the large events are retained")
 }
 
+// One call releases 375,000 events from among 500,000, and the last of them brings the rate back.
+fn large_arena() {
+  cap = 500_000
+  var sampler =
+    Sampler.new(1, Options { rate: 1, max_events: cap, max_labels: cap, recovery: true })
+  for n in 0..cap {
+    _ = sampler.record(1 << 56, if n % 4 == 0 { "site {n}" } else { "arena" })
+  }
+
+  _ = sampler.record(1, "arena")
+  check(sampler.rate() > 1 and sampler.stored() == cap, "only the small event is thinned away")
+
+  check(sampler.release_label("arena") == i128(cap / 4 * 3) << 56, "the whole arena is released")
+  check(sampler.live() == i128(cap / 4) << 56, "the other labels stay live")
+  check(sampler.rate() == 1, "the rate returns")
+}
+
 // The rate rises and falls a million times.
 fn endless_waves() {
   var sampler = Sampler.new(1, Options { rate: 1, max_events: 8, recovery: true })
@@ -84,5 +101,6 @@ fn main() {
   endless_labels()
   large_caps()
   large_recoveries()
+  large_arena()
   endless_waves()
 }
