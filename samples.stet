@@ -420,8 +420,6 @@ pub proof fn empty_row_weighs_nothing(samples: Samples, row: Int) {
   require not samples.has_any_in(row)
 
   claim samples.live_in(row) == 0
-
-  prove every _, sample in samples.sums.samples { sample.row != row }
 }
 
 // Whether these are the samples of `before` without one row's events, at the same own rates.
