@@ -179,63 +179,69 @@ and a `live` estimate, each with a `value` and a 95% range from `low` to `high`,
   released, or up to 100 ns for weights of 4 GiB and more.
 
 ## What's proved
-These hold for every call that returns. The rules about several calls are in proved.stet. What's said
-of `record_by` is proved here for the closures that this project gives it.
+The sampler counts down a random *gap* of bytes, and chooses the event that the gap ends in. A label
+has a *place* if it's one of the `max_labels` that are told apart. The rules about several calls are
+in proved.stet. All the rules below have these limits:
+- They hold for calls that return, and for growth and retention, only if the snapshots are accepted.
+- `record_by` is proved for the closures that this project gives it, and not for yours. If a closure
+  has effects, it's proved that the event is counted under one label, and only tested that it's the
+  right one. Each rule about a label's events rests on that.
 
 **Caps**
 - A sampler starts empty, and never stores more than `max_events` events or `max_labels` labels.
-- However long it runs, its ring has at most 2.5 × `max_events` + 1,152 lines, its pages hold the
-  random numbers of at most 2 × `max_events` + 512 events, and its Map of older events has at most
-  `max_events`. However often the rate rises and falls, it remembers at most `max_events` / 4 + 255
-  rates. These count items. The bytes that are allocated for them were only measured.
+- However long it runs, and however often the rate rises and falls, what it keeps stays in
+  proportion to `max_events`: at most 3.5 × that + 1,152 entries for events, 3 × that + 512 for their
+  random numbers, and a quarter of that + 255 past rates. Their size in bytes was only measured.
 
 **Recording and releasing**
-- An event that ends inside the gap does nothing but shorten the gap, whatever its label. After any
-  other, the gap is drawn from the generator's next numbers, at the rate after any thinning.
-- Every stored weight is the one for the coarsest rate since its event was chosen, and none is less
-  than its event's size. The live total is their sum.
+- An event that fits within the gap only shortens it, whatever its label. After any other event, a
+  new gap is drawn from fresh random numbers, at the rate after any thinning.
+- Each stored event is weighed at the coarsest rate since it was chosen, and never weighs less than
+  its size. The live total is the sum of those weights.
 - Releasing a stored event takes exactly its present weight off the live total, and leaves the other
   events and the labels' totals alone, even if the rate recovers. Releasing any other event changes
-  nothing, and that includes one that was released before, whatever has happened since.
-- With `recovery`, the rate returns to the starting one just when releasing a stored event leaves at
-  most a quarter of the cap, and if that changes it, the gap is drawn again at that rate. Nothing
-  else makes the rate finer.
+  nothing, so none can be released twice.
+- With `recovery`, the rate returns to the starting one exactly when releasing a stored event leaves
+  at most a quarter of the cap. If that changes the rate, a new gap is drawn. Nothing else makes the
+  rate finer.
 
 **Releasing a label**
-- It removes all the stored events that were recorded under that label, and no others, whatever has
-  happened since. The other events' weights and all the totals stay as they were.
+- It fails exactly when the label has no place and a pooled event is stored. If it fails, or the
+  label has nothing stored, it changes nothing.
+- Otherwise it removes every stored event that was recorded under that label, and no other. The
+  other events' weights and all the totals stay as they were. The rate recovers by the rule above.
 - It returns the label's live value, and takes that off the live total. Releasing the events by
   ticket, in any order, takes off the same and leaves the same events, at the same weights.
-- It fails just when the label has no row and a pooled event is stored. If it fails, or the label
-  has nothing stored, it changes nothing. Otherwise the rate recovers by the rule above.
 
 **Thinning**
 - Nothing is thinned until storage is full, and the rate is only doubled again if the last doubling
   dropped nothing.
-- The events that are left are just those that survive each doubling beyond their own rate, and the
-  newcomer is stored just if it survives them all.
-- An event keeps its own size, row and random numbers, and the rate that it was chosen at.
+- An event stays exactly if it survives each doubling beyond its own rate. The event that set off the
+  thinning is stored exactly if it survives them all.
+- An event keeps its size, its random numbers and the rate that it was chosen at, and never moves to
+  another label.
 
 **Labels**
-- `record` and `record_by` add a chosen event's weight to its label's total, and change no other. If
-  the closure given to `record_by` has effects, it's only proved that one total gains the weight.
-- A chosen event's label gets a row of its own unless `max_labels` others have one. It keeps that
-  row for good, and no other label is counted there.
+- When an event is stored, its weight is added to its label's total, or to the pool's if the label
+  has no place. No other total changes.
+- A label gets a place when its first event is stored, unless `max_labels` others have one. It keeps
+  that place for good, and no other label's events are counted there.
 
 **Reports and growth**
-- A report lists just the labels that have a row, by live volume and then by total. Each one's
-  values are its total and the sum of its stored events' weights, and so are the pool's. The overall
+- A report lists exactly the labels that have a place, by live volume and then by total. It gives
+  each one's total and the sum of its stored events' weights, and the same for the pool. The overall
   values are the sum of the totals, and the sampler's live total.
-- A label's growth is what its total has gained, and the weight of its new events less that of its
-  released ones, as if those had stayed stored. That holds for both ways of working it out, and for
-  the pool, which is listed whenever anything has been pooled. The overall growth is their sum.
+- A label's growth in total is what its total has gained. Its live growth is the weight of its new
+  events that are still stored, less that of its older ones that were released, which are thinned and
+  weighed as if they had stayed. The same goes for the pool, which is listed whenever anything has
+  been pooled. The overall growth is their sum.
 - A label with no activity between two snapshots shows no growth, whatever the other labels do and
   however the rate rises and falls.
 
-**Retention,** whenever the snapshots are accepted
-- It lists the third snapshot's labels and pool, by live volume and then by total, and gives that
-  one's rate. Each one's values are what its total gained in the period, and the sum of the present
-  weights of the period's stored events. The overall values are their sums.
+**Retention**
+- It gives the third snapshot's rate and pool, and lists its labels by live volume and then by total.
+  Each total is what was gained in the period, and each live value is the weight of the period's
+  events that are still stored. The overall values are their sums.
 - Seen from the same snapshot, the values for A to B and for B to C add up exactly to those for A to
   C. From a new sampler's snapshot up to now, they are the ordinary report's values.
 
