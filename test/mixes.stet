@@ -1,0 +1,98 @@
+// Counts how often growth's live range misses the truth, over more seeds than the tests have time
+// for. Each case releases events of some sizes between two snapshots, and records others.
+import bytesample { Estimate, Options, Sampler, Ticket }
+
+const seeds = 10_000
+const most_misses = 550
+
+data Batch { count: Size, size: Size, label: Text = "a" }
+
+fn live_growth(seed: Int, options: Options, released: [Batch], recorded: [Batch]) -> Estimate {
+  var sampler = Sampler.new(seed, options), tickets = List<Ticket>()
+  for batch in released {
+    for _ in 0..batch.count { tickets.push(sampler.record(batch.size, batch.label)) }
+  }
+
+  before = sampler.snapshot()
+  for ticket in tickets { sampler.release(ticket) }
+  for batch in recorded {
+    for _ in 0..batch.count { _ = sampler.record(batch.size, batch.label) }
+  }
+
+  growth = sampler.snapshot().growth_since(before)
+  if options.max_labels == 0 {
+    return growth.pooled?.live else panic("the events are pooled")
+  }
+
+  if growth.labels.size > 1 { growth.all.live } else { growth.usage("a").live }
+}
+
+fn check(is_true: Bool, what: Str) {
+  if not is_true { panic("expected that {what}") }
+}
+
+// Checks that the ranges hold the truth often enough, and returns them.
+fn ranges(name: Str, options: Options, released: [Batch], recorded: [Batch]) -> List<Estimate> {
+  truth = volume(recorded) - volume(released)
+  found = List.filled_by(seeds, seed => live_growth(seed, options, released, recorded))
+  misses = found.count(live => not live.low <= truth <= live.high)
+  Console.print("{name}: {misses} misses, and a median width of {median_width(found)}")
+  check(misses <= most_misses, "at most {most_misses} ranges miss, and not {misses}")
+  found
+}
+
+fn volume(batches: [Batch]) -> Int { batches.sum(batch => batch.count * batch.size) }
+
+fn median_width(found: [Estimate]) -> i128 {
+  found.map(live => live.high - live.low).sorted()[found.size / 2]
+}
+
+fn small_and_large() {
+  small = Batch { count: 500, size: 1000 }
+  large = Batch { count: 3000, size: 4 << 20 }
+  for (name, options, label) in [
+    ("one label", Options {}, "a"),
+    ("with recovery", Options { recovery: true }, "a"),
+    ("the pool", Options { max_labels: 0 }, "a"),
+    ("overall", Options {}, "b"),
+  ] {
+    found = ranges(name, options, [Batch { ..small, label }], [large])
+    check(median_width(found) <= 25_000_000, "the ranges stay narrow")
+    check(found[0].value == 12_587_134_456, "the first seed's value is as it always was")
+  }
+
+  exact = live_growth(0, Options { rate: 1 }, [small], [large])
+  check(exact.low == 12_582_412_000 and exact.high == exact.low, "a rate of 1 is exact")
+
+  _ = ranges("shrinking", Options {}, [large], [small])
+  _ = ranges("no growth", Options {}, [small, Batch { count: 1, size: 12_582_412_000 }], [large])
+}
+
+fn finer_rate() {
+  _ = ranges(
+    "a finer rate",
+    Options { rate: 4096 },
+    [Batch { count: 40, size: 100 }],
+    [Batch { count: 3000, size: 32_768 }],
+  )
+  _ = ranges(
+    "a larger cap",
+    Options { rate: 4096, max_events: 100_000 },
+    [Batch { count: 36, size: 100 }],
+    [Batch { count: 90_000, size: 48_000 }],
+  )
+}
+
+fn leak() {
+  cache = Batch { count: 2000, size: 1000 }
+  leaked = Batch { count: 10_000, size: 100 }
+  found = ranges("a leak", Options { rate: 4096 }, [cache], [cache, leaked])
+  check(found.count(live => live.low > 0) >= 9990, "the leak is found")
+  check(median_width(found) <= 600_000, "the ranges stay narrow")
+}
+
+fn main() {
+  small_and_large()
+  finer_rate()
+  leak()
+}
