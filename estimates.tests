@@ -66,6 +66,11 @@ test "ranges of differences hold the truth" {
 
 // Returns each number of successes that isn't too unlikely to matter, with its chance.
 fn binomial(tries: Int, chance: F64) -> List<(Int, F64)> {
+  // Counting up from none of many likely successes would start with a chance too small for a float.
+  if chance > 0.5 {
+    return binomial(tries, 1.0 - chance).map(((failures, exactly)) => (tries - failures, exactly))
+  }
+
   var counts = List<(Int, F64)>(), exactly = (1.0 - chance).powi(tries), covered = 0.0
   for count in 0..=tries {
     if covered > 0.9999 { break }
@@ -130,5 +135,34 @@ test "ranges hold the truth at any rate, for events of any size, however seldom 
     }
 
     expect held >= 0.945 and difference_held >= 0.945
+  }
+}
+
+// Draws a size of up to 16 times the rate, and a count at which from 0.01 to 5 events are expected
+// to be missed, or for small events to be chosen.
+fn draw_batch(edit rng: Rng, rate: Int) -> (odds.ChosenSize, Int) {
+  size = rng.between(1, if rng.chance(0.5) { rate } else { 16 * rate })
+  miss = (1.0 - 1.0 / F64(rate)).powi(size)
+  (size, 1 + whole(0.01 * 500.0.pow(rng.float()) / min(miss, 1.0 - miss)))
+}
+
+test "the range of a difference holds the truth whatever size each side's events are" {
+  var rng = random.new(each(0..10))
+  for _ in 0..100 {
+    rate = whole(2.0.pow(20.0.pow(rng.float())))
+    (added_size, added) = draw_batch(edit rng, rate)
+    (released_size, released) = draw_batch(edit rng, rate)
+    truth = added * added_size - released * released_size
+
+    var held = 0.0
+    others = outcomes(rate, released_size, released)
+    for (tally, chance) in outcomes(rate, added_size, added) {
+      for (other, other_chance) in others {
+        change = difference(tally, other, rate)
+        if change.low <= truth <= change.high { held += chance * other_chance }
+      }
+    }
+
+    expect held >= 0.945
   }
 }
