@@ -56,10 +56,21 @@ pub fn Tally.estimate(self, rate: Rate) -> Estimate {
 pub fn difference(more: Tally, less: Tally, rate: Rate) -> Estimate {
   claim result.value == more.weight - less.weight
 
+  below = margin_of_difference(more, less, rate)
+  above = margin_of_difference(less, more, rate)
+  within(more.weight - less.weight, below, above)
+}
+
+// Returns how far the truth may fall short, if `over` is overestimated and `under` underestimated.
+fn margin_of_difference(over: Tally, under: Tally, rate: Rate) -> Volume {
+  missed = under.margin_above(rate)
+
   // The two errors are independent, so their squares add up.
-  below = to_float(more.margin_below()).hypot(to_float(less.margin_above(rate)))
-  above = to_float(more.margin_above(rate)).hypot(to_float(less.margin_below()))
-  within(more.weight - less.weight, round_up(below), round_up(above))
+  squares = deviations * deviations * over.variance + to_float(missed) * to_float(missed)
+
+  // `over` can't be out by more than its unseen volume. But it's out by just that whenever none of
+  // its events was missed, which may be most of the time, so that limit has to be added in full.
+  min(round_up(squares.sqrt()), over.weight - over.seen + missed)
 }
 
 fn within(value: Volume, below: Volume, above: Volume) -> Estimate {

@@ -79,10 +79,15 @@ fn Tally.estimate(self, rate: Volume) -> Estimate {
 }
 
 fn difference(more: Tally, less: Tally, rate: Volume) -> Estimate {
-  below = F64(more.margin_below()).hypot(F64(less.margin_above(rate)))
-  above = F64(more.margin_above(rate)).hypot(F64(less.margin_below()))
+  (more_missed, less_missed) = (more.margin_above(rate), less.margin_above(rate))
   value = more.weight - less.weight
-  Estimate { value, low: value - round_up(below), high: value + round_up(above) }
+  low = max(value - more.error_with(less_missed), more.seen - (less.weight + less_missed))
+  high = min(value + less.error_with(more_missed), more.weight + more_missed - less.seen)
+  Estimate { value, low, high }
+}
+
+fn Tally.error_with(self, other: Volume) -> Volume {
+  round_up((deviations * deviations * @variance + F64(other) * F64(other)).sqrt())
 }
 
 // A copy of one of these serves as its snapshot. A ticket is a serial number, or 0.
