@@ -33,12 +33,15 @@ fn check(is_true: Bool, what: Str) {
 
 // Checks that the ranges hold the truth often enough, and returns them.
 fn ranges(name: Str, options: Options, released: [Batch], recorded: [Batch]) -> List<Estimate> {
-  truth = volume(recorded) - volume(released)
   found = List.filled_by(seeds, seed => live_growth(seed, options, released, recorded))
+  check_misses(name, found, volume(recorded) - volume(released))
+  found
+}
+
+fn check_misses(name: Str, found: [Estimate], truth: Int) {
   misses = found.count(live => not live.low <= truth <= live.high)
   Console.print("{name}: {misses} misses, and a median width of {median_width(found)}")
   check(misses <= most_misses, "at most {most_misses} ranges miss, and not {misses}")
-  found
 }
 
 fn volume(batches: [Batch]) -> Int { batches.sum(batch => batch.count * batch.size) }
@@ -91,8 +94,33 @@ fn leak() {
   check(median_width(found) <= 600_000, "the ranges stay narrow")
 }
 
+// The large events come during a burst, and the small ones once the rate has recovered.
+fn two_rates() {
+  large = Batch { count: 450, size: 2_250_000 }
+  small = Batch { count: 4000, size: 1500 }
+  var grown = List<Estimate>(), shrunk = List<Estimate>()
+  for seed in 0..seeds {
+    var sampler = Sampler.new(seed, Options { rate: 4096, max_events: 2000, recovery: true })
+    var burst = List<Ticket>()
+    start = sampler.snapshot()
+    while sampler.rate() < 256 << 10 { burst.push(sampler.record(64 << 10, "burst")) }
+    for _ in 0..large.count { _ = sampler.record(large.size, "a") }
+    for ticket in burst { sampler.release(ticket) }
+    for _ in 0..small.count { _ = sampler.record(small.size, "a") }
+
+    full = sampler.snapshot()
+    sampler.release_label("a")
+    grown.push(full.growth_since(start).usage("a").live)
+    shrunk.push(sampler.snapshot().growth_since(full).usage("a").live)
+  }
+
+  check_misses("recorded at two rates", grown, volume([large, small]))
+  check_misses("released at two rates", shrunk, -volume([large, small]))
+}
+
 fn main() {
   small_and_large()
   finer_rate()
   leak()
+  two_rates()
 }
