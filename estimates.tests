@@ -166,3 +166,60 @@ test "the range of a difference holds the truth whatever size each side's events
     expect held >= 0.945
   }
 }
+
+// Some events of one size, and the tallies that they can give at their own rate.
+data Batch { volume: Int, tallies: List<Tally>, chance_up_to: List<F64> }
+
+fn Batch.new(rate: Int, size: odds.ChosenSize, count: Int) -> Batch {
+  var batch = Batch { volume: count * size, tallies: [], chance_up_to: [] }
+  for (tally, chance) in outcomes(rate, size, count) {
+    batch.tallies.push(tally)
+    batch.chance_up_to.push((batch.chance_up_to.last() else 0.0) + chance)
+  }
+
+  batch
+}
+
+// Draws a batch of any size, and one of small events of which up to 500 are expected to be chosen.
+// One side's error can hide the other's, so sometimes this draws nothing.
+fn draw_mix(edit rng: Rng, rates: [Int]) -> List<Batch> {
+  if rng.chance(0.3) { return [] }
+
+  (rate, small_rate) = (rates[rng.below(rates.size)], rates[rng.below(rates.size)])
+  (size, count) = draw_batch(edit rng, rate)
+  small = rng.between(1, small_rate)
+  small_count = whole(500.0 * rng.float().powi(2) / odds.Odds(small_rate).chance(small))
+  [Batch(rate, size, count), Batch(small_rate, small, small_count)]
+}
+
+fn sample_mix(edit rng: Rng, mix: [Batch]) -> Tally {
+  var sum = Tally {}
+  for batch in mix {
+    draw = rng.float() * batch.chance_up_to[batch.tallies.size - 1]
+    sum.add(batch.tallies[batch.chance_up_to.partition_point(chance => chance < draw)])
+  }
+
+  sum
+}
+
+// There are too many outcomes to add up, so these are sampled. Released events are weighed as if
+// they had stayed, so none has a finer rate than an added one.
+test "the range of a difference holds the truth when each side mixes sizes and rates" {
+  var rng = random.new(each(0..10))
+  for _ in 0..600 {
+    start = whole(2.0.pow(12.0.pow(rng.float())))
+    recent = start << rng.below(8)
+    coarsest = recent << rng.below(8)
+    added = draw_mix(edit rng, [start, recent])
+    released = draw_mix(edit rng, [recent, coarsest])
+    truth = added.sum(batch => batch.volume) - released.sum(batch => batch.volume)
+
+    var held = 0
+    for _ in 0..4000 {
+      change = difference(sample_mix(edit rng, added), sample_mix(edit rng, released), coarsest)
+      held += Int(change.low <= truth <= change.high)
+    }
+
+    expect F64(held) / 4000.0 >= 0.945
+  }
+}
