@@ -6,6 +6,12 @@
   take other labels' events, and returning 0 would make a freed arena look like a leak. So it fails,
   but only while a pooled event is stored. A program that gives each connection a new label meets
   this once `max_labels` of them have been chosen, since a released label keeps its place.
+- May the other ranges be widened, as growth's live one was? The last ticket keeps them as they
+  are, but they break rule 5 when events of about 8 or more times the rate are mixed with many
+  small ones, above all if those were sampled at a finer rate. In `two_rates` in test/mixes.stet, a
+  report's and retention's ranges end below the truth for 777 seeds of 10,000. They'd be mended by
+  calling `margin_for_any_mix` in `Tally.estimate`, but that would also raise the top of many ranges
+  that are right today. Their low ends, and so the test for a leak by retention, aren't affected.
 
 ## Rules that must always hold
 1. An event's chance depends only on its size and the current rate: not on its label, and not on
@@ -17,7 +23,7 @@
    rises and falls.
 4. A large event isn't missed, and no event is counted as less than its size.
 5. In every kind of report, estimates are right on average, and their ranges hold the truth about 95
-   times in 100, or more, through any thinnings and recoveries.
+   times in 100, or more, for any mix of sizes, and through any thinnings and recoveries.
 6. A label with no activity between two snapshots shows no growth, however the rate rose and fell.
 7. A label keeps its row, and no two labels share one, unless both are pooled.
 8. Recovery brings no event back, and changes no weight or total. Nothing else makes the rate finer.
@@ -43,6 +49,8 @@
 - Releasing a label that has nothing stored never brings the rate back, even if storage is empty.
 - Labels with equal live volumes are listed by total, and then in the order they were first chosen.
 - The range of a total or a live volume never starts below the bytes that were actually sampled.
+- Growth's live range is exact if the rate has always been 1. Where samples are many, it's about two
+  standard deviations each way. It also leaves room for a large event among small ones to be missed.
 - A range allows for the coarsest rate that could have missed its events. For a total in growth or
   retention, that's the coarsest between the first two snapshots, and for a live volume in
   retention, between the first and the third. For any other, it's the coarsest there has ever been.

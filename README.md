@@ -155,6 +155,9 @@ and a `live` estimate, each with a `value` and a 95% range from `low` to `high`,
   *own rate*, the coarsest since it was chosen, and is only thinned when the rate goes beyond that.
 - Ranges allow for what a coarse rate missed. So after a burst, an ordinary report's stay wide, and
   so do growth's live ones. Retention's only allow for the rates since its first snapshot.
+- Growth's live range allows for any mix of sizes. The others can end too low, about 8 times in 100
+  in one measured case, if a label has hundreds of events of about 8 or more times the rate among
+  many small ones. That's worst if the large ones came in a burst, and the small ones after recovery.
 - Thinning changes live weights, but not totals. So a label that releases little can show more live
   volume than total volume, by sampling error.
 - Growth thins and weighs released events as if they had stayed stored, so that thinning doesn't
@@ -251,8 +254,8 @@ in proved.stet. All the rules below have these limits:
 - All that involves chance: that an event's chance depends only on its size and the rate, that large
   events are caught, that estimates are right on average, and that the ranges hold the truth at
   least about 95% of the time. The ranges are approximate, and are cautious when samples are few.
-  How often they hold is worked out exactly for events of one size, and only sampled for mixed ones
-  and across recoveries.
+  How often they hold is worked out exactly for events of one size, and for growth that releases one
+  size and records another. It's only sampled for other mixes, and across recoveries.
 - A new sampler's first gap, the ends of each range, which rate a range allows for, and the order of
   labels whose live volumes and totals are both equal.
 - That `growth_since` and `retention_between` accept one sampler's snapshots in order, and refuse

@@ -52,25 +52,25 @@ pub fn Tally.estimate(self, rate: Rate) -> Estimate {
   within(@weight, @margin_below(), @margin_above(rate))
 }
 
-// Estimates how much larger one volume is than another, where no event is in both.
-pub fn difference(more: Tally, less: Tally, rate: Rate) -> Estimate {
+// Estimates how much larger one volume is than another, where no event is in both. No sample was
+// taken at a coarser rate than `rate`, and none of `more`'s at a coarser one than `more_rate`.
+pub fn difference(more: Tally, less: Tally, rate: Rate, more_rate: Rate) -> Estimate {
   claim result.value == more.weight - less.weight
 
-  below = margin_of_difference(more, less, rate)
-  above = margin_of_difference(less, more, rate)
+  below = more.margin_with(less.margin_for_any_mix(rate, rate))
+  above = less.margin_with(more.margin_for_any_mix(rate, more_rate))
   within(more.weight - less.weight, below, above)
 }
 
-// Returns how far the truth may fall short, if `over` is overestimated and `under` underestimated.
-fn margin_of_difference(over: Tally, under: Tally, rate: Rate) -> Volume {
-  missed = under.margin_above(rate)
-
+// Returns the margin for this side being overestimated while the other is underestimated. `missed`
+// is the margin above the other.
+fn Tally.margin_with(self, missed: Volume) -> Volume {
   // The two errors are independent, so their squares add up.
-  squares = deviations * deviations * over.variance + to_float(missed) * to_float(missed)
+  squares = deviations * deviations * @variance + to_float(missed) * to_float(missed)
 
-  // `over` can't be out by more than its unseen volume. But it's out by just that whenever none of
-  // its events was missed, which may be most of the time, so that limit has to be added in full.
-  min(round_up(squares.sqrt()), over.weight - over.seen + missed)
+  // A side can't be over by more than its unseen volume. But it's over by just that whenever none
+  // of its events was missed, which may be most of the time, so that limit is added in full.
+  min(round_up(squares.sqrt()), @weight - @seen + missed)
 }
 
 fn within(value: Volume, below: Volume, above: Volume) -> Estimate {
@@ -85,7 +85,7 @@ fn Tally.margin_below(self) -> Volume {
 // With few samples, or none, the variance that they show is too low. So, as in Fay and Feuer's
 // interval (1997), this supposes that one more small event was only just missed, and takes the
 // unseen volume to have a gamma distribution. Its quantile is the normal one plus a term for skew.
-fn Tally.margin_above(self, rate: Rate) -> Volume {
+fn Tally.margin_above(self, rate: Rate, least_typical: F64 = 0.0) -> Volume {
   if rate == 1 { return 0 }
 
   missed = to_float(max(rate - 1, least_missed))
@@ -93,13 +93,36 @@ fn Tally.margin_above(self, rate: Rate) -> Volume {
 
   // The skew goes by the weight of a typical missed event.
   supposed = supposed_share * missed
-  typical = (@variance + supposed * missed) / (to_float(@weight - @seen) + supposed)
+  mean = (@variance + supposed * missed) / (to_float(@weight - @seen) + supposed)
+  typical = max(mean, least_typical)
   skew = (deviations * deviations - 1.0) / 3.0 * typical
 
   // Events are missed whole, so the truth moves in steps that the smooth curve can fall between.
   step = max(typical - missed, 0.0) / 4.0
   round_up(missed + deviations * variance.sqrt() + skew + step)
 }
+
+// Many small events pull down the weight of a typical missed one, above all if they were sampled at
+// a finer rate, and can leave no room for a large one. So this takes it to be at least half of the
+// largest that may well be missed. With the rest of the margin, that leaves room for all of it.
+fn Tally.margin_for_any_mix(self, rate: Rate, own_rate: Rate) -> Volume {
+  @margin_above(rate, least_typical: @largest_missed(to_float(own_rate)) / 2.0)
+}
+
+// Returns about the largest size at which events may well have been missed, and at least the rate.
+fn Tally.largest_missed(self, rate: F64) -> F64 {
+  // If there's 1 chance in 25 that one was missed, they add 1/25 of their squared size to the
+  // variance.
+  most_squared = 25.0 * @variance
+  if most_squared <= rate * rate { return rate }
+
+  // And at k times the rate, e^k of them are seen for each that's missed, which makes this ratio
+  // about e^k / 3k. Its logarithm is short of k by about 3, for which the margin has room already.
+  ratio = to_float(@seen) * rate / (3.0 * @variance)
+  if ratio <= e { rate } else { min(most_squared.sqrt(), rate * ratio.ln()) }
+}
+
+const e = 1.0.exp()
 
 // Weights are whole bytes, so events of up to about 15 bytes can all be rounded down to their own
 // sizes, and show no variance though one was missed. This leaves room for that one.

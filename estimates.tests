@@ -8,7 +8,7 @@ fn repeated(count: Int, size: odds.ChosenSize, weight: Volume) -> Tally {
 test "at a rate of 1 there's no error" {
   expect "{repeated(3, 10, 10).estimate(1)}" == "30 (30 to 30)"
   expect "{Tally {}.estimate(1)}" == "0 (0 to 0)"
-  expect "{difference(repeated(1, 10, 10), repeated(3, 10, 10), 1)}" == "-20 (-20 to -20)"
+  expect "{difference(repeated(1, 10, 10), repeated(3, 10, 10), 1, 1)}" == "-20 (-20 to -20)"
 }
 
 test "a range starts no lower than the bytes that were seen" {
@@ -26,6 +26,17 @@ test "with many samples, a range is about two standard deviations each way" {
   estimate = repeated(10_000, 1, 1_000_000).estimate(1_000_000)
   expect (F64(estimate.value - estimate.low) / 1e8).is_near(1.96, 0.001)
   expect (F64(estimate.high - estimate.value) / 1e8).is_near(1.98, 0.001)
+}
+
+// This leaves room for large events among small ones, which mustn't cost much when samples are
+// many.
+test "with many samples, the range of a difference is about two standard deviations each way" {
+  var more = repeated(each(0, 10_000), 1, 1_000_000)
+  more.add(repeated(each(0, 1), 1 << 40, 1 << 40))
+  less = repeated(10_000, 500_000, 1_270_000)
+  change = difference(more, less, 1_000_000, 1_000_000)
+  deviation = (more.variance + less.variance).sqrt()
+  expect 3.92 <= F64(change.high - change.low) / deviation <= 4.0
 }
 
 const test_rate = 1000
@@ -57,7 +68,8 @@ test "ranges of differences hold the truth" {
   size = each(300, 4000)
   var rng = random.new(1), held = 0
   for _ in 0..1000 {
-    estimate = difference(sampled(edit rng, more, size), sampled(edit rng, less, size), test_rate)
+    (added, released) = (sampled(edit rng, more, size), sampled(edit rng, less, size))
+    estimate = difference(added, released, test_rate, test_rate)
     held += Int(estimate.low <= (more - less) * size <= estimate.high)
   }
 
@@ -127,7 +139,7 @@ test "ranges hold the truth at any rate, for events of any size, however seldom 
       estimate = tally.estimate(rate)
       if estimate.low <= more * size <= estimate.high { held += chance }
       for (other, other_chance) in released {
-        change = difference(tally, other, rate)
+        change = difference(tally, other, rate, rate)
         if change.low <= (more - less) * size <= change.high {
           difference_held += chance * other_chance
         }
@@ -158,7 +170,7 @@ test "the range of a difference holds the truth whatever size each side's events
     others = outcomes(rate, released_size, released)
     for (tally, chance) in outcomes(rate, added_size, added) {
       for (other, other_chance) in others {
-        change = difference(tally, other, rate)
+        change = difference(tally, other, rate, rate)
         if change.low <= truth <= change.high { held += chance * other_chance }
       }
     }
@@ -216,7 +228,8 @@ test "the range of a difference holds the truth when each side mixes sizes and r
 
     var held = 0
     for _ in 0..4000 {
-      change = difference(sample_mix(edit rng, added), sample_mix(edit rng, released), coarsest)
+      (more, less) = (sample_mix(edit rng, added), sample_mix(edit rng, released))
+      change = difference(more, less, coarsest, more_rate: recent)
       held += Int(change.low <= truth <= change.high)
     }
 

@@ -239,7 +239,7 @@ spec fn Snapshot.growth_in(self, earlier: Snapshot, row: Int) -> Int {
 fn growth_of(recorded: Tally, added: Tally, released: Tally, rates: Coarsest) -> Usage {
   Usage {
     total: recorded.estimate(rates.total),
-    live: estimates.difference(added, released, rates.live),
+    live: estimates.difference(added, released, rates.live, more_rate: rates.total),
   }
 }
 

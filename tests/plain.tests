@@ -64,12 +64,13 @@ fn Tally.margin_below(self) -> Volume {
   min(round_up(deviations * @variance.sqrt()), @weight - @seen)
 }
 
-fn Tally.margin_above(self, rate: Volume) -> Volume {
+fn Tally.margin_above(self, rate: Volume, least_typical: F64 = 0.0) -> Volume {
   if rate == 1 { return 0 }
 
   missed = F64(max(rate - 1, 4))
   variance = @variance + missed * missed
-  typical = (@variance + missed * missed / 8.0) / (F64(@weight - @seen) + missed / 8.0)
+  mean = (@variance + missed * missed / 8.0) / (F64(@weight - @seen) + missed / 8.0)
+  typical = max(mean, least_typical)
   skew = (deviations * deviations - 1.0) / 3.0 * typical
   round_up(missed + deviations * variance.sqrt() + skew + max(typical - missed, 0.0) / 4.0)
 }
@@ -78,8 +79,15 @@ fn Tally.estimate(self, rate: Volume) -> Estimate {
   Estimate { value: @weight, low: @weight - @margin_below(), high: @weight + @margin_above(rate) }
 }
 
-fn difference(more: Tally, less: Tally, rate: Volume) -> Estimate {
-  (more_missed, less_missed) = (more.margin_above(rate), less.margin_above(rate))
+fn Tally.largest_missed(self, rate: Volume) -> F64 {
+  if @variance == 0.0 { return F64(rate) }
+  by_bytes_seen = F64(rate) * (F64(@seen) * F64(rate) / (3.0 * @variance)).ln()
+  max(F64(rate), min((25.0 * @variance).sqrt(), by_bytes_seen))
+}
+
+fn difference(more: Tally, less: Tally, rate: Volume, more_rate: Volume) -> Estimate {
+  more_missed = more.margin_above(rate, more.largest_missed(more_rate) / 2.0)
+  less_missed = less.margin_above(rate, less.largest_missed(rate) / 2.0)
   value = more.weight - less.weight
   low = max(value - more.error_with(less_missed), more.seen - (less.weight + less_missed))
   high = min(value + less.error_with(more_missed), more.weight + more_missed - less.seen)
@@ -222,7 +230,7 @@ pub fn PlainSampler.growth_since(self, earlier: PlainSampler) -> PlainReport? {
   @arrange(recorded, @tally_by_row(added), @tally_by_row(released), (total, more, less) => {
     Usage {
       total: total.estimate(@coarsest_since(earlier)),
-      live: difference(more, less, @coarsest()),
+      live: difference(more, less, @coarsest(), @coarsest_since(earlier)),
     }
   })
 }
