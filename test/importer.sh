@@ -3,7 +3,8 @@
 # proves some of the package's claims again, so one that's proved here can still fail.
 #
 # The program is the README's first example, and then the other calls, with claims that rest on
-# ours. The README's leak hunt is released after it, and then its arena is run.
+# ours. The README's leak hunt is released after it, and then its arena is run, as it is and as a
+# user might adapt it.
 set -eu
 package=$PWD
 project=$(mktemp -d)
@@ -68,3 +69,11 @@ test "$(out/main | cut -d ' ' -f 1-3)" = 'session still holds'
 
 example 3 > src/main.stet
 stet run src/main.stet | grep -q '^arena: 0 live, of [1-9]'
+
+# Each connection has a new label, so the labels run out of places and releasing one is refused.
+example 3 | sed -e 's/Sampler.new(seed, .*/Sampler.new(1, Options { recovery: true })/' \
+  -e '/seed = /d' -e 's/for _ in 0..100 {/for n in 0..100_000 {/' -e 's/0..1000 {/0..256 {/' \
+  -e 's/record(200, "arena")/record(4096, "connection {n}")/' \
+  -e 's/release_label("arena")/release_label("connection {n}")/' > src/main.stet
+stet build
+tmp/main | grep -q '^arena: 0 live, of 10[45][0-9]\{9\} '
