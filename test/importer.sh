@@ -77,3 +77,8 @@ example 3 | sed -e 's/Sampler.new(seed, .*/Sampler.new(1, Options { recovery: tr
   -e 's/release_label("arena")/release_label("connection {n}")/' > src/main.stet
 stet build
 tmp/main | grep -q '^arena: 0 live, of 10[45][0-9]\{9\} '
+
+# Whichever labels a user gives it, the arena passes no failure on to end their program.
+example 3 | sed -e 's/^fn main() {/&\n  claim succeeds\n/' \
+  -e 's/("arena")/("{Random.below(100_000)}")/' > src/main.stet
+stet prove
