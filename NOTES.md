@@ -1,11 +1,6 @@
 # Notes
 
 ## Open questions about the spec
-- Is it right that `release_label` fails for a label that may have been pooled? The sampler doesn't
-  know a pooled event's label, and keeping those would break rule 3. Releasing the whole pool would
-  take other labels' events, and returning 0 would make a freed arena look like a leak. So it fails,
-  but only while a pooled event is stored. A program that gives each connection a new label meets
-  this once `max_labels` of them have been chosen, since a released label keeps its place.
 - May the other ranges be widened, as growth's live one was? The last ticket keeps them as they
   are, but they break rule 5 when events of about 8 or more times the rate are mixed with many
   small ones, above all if those were sampled at a finer rate. In `two_rates` in test/mixes.stet, a
@@ -31,8 +26,8 @@
    B and for B to C add up exactly to those for A to C. From a new sampler's snapshot up to now,
    they are the ordinary report's values.
 10. Releasing a label takes off just what releasing its events by ticket would have, and counts as
-    that for reports, growth, retention and recovery. If it can't tell which events are the label's,
-    it fails and changes nothing.
+    that for reports, growth, retention and recovery. While a pooled event is stored, releasing a
+    label that has no place fails and changes nothing, even if that label was never used.
 11. A program that never releases a label pays nothing for that call, in its figures or its speed.
 
 ## Other rules

@@ -91,10 +91,11 @@ Retention can't tell a leak from events that just haven't been released yet.
 
 ## Freeing an arena
 An arena or a connection frees all its memory in one step. Give it a label that nothing else is
-using, and release that, with no tickets to keep.
+using, and release that. The call can be refused, so this example has the chosen tickets to fall
+back on.
 
 ```stet
-import local/bytesample { Options, Sampler }
+import local/bytesample { LabelPooled, Options, Sampler, Ticket }
 
 fn main() {
   seed = Random.bytes(8).load_le64(0)
@@ -102,11 +103,18 @@ fn main() {
 
   // The arena is filled and freed for each request, and keeps its label.
   for _ in 0..100 {
-    for _ in 0..1000 { _ = sampler.record(200, "arena") }
-    sampler.release_label("arena")
+    var chosen = List<Ticket>()
+    for _ in 0..1000 {
+      ticket = sampler.record(200, "arena")
+      if ticket.was_chosen() { chosen.push(ticket) }
+    }
+
+    _ = sampler.release_label("arena") catch LabelPooled(_) {
+      for ticket in chosen { sampler.release(ticket) }
+    }
   }
 
-  usage = sampler.snapshot().report().usage("arena")
+  usage = sampler.snapshot().report().all
   Console.print("arena: {usage.live.value} live, of {usage.total}")
 }
 ```
@@ -115,10 +123,18 @@ fn main() {
 arena: 0 live, of 20289176 (19731068 to 20855437)
 ```
 
-**Reuse labels,** as in one for each worker or connection slot. A released label keeps its place
-among the `max_labels`, so a new one for each connection would use them up. Later labels are pooled,
+**Reuse labels,** as in one for each worker or connection slot. If your whole program uses no more
+than `max_labels` different ones, the call is never refused, and it needs no tickets.
+
+**A program that can't reuse labels has to keep its chosen tickets.** A released label keeps its
+place among the `max_labels`, so a new one for each connection uses them up. Later labels are pooled,
 and their events can only be released by ticket. While any pooled event is stored, `release_label`
-fails with `LabelPooled` for a label that has no place of its own, and changes nothing.
+fails with `LabelPooled` for a label that has no place of its own, even one that was never used, and
+changes nothing.
+
+**Don't just ignore the refusal.** Those events would stay live in reports and in retention, where
+they look like a leak, and they can keep the rate from recovering. With a new label for each of
+100,000 connections of 1 MiB, that left 93 GB looking live after they had all been closed.
 
 ## Calls
 | Call | What it does |

@@ -134,6 +134,20 @@ test "a label that may own a stored, pooled event is refused, and any other is r
   expect sampler.release_label("first") == 0 and sampler.release_label("never used") == 0
 }
 
+test "after a refusal, the pooled event is released by its ticket, and no label is refused" {
+  var sampler = Sampler.new(1, Options { rate: 1, max_events: 100, max_labels: 1 })
+  _ = sampler.record(100, "a")
+  forty = sampler.record(40, "b")
+  for label in ["b", "never"] {
+    expect sampler.release_label(label) fails LabelPooled { max_labels: 1 }
+  }
+
+  expect sampler.live() == 140
+  expect sampler.release(forty) == 40
+  expect sampler.release_label("b") == 0 and sampler.release_label("never") == 0
+  expect sampler.release_label("a") == 100
+}
+
 test "with no labels told apart, a label is only refused while an event is stored" {
   var sampler = Sampler.new(1, Options { rate: 1, max_labels: 0 })
   expect sampler.release_label("") == 0
