@@ -194,8 +194,14 @@ and a `live` estimate, each with a `value` and a 95% range from `low` to `high`,
   visit every stored event if a label's live variance has reached 2^53, as with 8,000 small events
   at a rate of 1 MiB, and so does growth across a thinning or a recovery. bench/unusual.stet times
   some such cases. Retention always visits every stored event.
-- `release_label` visits every stored event. That took about 1 ns for each, and 7 ns for each that it
-  released, or up to 100 ns for weights of 4 GiB and more.
+- `release_label` visits every stored event, and takes longer for one that has outlived those around
+  it, or weighs 4 GiB or more. bench/arenas.stet gave these times, with storage full:
+
+| Short-lived events between each two stored | Cap | For each stored event | More for each released |
+|-|-|-|-|
+| None, which is the best case | 10,000 or a million | 1 ns | 6 ns |
+| 10 | 10,000 | 5 ns | 17 ns |
+| 10 | A million | 27 ns | 110 ns |
 
 ## What's proved
 The sampler counts down a random *gap* of bytes, and chooses the event that the gap ends in. A label
