@@ -127,10 +127,10 @@ arena: 0 live, of 20289176 (19731068 to 20855437)
 than `max_labels` different ones, the call is never refused, and it needs no tickets.
 
 **A program that can't reuse labels has to keep its chosen tickets.** A released label keeps its
-place among the `max_labels`, so a new one for each connection uses them up. Later labels are pooled,
-and their events can only be released by ticket. While any pooled event is stored, `release_label`
-fails with `LabelPooled` for a label that has no place of its own, even one that was never used, and
-changes nothing.
+place among the `max_labels`, so a new one for each connection uses them up. Later labels are
+pooled, and their events can only be released by ticket. While any pooled event is stored,
+`release_label` fails with `LabelPooled` for a label that has no place of its own, even one that was
+never used, and changes nothing.
 
 **Don't just ignore the refusal.** Those events would stay live in reports and in retention, where
 they look like a leak, and they can keep the rate from recovering. With a new label for each of
@@ -173,7 +173,7 @@ and a `live` estimate, each with a `value` and a 95% range from `low` to `high`,
   so do growth's live ones. Retention's only allow for the rates since its first snapshot.
 - Growth's live range allows for any mix of sizes. The others can end too low, about 8 times in 100
   in one measured case, if a label has hundreds of events of about 8 or more times the rate among
-  many small ones. That's worst if the large ones came in a burst, and the small ones after recovery.
+  many small ones. That's worst if the large ones came in a burst, and the rest after recovery.
 - Thinning changes live weights, but not totals. So a label that releases little can show more live
   volume than total volume, by sampling error.
 - Growth thins and weighs released events as if they had stayed stored, so that thinning doesn't

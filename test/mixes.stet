@@ -1,9 +1,13 @@
 // Counts how often growth's live range misses the truth, over more seeds than the tests have time
 // for. Each case releases events of some sizes between two snapshots, and records others.
+//
+// An argument gives the number of seeds. slow/mixes.sh asks for 10,000.
 import bytesample { Estimate, Options, Sampler, Ticket }
 
-const seeds = 10_000
-const most_misses = 550
+fn seeds() -> Size {
+  [count] = Env.args() else return 2000
+  Size.of(count.to_int() else panic("the argument is a number")) else panic("it isn't negative")
+}
 
 data Batch { count: Size, size: Size, label: Text = "a" }
 
@@ -33,7 +37,7 @@ fn check(is_true: Bool, what: Str) {
 
 // Checks that the ranges hold the truth often enough, and returns them.
 fn ranges(name: Str, options: Options, released: [Batch], recorded: [Batch]) -> List<Estimate> {
-  found = List.filled_by(seeds, seed => live_growth(seed, options, released, recorded))
+  found = List.filled_by(seeds(), seed => live_growth(seed, options, released, recorded))
   check_misses(name, found, volume(recorded) - volume(released))
   found
 }
@@ -41,7 +45,7 @@ fn ranges(name: Str, options: Options, released: [Batch], recorded: [Batch]) -> 
 fn check_misses(name: Str, found: [Estimate], truth: Int) {
   misses = found.count(live => not live.low <= truth <= live.high)
   Console.print("{name}: {misses} misses, and a median width of {median_width(found)}")
-  check(misses <= most_misses, "at most {most_misses} ranges miss, and not {misses}")
+  check(misses * 1000 <= found.size * 55, "at most 5.5% of the ranges miss")
 }
 
 fn volume(batches: [Batch]) -> Int { batches.sum(batch => batch.count * batch.size) }
@@ -90,7 +94,7 @@ fn leak() {
   cache = Batch { count: 2000, size: 1000 }
   leaked = Batch { count: 10_000, size: 100 }
   found = ranges("a leak", Options { rate: 4096 }, [cache], [cache, leaked])
-  check(found.count(live => live.low > 0) >= 9990, "the leak is found")
+  check(found.count(live => live.low > 0) * 1000 >= found.size * 999, "the leak is found")
   check(median_width(found) <= 600_000, "the ranges stay narrow")
 }
 
@@ -99,7 +103,7 @@ fn two_rates() {
   large = Batch { count: 450, size: 2_250_000 }
   small = Batch { count: 4000, size: 1500 }
   var grown = List<Estimate>(), shrunk = List<Estimate>()
-  for seed in 0..seeds {
+  for seed in 0..seeds() {
     var sampler = Sampler.new(seed, Options { rate: 4096, max_events: 2000, recovery: true })
     var burst = List<Ticket>()
     start = sampler.snapshot()
