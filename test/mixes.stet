@@ -1,15 +1,7 @@
 // Counts how often growth's live range misses the truth, over more seeds than the tests have time
 // for. Each case releases events of some sizes between two snapshots, and records others.
-//
-// An argument gives the number of seeds. slow/mixes.sh asks for 10,000.
 import bytesample { Estimate, Options, Sampler, Ticket }
-
-fn seeds() -> Size {
-  [count] = Env.args() else return 2000
-  Size.of(count.to_int() else panic("the argument is a number")) else panic("it isn't negative")
-}
-
-data Batch { count: Size, size: Size, label: Text = "a" }
+import ./misses { Batch, check, check_misses, median_width, seeds, volume }
 
 fn live_growth(seed: Int, options: Options, released: [Batch], recorded: [Batch]) -> Estimate {
   var sampler = Sampler.new(seed, options), tickets = List<Ticket>()
@@ -31,27 +23,11 @@ fn live_growth(seed: Int, options: Options, released: [Batch], recorded: [Batch]
   if growth.labels.size > 1 { growth.all.live } else { growth.usage("a").live }
 }
 
-fn check(is_true: Bool, what: Str) {
-  if not is_true { panic("expected that {what}") }
-}
-
 // Checks that the ranges hold the truth often enough, and returns them.
 fn ranges(name: Str, options: Options, released: [Batch], recorded: [Batch]) -> List<Estimate> {
   found = List.filled_by(seeds(), seed => live_growth(seed, options, released, recorded))
   check_misses(name, found, volume(recorded) - volume(released))
   found
-}
-
-fn check_misses(name: Str, found: [Estimate], truth: Int) {
-  misses = found.count(live => not live.low <= truth <= live.high)
-  Console.print("{name}: {misses} misses, and a median width of {median_width(found)}")
-  check(misses * 1000 <= found.size * 55, "at most 5.5% of the ranges miss")
-}
-
-fn volume(batches: [Batch]) -> Int { batches.sum(batch => batch.count * batch.size) }
-
-fn median_width(found: [Estimate]) -> i128 {
-  found.map(live => live.high - live.low).sorted()[found.size / 2]
 }
 
 fn small_and_large() {
