@@ -1,5 +1,8 @@
 #!/bin/sh
-# Runs test/mixes.stet with 10,000 seeds, which takes about a minute. Run it from the project's top.
+# Runs the scripts that count missed ranges with 10,000 seeds, which takes a few minutes. Run it from
+# the project's top.
 set -eu
-stet build test/mixes.stet -o tmp/mixes
-tmp/mixes 10000
+for script in mixes tops; do
+  stet build test/$script.stet -o tmp/$script
+  tmp/$script 10000
+done
