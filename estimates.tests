@@ -236,3 +236,21 @@ test "the range of a difference holds the truth when each side mixes sizes and r
     expect F64(held) / 4000.0 >= 0.945
   }
 }
+
+test "a range holds the truth for a mix of sizes and rates" {
+  var rng = random.new(each(0..10))
+  for _ in 0..600 {
+    start = whole(2.0.pow(12.0.pow(rng.float())))
+    coarsest = start << rng.below(12)
+    mix = draw_mix(edit rng, [start, coarsest]) + draw_mix(edit rng, [start, coarsest])
+    truth = mix.sum(batch => batch.volume)
+
+    var held = 0
+    for _ in 0..4000 {
+      estimate = sample_mix(edit rng, mix).estimate(coarsest)
+      held += Int(estimate.low <= truth <= estimate.high)
+    }
+
+    expect F64(held) / 4000.0 >= 0.945
+  }
+}
