@@ -1,12 +1,7 @@
 # Notes
 
 ## Open questions about the spec
-- May the other ranges be widened, as growth's live one was? The last ticket keeps them as they
-  are, but they break rule 5 when events of about 8 or more times the rate are mixed with many
-  small ones, above all if those were sampled at a finer rate. In `two_rates` in test/mixes.stet, a
-  report's and retention's ranges end below the truth for 777 seeds of 10,000. They'd be mended by
-  calling `margin_for_any_mix` in `Tally.estimate`, but that would also raise the top of many ranges
-  that are right today. Their low ends, and so the test for a leak by retention, aren't affected.
+None.
 
 ## Rules that must always hold
 1. An event's chance depends only on its size and the current rate: not on its label, and not on
@@ -44,7 +39,7 @@
 - Releasing a label that has nothing stored never brings the rate back, even if storage is empty.
 - Labels with equal live volumes are listed by total, and then in the order they were first chosen.
 - The range of a total or a live volume never starts below the bytes that were actually sampled.
-- Growth's live range is exact if the rate has always been 1. Where samples are many, it's about two
+- A range is exact if the rate that it allows for is 1. Where samples are many, it's about two
   standard deviations each way. It also leaves room for a large event among small ones to be missed.
 - A range allows for the coarsest rate that could have missed its events. For a total in growth or
   retention, that's the coarsest between the first two snapshots, and for a live volume in

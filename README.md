@@ -171,9 +171,8 @@ and a `live` estimate, each with a `value` and a 95% range from `low` to `high`,
   *own rate*, the coarsest since it was chosen, and is only thinned when the rate goes beyond that.
 - Ranges allow for what a coarse rate missed. So after a burst, an ordinary report's stay wide, and
   so do growth's live ones. Retention's only allow for the rates since its first snapshot.
-- Growth's live range allows for any mix of sizes. The others can end too low, about 8 times in 100
-  in one measured case, if a label has hundreds of events of about 8 or more times the rate among
-  many small ones. That's worst if the large ones came in a burst, and the rest after recovery.
+- Ranges allow for any mix of sizes. They leave room for a large event among many small ones to have
+  been missed, so one can reach further above its value than below.
 - Thinning changes live weights, but not totals. So a label that releases little can show more live
   volume than total volume, by sampling error.
 - Growth thins and weighs released events as if they had stayed stored, so that thinning doesn't

@@ -49,7 +49,7 @@ pub fn Tally.since(self, earlier: Tally) -> Tally? {
 pub fn Tally.estimate(self, rate: Rate) -> Estimate {
   claim result.value == @weight and result.low >= min(@seen, @weight)
 
-  within(@weight, @margin_below(), @margin_above(rate))
+  within(@weight, @margin_below(), @margin_for_any_mix(rate, rate))
 }
 
 // Estimates how much larger one volume is than another, where no event is in both. No sample was
@@ -85,7 +85,7 @@ fn Tally.margin_below(self) -> Volume {
 // With few samples, or none, the variance that they show is too low. So, as in Fay and Feuer's
 // interval (1997), this supposes that one more small event was only just missed, and takes the
 // unseen volume to have a gamma distribution. Its quantile is the normal one plus a term for skew.
-fn Tally.margin_above(self, rate: Rate, least_typical: F64 = 0.0) -> Volume {
+fn Tally.margin_above(self, rate: Rate, least_typical: F64) -> Volume {
   if rate == 1 { return 0 }
 
   missed = to_float(max(rate - 1, least_missed))

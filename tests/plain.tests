@@ -64,7 +64,7 @@ fn Tally.margin_below(self) -> Volume {
   min(round_up(deviations * @variance.sqrt()), @weight - @seen)
 }
 
-fn Tally.margin_above(self, rate: Volume, least_typical: F64 = 0.0) -> Volume {
+fn Tally.margin_above(self, rate: Volume, least_typical: F64) -> Volume {
   if rate == 1 { return 0 }
 
   missed = F64(max(rate - 1, 4))
@@ -76,7 +76,8 @@ fn Tally.margin_above(self, rate: Volume, least_typical: F64 = 0.0) -> Volume {
 }
 
 fn Tally.estimate(self, rate: Volume) -> Estimate {
-  Estimate { value: @weight, low: @weight - @margin_below(), high: @weight + @margin_above(rate) }
+  high = @weight + @margin_above(rate, @largest_missed(rate) / 2.0)
+  Estimate { value: @weight, low: @weight - @margin_below(), high }
 }
 
 fn Tally.largest_missed(self, rate: Volume) -> F64 {
