@@ -136,10 +136,43 @@ fn burst_before_the_period() {
   check(median_width(found) <= 270_000, "the ranges stay narrow")
 }
 
+// The store escapes a thinning only when unusually many of the events are missed.
+fn near_the_cap() {
+  nothing = Batch { count: 0, size: 0 }
+  _ = Workload {
+    options: Options { rate: 4096, max_events: 1000 },
+    burst: nothing,
+    large: Batch { count: 1185, size: 8192 },
+    small: nothing,
+  }.check_five("near the cap")
+
+  _ = Workload {
+    ..two_rates,
+    burst: Batch { count: 1512, size: 1 << 30 },
+    large: Batch { count: 490, size: 1_950_000 },
+  }.check_five("two over the cap")
+}
+
+// Without recovery, whether the first batch was thinned decides the rate for the second.
+fn total_after_near_miss() {
+  (first, second) = (Batch { count: 10_058, size: 22_000 }, Batch { count: 2000, size: 22_000 })
+  found = List.filled_by(seeds(), seed => {
+    var sampler = Sampler.new(seed, Options { rate: 4096 })
+    record(edit sampler, first)
+    sampler.release_label("a")
+    record(edit sampler, second)
+    sampler.snapshot().report().usage("a").total
+  })
+
+  check_misses("a total after a near miss", found, volume([first, second]))
+}
+
 fn main() {
   first_seed()
   many_samples()
   burst_before_the_period()
   after_a_burst()
   pooled_and_overall()
+  near_the_cap()
+  total_after_near_miss()
 }
