@@ -254,3 +254,42 @@ test "a range holds the truth for a mix of sizes and rates" {
     expect F64(held) / 4000.0 >= 0.945
   }
 }
+
+// Returns the tally of events that are so large that the rounding of their weights doesn't matter.
+fn chosen_at(rate: Int, size: odds.ChosenSize, count: Int) -> Tally {
+  repeated(count, size, odds.Odds(rate).weight(size, 0.5))
+}
+
+// The rate isn't fixed here. It's doubled unless enough events were missed for the rest to fit in
+// the store. Small events may come later at a fine rate, and their own error is left out.
+test "a range holds the truth when what was missed decides whether the store is thinned" {
+  var rng = random.new(each(0..10))
+  rate = 1 << 20
+  for _ in 0..100 {
+    count = whole(300.0 * 30.0.pow(rng.float()))
+    expected_misses = 0.02 * 1500.0.pow(rng.float())
+    size = whole(F64(rate) * (F64(count) / expected_misses).ln())
+    cap = count - 1 - whole(expected_misses + 3.0 * rng.float() * expected_misses.sqrt())
+    small = repeated(if rng.chance(0.5) { 0 } else { 4000 }, 1, 4096)
+    truth = count * size + small.weight
+
+    var held = 0.0
+    (first_chance, second_chance) = (odds.Odds(rate).chance(size), odds.Odds(2 * rate).chance(size))
+    for (chosen, chance) in binomial(count, first_chance) {
+      (last_rate, survivors): (Int, List<(Int, F64)>) = if chosen <= cap {
+        (rate, [(chosen, 1.0)])
+      } else {
+        (2 * rate, binomial(chosen, second_chance / first_chance))
+      }
+
+      for (kept, kept_chance) in survivors {
+        var tally = chosen_at(last_rate, size, kept)
+        tally.add(small)
+        estimate = tally.estimate(last_rate)
+        if estimate.low <= truth <= estimate.high { held += chance * kept_chance }
+      }
+    }
+
+    expect held >= 0.945
+  }
+}
