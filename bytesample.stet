@@ -249,7 +249,7 @@ simd fn Sampler.recover(edit self) {
 }
 
 // Copies the stored events and the labels' totals, to report on now or later.
-pub fn Sampler.snapshot(self) -> Snapshot { reports.snapshot(@store.samples, @totals) }
+pub fn Sampler.snapshot(self) -> Snapshot { reports.snapshot(@store, @totals) }
 
 // Returns the volume that an event stands for at present, or none if it isn't stored.
 pub fn Sampler.weight(self, ticket: Ticket) -> Volume? { @store.samples.weight(ticket.serial) }

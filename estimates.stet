@@ -46,10 +46,12 @@ pub fn Tally.since(self, earlier: Tally) -> Tally? {
 }
 
 // Estimates the volume that the samples came from. None was taken at a coarser rate than `rate`.
-pub fn Tally.estimate(self, rate: Rate) -> Estimate {
+// `may_have_filled` says whether the store could have come near its cap while they were taken.
+pub fn Tally.estimate(self, rate: Rate, may_have_filled: Bool = false) -> Estimate {
   claim result.value == @weight and result.low >= min(@seen, @weight)
 
-  within(@weight, @margin_below(), @margin_for_any_mix(rate, rate))
+  above = if may_have_filled { @margin_near_cap(rate) } else { @margin_for_any_mix(rate, rate) }
+  within(@weight, @margin_below(), above)
 }
 
 // Estimates how much larger one volume is than another, where no event is in both. No sample was
@@ -108,6 +110,18 @@ fn Tally.margin_above(self, rate: Rate, least_typical: F64) -> Volume {
 fn Tally.margin_for_any_mix(self, rate: Rate, own_rate: Rate) -> Volume {
   @margin_above(rate, least_typical: @largest_missed(to_float(own_rate)) / 2.0)
 }
+
+// A store that would usually just overfill escapes a thinning when unusually many events are
+// missed. So a range has two chances to end too low, one at each rate, and this cuts each to about
+// 1.5 in 100. Where a few large events may be missed, it also needs room for more of their size.
+fn Tally.margin_near_cap(self, rate: Rate) -> Volume {
+  (deviation, largest) = (@variance.sqrt(), @largest_missed(to_float(rate)))
+  least_typical = max(min(1.25 * deviation, largest), 0.625 * largest)
+  @margin_above(rate, least_typical) + round_up(more_deviations * deviation)
+}
+
+// 1.5% of a normal distribution is more than this much further out than `deviations`.
+const more_deviations = 0.2
 
 // Returns about the largest size at which events may well have been missed, and at least the rate.
 fn Tally.largest_missed(self, rate: F64) -> F64 {

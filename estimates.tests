@@ -6,6 +6,7 @@ fn repeated(count: Int, size: odds.ChosenSize, weight: Volume) -> Tally {
 }
 
 test "at a rate of 1 there's no error" {
+  expect "{repeated(3, 10, 10).estimate(1, may_have_filled: true)}" == "30 (30 to 30)"
   expect "{repeated(3, 10, 10).estimate(1)}" == "30 (30 to 30)"
   expect "{Tally {}.estimate(1)}" == "0 (0 to 0)"
   expect "{difference(repeated(1, 10, 10), repeated(3, 10, 10), 1, 1)}" == "-20 (-20 to -20)"
@@ -26,6 +27,13 @@ test "with many samples, a range is about two standard deviations each way" {
   estimate = repeated(10_000, 1, 1_000_000).estimate(1_000_000)
   expect (F64(estimate.value - estimate.low) / 1e8).is_near(1.96, 0.001)
   expect (F64(estimate.high - estimate.value) / 1e8).is_near(1.98, 0.001)
+}
+
+test "with many samples, allowing for a full store widens a range by about 5%" {
+  var tally = repeated(10_000, each(1, 500_000), 1_270_000)
+  tally.add(repeated(each(0, 1), 1 << 40, 1 << 40))
+  estimate = tally.estimate(1_000_000, may_have_filled: true)
+  expect 4.1 <= F64(estimate.high - estimate.low) / tally.variance.sqrt() <= 4.2
 }
 
 // This leaves room for large events among small ones, which mustn't cost much when samples are
@@ -285,7 +293,7 @@ test "a range holds the truth when what was missed decides whether the store is 
       for (kept, kept_chance) in survivors {
         var tally = chosen_at(last_rate, size, kept)
         tally.add(small)
-        estimate = tally.estimate(last_rate)
+        estimate = tally.estimate(last_rate, may_have_filled: true)
         if estimate.low <= truth <= estimate.high { held += chance * kept_chance }
       }
     }

@@ -3,7 +3,7 @@ part proofs/retention
 
 import ./estimates { Estimate, Tally }
 import ./odds { Rate }
-import ./samples { Samples }
+import ./samples { Cap, Samples, Store }
 import ./labels { Names }
 import ./ranking
 import ./sums
@@ -62,6 +62,8 @@ pub fn Report.usage(self, label: Str) -> Usage fails LabelPooled {
 // A sampler's state at one moment, which later events don't change.
 pub type Snapshot {
   samples: Samples,
+  stored: Size,
+  cap: Cap,
   names: Names,
   totals: List<Tally>,
   exact_variances: List<i128>?,
@@ -69,11 +71,13 @@ pub type Snapshot {
   claim @totals.size == @names.count() + 1
   claim @samples.are_counted_in(@totals)
 
-pub fn snapshot(take samples: Samples, totals: totals.Totals) -> Snapshot {
-  proved require samples.are_counted_in(totals.rows)
+pub fn snapshot(store: Store, totals: totals.Totals) -> Snapshot {
+  proved require store.samples.are_counted_in(totals.rows)
 
   Snapshot {
-    samples,
+    samples: store.samples,
+    stored: store.count(),
+    cap: store.cap,
     names: totals.labels.names,
     totals: totals.rows,
     exact_variances: totals.exact_variances,
@@ -83,13 +87,13 @@ pub fn snapshot(take samples: Samples, totals: totals.Totals) -> Snapshot {
 pub fn Snapshot.report(self) -> Report {
   claim @is_report(result)
 
-  rates = Coarsest { total: @samples.coarsest(), live: @samples.coarsest() }
+  spans = Spans { total: @whole_span(), live: @whole_span() }
   live = @samples.live_by_row(@totals.size)
   proof sums.rows_add_up(@samples.sums.samples, live)
   @arrange(
-    all: usage_of(sum(@totals), sum(live), rates),
-    rows: List.filled_by(live.size, row => usage_of(@totals[row], live[row], rates)),
-    unseen: usage_of(Tally {}, Tally {}, rates),
+    all: usage_of(sum(@totals), sum(live), spans),
+    rows: List.filled_by(live.size, row => usage_of(@totals[row], live[row], spans)),
+    unseen: usage_of(Tally {}, Tally {}, spans),
   )
 }
 
@@ -154,11 +158,26 @@ spec fn agree(one: Usage?, other: Usage?) -> Bool {
   one?.total.value == other?.total.value and one?.live.value == other?.live.value
 }
 
-// The coarsest rates that could have missed an event, which the two ranges have to allow for.
-data Coarsest { total: Rate, live: Rate }
+// What a range has to allow for in the time when its events could have been missed.
+data Span { coarsest: Rate, may_have_filled: Bool }
+data Spans { total: Span, live: Span }
 
-fn usage_of(total: Tally, live: Tally, rates: Coarsest) -> Usage {
-  Usage { total: total.estimate(rates.total), live: live.estimate(rates.live) }
+fn Snapshot.whole_span(self) -> Span {
+  Span { coarsest: @samples.coarsest(), may_have_filled: @is_near_cap(@samples.ever_stored()) }
+}
+
+fn Snapshot.span_since(self, earlier: Snapshot) -> Span {
+  most = earlier.stored + @samples.ever_stored() - earlier.samples.ever_stored()
+  Span { coarsest: @samples.coarsest_since(earlier.samples), may_have_filled: @is_near_cap(most) }
+}
+
+// Whether other luck could have filled the store. A count's deviation is at most its square root.
+fn Snapshot.is_near_cap(self, count: Int) -> Bool { count >= @cap - 3 * @cap.isqrt() }
+
+fn Span.estimate(self, tally: Tally) -> Estimate { tally.estimate(@coarsest, @may_have_filled) }
+
+fn usage_of(total: Tally, live: Tally, spans: Spans) -> Usage {
+  Usage { total: spans.total.estimate(total), live: spans.live.estimate(live) }
 }
 
 // A snapshot that should be the earlier of two was taken later, or from another sampler.
@@ -197,14 +216,14 @@ pub fn Snapshot.growth_since(self, earlier: Snapshot) -> Report fails NotEarlier
     else fail NotEarlier {}
 
   // An event that was released between the two could have been missed at any time before.
-  rates = Coarsest { total: @samples.coarsest_since(earlier.samples), live: @samples.coarsest() }
-  unseen = growth_of(Tally {}, Tally {}, Tally {}, rates)
+  spans = Spans { total: @span_since(earlier), live: @whole_span() }
+  unseen = growth_of(Tally {}, Tally {}, Tally {}, spans)
   rows = List.filled_by(added.size, row => {
     is_idle = recorded[row].is_empty() and added[row].is_empty() and released[row].is_empty()
-    if is_idle { unseen } else { growth_of(recorded[row], added[row], released[row], rates) }
+    if is_idle { unseen } else { growth_of(recorded[row], added[row], released[row], spans) }
   })
 
-  @arrange(all: growth_of(sum(recorded), sum(added), sum(released), rates), rows, unseen)
+  @arrange(all: growth_of(sum(recorded), sum(added), sum(released), spans), rows, unseen)
 }
 
 // Returns what each row's total has gained.
@@ -236,10 +255,15 @@ spec fn Snapshot.growth_in(self, earlier: Snapshot, row: Int) -> Int {
   @samples.added_in(earlier.samples, row) - @samples.released_in(earlier.samples, row)
 }
 
-fn growth_of(recorded: Tally, added: Tally, released: Tally, rates: Coarsest) -> Usage {
+fn growth_of(recorded: Tally, added: Tally, released: Tally, spans: Spans) -> Usage {
   Usage {
-    total: recorded.estimate(rates.total),
-    live: estimates.difference(added, released, rates.live, more_rate: rates.total),
+    total: spans.total.estimate(recorded),
+    live: estimates.difference(
+      added,
+      released,
+      spans.live.coarsest,
+      more_rate: spans.total.coarsest,
+    ),
   }
 }
 
@@ -259,15 +283,11 @@ pub fn Snapshot.retention_between(self, start: Snapshot, end: Snapshot) -> Repor
   recorded.grow_to(@totals.size, Tally {})
   retained = @samples.retained_by_row(start.samples, end.samples, @totals.size)
 
-  rates = Coarsest {
-    total: end.samples.coarsest_since(start.samples),
-    live: @samples.coarsest_since(start.samples),
-  }
-
+  spans = Spans { total: end.span_since(start), live: @span_since(start) }
   @arrange(
-    all: usage_of(sum(recorded), sum(retained), rates),
-    rows: List.filled_by(retained.size, row => usage_of(recorded[row], retained[row], rates)),
-    unseen: usage_of(Tally {}, Tally {}, rates),
+    all: usage_of(sum(recorded), sum(retained), spans),
+    rows: List.filled_by(retained.size, row => usage_of(recorded[row], retained[row], spans)),
+    unseen: usage_of(Tally {}, Tally {}, spans),
   )
 }
 

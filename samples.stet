@@ -387,6 +387,9 @@ pub spec fn Samples.keep_own_rates(self, before: Samples) -> Bool {
   }
 }
 
+// Returns how many events have ever been stored.
+pub fn Samples.ever_stored(self) -> Int { @ledger.next_serial() - @eras.list[0].first_serial }
+
 // Returns the coarsest rate that has ever been in force.
 pub fn Samples.coarsest(self) -> Rate { max(@odds.rate, @peaks.since_recovery(0)) }
 

@@ -75,8 +75,16 @@ fn Tally.margin_above(self, rate: Volume, least_typical: F64) -> Volume {
   round_up(missed + deviations * variance.sqrt() + skew + max(typical - missed, 0.0) / 4.0)
 }
 
-fn Tally.estimate(self, rate: Volume) -> Estimate {
-  high = @weight + @margin_above(rate, @largest_missed(rate) / 2.0)
+fn Tally.estimate(self, rate: Volume, may_have_filled: Bool) -> Estimate {
+  (largest, deviation) = (@largest_missed(rate), @variance.sqrt())
+  high = @weight
+    + if may_have_filled {
+      @margin_above(rate, (1.25 * deviation).clamp(0.625 * largest, largest))
+        + round_up(0.2 * deviation)
+    } else {
+      @margin_above(rate, largest / 2.0)
+    }
+
   Estimate { value: @weight, low: @weight - @margin_below(), high }
 }
 
@@ -199,6 +207,14 @@ fn PlainSampler.coarsest_since(self, earlier: PlainSampler) -> Volume {
   @rates[earlier.rates.size - 1..].max() else panic("a rate is in force")
 }
 
+fn PlainSampler.nearly_fill(self, events: Int) -> Bool {
+  @options.max_events - events <= 3 * @options.max_events.isqrt()
+}
+
+fn PlainSampler.may_have_filled_since(self, earlier: PlainSampler) -> Bool {
+  @nearly_fill(earlier.samples.size + @counted.size - earlier.counted.size)
+}
+
 pub fn PlainSampler.weight(self, ticket: Int) -> Volume? { @samples.get(ticket)?.weight }
 
 pub fn PlainSampler.live(self) -> Volume { @samples.values().sum(sample => sample.weight) }
@@ -207,8 +223,9 @@ pub data PlainReport { all: Usage, labels: List<(Text, Usage)>, pooled: Usage?, 
 
 pub fn PlainSampler.report(self) -> PlainReport {
   live = @tally_by_row(@samples.values())
+  filled = @nearly_fill(@counted.size)
   @arrange(@totals, live, live, (total, now, _) => {
-    Usage { total: total.estimate(@coarsest()), live: now.estimate(@coarsest()) }
+    Usage { total: total.estimate(@coarsest(), filled), live: now.estimate(@coarsest(), filled) }
   })
 }
 
@@ -230,7 +247,7 @@ pub fn PlainSampler.growth_since(self, earlier: PlainSampler) -> PlainReport? {
 
   @arrange(recorded, @tally_by_row(added), @tally_by_row(released), (total, more, less) => {
     Usage {
-      total: total.estimate(@coarsest_since(earlier)),
+      total: total.estimate(@coarsest_since(earlier), @may_have_filled_since(earlier)),
       live: difference(more, less, @coarsest(), @coarsest_since(earlier)),
     }
   })
@@ -251,8 +268,8 @@ pub fn PlainSampler.retention_between(
   live = @tally_by_row(kept.values())
   @arrange(recorded, live, live, (total, now, _) => {
     Usage {
-      total: total.estimate(end.coarsest_since(start)),
-      live: now.estimate(@coarsest_since(start)),
+      total: total.estimate(end.coarsest_since(start), end.may_have_filled_since(start)),
+      live: now.estimate(@coarsest_since(start), @may_have_filled_since(start)),
     }
   })
 }
