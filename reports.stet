@@ -90,6 +90,10 @@ pub fn Snapshot.report(self) -> Report {
   spans = Spans { total: @whole_span(), live: @whole_span() }
   live = @samples.live_by_row(@totals.size)
   proof sums.rows_add_up(@samples.sums.samples, live)
+  proof if @totals[@names.count()].weight <= 0 {
+    samples.empty_row_weighs_nothing(@samples, @names.count())
+  }
+
   @arrange(
     all: usage_of(sum(@totals), sum(live), spans),
     rows: List.filled_by(live.size, row => usage_of(@totals[row], live[row], spans)),
