@@ -1,7 +1,12 @@
 # Notes
 
 ## Open questions about the spec
-None.
+- May the top of growth's live range be raised, where the store may have come near its cap? The last
+  ticket keeps that range as it is, but also asks for rule 5, and both can't hold when the events
+  only just overfill the store. In `near_the_cap` in test/tops.stet, it would miss for 634 and 661
+  seeds of 10,000, and the worst case found misses for 740. `margin_near_cap` mends the other
+  ranges, and should mend this one, at about 5% in width. If the events are released, its low end
+  may need the same.
 
 ## Rules that must always hold
 1. An event's chance depends only on its size and the current rate: not on its label, and not on
@@ -44,6 +49,9 @@ None.
 - A range allows for the coarsest rate that could have missed its events. For a total in growth or
   retention, that's the coarsest between the first two snapshots, and for a live volume in
   retention, between the first and the third. For any other, it's the coarsest there has ever been.
+- If the store may have come near its cap in that same time, the top of any range but growth's live
+  one is higher. That's so if the events that it began with, and all that were stored since, come to
+  the cap less 3 times its square root, or more, even if they were never stored all at once.
 - A report's `rate` is the current rate of its latest snapshot, even if some events' own are coarser.
 - Until the rate first returns, a sampler with recovery chooses the same events as one without.
 - Snapshots that differ only by skipped events are alike, so they're accepted in either order.

@@ -36,9 +36,9 @@ It prints something like this. demo/main.stet is a longer example.
 
 ```text
 index: 50000000 (50000000 to 50064012) live, of 50000000 (50000000 to 50064012)
-session: 9679350 (8900023 to 10491287) live, of 9630164 (9099495 to 10185531)
-buffer: 0 (0 to 64012) live, of 200538618 (198250050 to 202852651)
-session grew by 9679350 (8897398 to 10491287)
+session: 9876563 (9089337 to 10776735) live, of 10165114 (9611384 to 10808180)
+buffer: 0 (0 to 64012) live, of 201272388 (198922584 to 203894090)
+session grew by 9876563 (9086739 to 10696405)
 ```
 
 ## Hunting a leak
@@ -173,6 +173,11 @@ and a `live` estimate, each with a `value` and a 95% range from `low` to `high`,
   so do growth's live ones. Retention's only allow for the rates since its first snapshot.
 - Ranges allow for any mix of sizes. They leave room for a large event among many small ones to have
   been missed, so one can reach further above its value than below.
+- Whether the store is thinned depends on what was missed. So once about `max_events` events have
+  been stored, even at different times, the tops of ranges are higher. Where samples are many, that
+  makes them about 5% wider, or more if a few huge events make up nearly all of the volume. Growth's
+  live range doesn't allow for this, and can miss about 7 times in 100 if the events would only just
+  overfill the store.
 - Thinning changes live weights, but not totals. So a label that releases little can show more live
   volume than total volume, by sampling error.
 - Growth thins and weighs released events as if they had stayed stored, so that thinning doesn't
@@ -275,10 +280,11 @@ in proved.stet. All the rules below have these limits:
 - All that involves chance: that an event's chance depends only on its size and the rate, that large
   events are caught, that estimates are right on average, and that the ranges hold the truth at
   least about 95% of the time. The ranges are approximate, and are cautious when samples are few.
-  How often they hold is worked out exactly for events of one size, and for growth that releases one
-  size and records another. It's only sampled for other mixes, and across recoveries.
-- A new sampler's first gap, the ends of each range, which rate a range allows for, and the order of
-  labels whose live volumes and totals are both equal.
+  How often they hold is worked out exactly for events of one size, also when they only just
+  overfill the store, and for growth that releases one size and records another. It's only sampled
+  for other mixes, and across recoveries. Growth's live range has the exception that's given above.
+- A new sampler's first gap, the ends of each range, which rate a range allows for and whether it
+  allows for a full store, and the order of labels whose live volumes and totals are both equal.
 - That `growth_since` and `retention_between` accept one sampler's snapshots in order, and refuse
   them out of order.
 - That the ranges, and the choices that come later, are the same after releasing a label as after
