@@ -84,3 +84,27 @@ test "an idle label's growth is that of an unused one, whichever way it's worked
   expect (growth.rate >= 4 * before.report().rate) == is_thinned
   expect growth.labels["idle"] == growth.usage("never used")
 }
+
+test "snapshots that differ only by a skipped event are accepted in either order" {
+  var sampler = Sampler.new(1)
+  a = sampler.snapshot()
+  expect not sampler.record(10, "a").was_chosen()
+  b = sampler.snapshot()
+
+  for growth in [b.growth_since(a), a.growth_since(b)] {
+    expect growth.labels.is_empty()
+    expect "{growth.all.total}, {growth.all.live}" == "0 (0 to 2048495), 0 (-2048495 to 2048495)"
+  }
+
+  retained = a.retention_between(b, a).all
+  expect "{retained.total}" == "0 (0 to 2048495)" and retained.live == retained.total
+}
+
+test "near the cap, a report's live range has a higher top than growth's" {
+  var sampler = Sampler.new(0, Options { rate: 4096, max_events: 1000 })
+  a = sampler.snapshot()
+  for _ in 0..1185 { _ = sampler.record(8192, "a") }
+  b = sampler.snapshot()
+  expect "{b.report().usage("a").live}" == "9939616 (9512970 to 10431756)"
+  expect "{b.growth_since(a).usage("a").live}" == "9939616 (9511771 to 10388220)"
+}

@@ -38,6 +38,24 @@ test "by default, the rate doesn't return" {
   expect sampler.rate() == coarse
 }
 
+test "recovery changes nothing until the rate first returns" {
+  seed = each(0..100)
+  options = Options { rate: 64, max_events: 100 }
+  var without = Sampler.new(seed, options)
+  var recovering = Sampler.new(seed, Options { ..options, recovery: true })
+  tickets = record_many(edit without, 5000, 100, "a")
+  expect record_many(edit recovering, 5000, 100, "a") == tickets
+  expect tickets.all(ticket => recovering.weight(ticket) == without.weight(ticket))
+
+  (ours, theirs) = (recovering.snapshot().report(), without.snapshot().report())
+  expect ours.rate == theirs.rate and ours.all == theirs.all and ours.pooled == theirs.pooled
+  expect ours.labels.entry_list() == theirs.labels.entry_list()
+  if seed == 0 {
+    expect recovering.stored() == 74 and recovering.rate() == 8192
+    expect "{ours.all.live}" == "609876 (471764 to 779022)"
+  }
+}
+
 test "neither a thinning that empties storage nor a release of nothing brings the rate back" {
   var emptied = 0
   for seed in 0..20 {

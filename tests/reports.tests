@@ -70,3 +70,51 @@ test "one label's ranges are the same alone, pooled or as the whole" (seed: Int)
   expect growth.all == growth.usage("a")
   expect pooling.snapshot().growth_since(pooling_before).pooled == growth.all
 }
+
+test "an unused label's range is exact at a rate of 1, and reaches 16 or more at any other" {
+  (rate, high) = each((1, 0), (2, 16), (5, 16), (6, 20), (100, 387))
+  usage = Sampler.new(1, Options { rate }).snapshot().report().usage("unused")
+  expect "{usage.total}" == "0 (0 to {high})" and usage.live == usage.total
+}
+
+test "an empty event takes no place" {
+  var sampler = Sampler.new(1, Options { rate: 1, max_labels: 1 })
+  _ = (sampler.record(0, "empty"), sampler.record(10, "a"))
+
+  report = sampler.snapshot().report()
+  (a, empty) = (report.usage("a"), report.usage("empty"))
+  expect report.labels.keys() == ["a"] and report.pooled is none
+  expect "{a.total}" == "10 (10 to 10)" and a.live == a.total
+  expect "{empty.total}" == "0 (0 to 0)" and empty.live == empty.total
+  expect sampler.release_label("empty") == 0
+}
+
+test "an event that its own thinning drops takes no place" {
+  var sampler = Sampler.new(1, Options { rate: 1, max_events: 2, max_labels: 2 })
+  (first, _) = (sampler.record(1 << 30, "large"), sampler.record(1 << 30, "large"))
+  expect not sampler.record(1, "small").was_chosen() and sampler.rate() == 8
+  sampler.release(first)
+  _ = sampler.record(1 << 30, "late")
+
+  report = sampler.snapshot().report()
+  expect report.labels.map((label, usage) => (Text(label), usage.total.value, usage.live.value))
+    == [("large", 1 << 31, 1 << 30), ("late", 1 << 30, 1 << 30)]
+  expect report.pooled is none
+  small = report.usage("small")
+  expect "{small.total}" == "0 (0 to 28)" and small.live == small.total
+}
+
+// With a cap of 100, the store counts as near it from 100 - 3 * 10 events on.
+test "tops rise at the very event that brings the store near its cap" {
+  var sampler = Sampler.new(1, Options { rate: 1000, max_events: 100 })
+  for _ in 0..30 { _ = sampler.record(1000, "a") }
+  expect sampler.stored() == 18
+  for _ in 0..51 { sampler.release(sampler.record(1 << 20, "b")) }
+  before = sampler.snapshot().report().usage("a")
+  expect "{before.total}" == "28467 (20492 to 39313)" and before.live == before.total
+
+  sampler.release(sampler.record(1 << 20, "b"))
+  after = sampler.snapshot().report().usage("a")
+  expect "{after.total}" == "28467 (20492 to 40127)" and after.live == after.total
+  expect sampler.rate() == 1000
+}
