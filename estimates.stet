@@ -45,34 +45,33 @@ pub fn Tally.since(self, earlier: Tally) -> Tally? {
   if added.weight >= added.seen >= 0 and added.variance >= 0.0 { added } else { none }
 }
 
-// Estimates the volume that the samples came from. None was taken at a coarser rate than `rate`.
-// `may_have_filled` says whether the store could have come near its cap while they were taken.
-pub fn Tally.estimate(self, rate: Rate, may_have_filled: Bool = false) -> Estimate {
+// What a range has to allow for, in the time when its events could have been missed.
+pub data Span {
+  coarsest: Rate,         // No rate in that time was coarser.
+  may_have_filled: Bool,  // Whether the store could have come near its cap.
+}
+
+// Estimates the volume that the samples came from.
+pub fn Tally.estimate(self, span: Span) -> Estimate {
   claim result.value == @weight and result.low >= min(@seen, @weight)
 
-  above = if may_have_filled { @margin_near_cap(rate) } else { @margin_for_any_mix(rate, rate) }
-  within(@weight, @margin_below(), above)
+  within(@weight, @margin_below(), @margin_above(span, @largest_missed(span)))
 }
 
-// Estimates how much larger one volume is than another, where no event is in both. No sample was
-// taken at a coarser rate than `rate`, and none of `more`'s at a coarser one than `more_rate`.
-pub fn difference(more: Tally, less: Tally, rate: Rate, more_rate: Rate) -> Estimate {
-  claim result.value == more.weight - less.weight
+// Estimates how much more was added than released in a period, where no event is in both. An event
+// that was released then could have been missed at any time in the whole run.
+pub fn difference(added: Tally, released: Tally, period: Span, whole_run: Span) -> Estimate {
+  claim result.value == added.weight - released.weight
 
-  below = more.margin_with(less.margin_for_any_mix(rate, rate))
-  above = less.margin_with(more.margin_for_any_mix(rate, more_rate))
-  within(more.weight - less.weight, below, above)
-}
-
-// Returns the margin for this side being overestimated while the other is underestimated. `missed`
-// is the margin above the other.
-fn Tally.margin_with(self, missed: Volume) -> Volume {
-  // The two errors are independent, so their squares add up.
-  squares = deviations * deviations * @variance + to_float(missed) * to_float(missed)
-
-  // A side can't be over by more than its unseen volume. But it's over by just that whenever none
-  // of its events was missed, which may be most of the time, so that limit is added in full.
-  min(round_up(squares.sqrt()), @weight - @seen + missed)
+  // This range makes no allowance for a full store. It's the exception in rule 5 of NOTES.md.
+  span = Span { ..whole_run, may_have_filled: false }
+  missed_added = added.margin_above(span, added.largest_missed(period))
+  missed_released = released.margin_above(span, released.largest_missed(whole_run))
+  within(
+    added.weight - released.weight,
+    below: joint_margin(overestimated: added, missed: missed_released),
+    above: joint_margin(overestimated: released, missed: missed_added),
+  )
 }
 
 fn within(value: Volume, below: Volume, above: Volume) -> Estimate {
@@ -84,16 +83,32 @@ fn Tally.margin_below(self) -> Volume {
   min(round_up(deviations * @variance.sqrt()), @weight - @seen)
 }
 
+// Returns how far above the weight a range ends, given the largest size that may have been missed.
+//
 // With few samples, or none, the variance that they show is too low. So, as in Fay and Feuer's
 // interval (1997), this supposes that one more small event was only just missed, and takes the
-// unseen volume to have a gamma distribution. Its quantile is the normal one plus a term for skew.
-fn Tally.margin_above(self, rate: Rate, least_typical: F64) -> Volume {
-  if rate == 1 { return 0 }
+// unseen volume to have a gamma distribution. Its quantile is the normal one plus a term for skew,
+// which goes by the weight of a typical missed event.
+fn Tally.margin_above(self, span: Span, largest: F64) -> Volume {
+  // Many small events pull down that typical weight, above all if they were sampled at a finer
+  // rate, and can leave no room for a large one. So it has a floor.
+  var least_typical = share_of_largest * largest, extra: Volume = 0
 
-  missed = to_float(max(rate - 1, least_missed))
+  // A store that would usually just overfill escapes a thinning when unusually many events are
+  // missed. So a range has two chances to end too low, one at each rate, and this cuts each to
+  // about 1.5 in 100. Where a few large events may be missed, it also needs room for more of them.
+  if span.may_have_filled {
+    deviation = @variance.sqrt()
+    room_for_more = min(typical_deviations_near_cap * deviation, largest)
+    least_typical = max(room_for_more, share_of_largest_near_cap * largest)
+    extra = round_up(extra_deviations_near_cap * deviation)
+  }
+
+  // Nothing is missed at a rate of 1.
+  if span.coarsest == 1 { return extra }
+
+  missed = to_float(max(span.coarsest - 1, least_missed))
   variance = @variance + missed * missed
-
-  // The skew goes by the weight of a typical missed event.
   supposed = supposed_share * missed
   mean = (@variance + supposed * missed) / (to_float(@weight - @seen) + supposed)
   typical = max(mean, least_typical)
@@ -101,30 +116,33 @@ fn Tally.margin_above(self, rate: Rate, least_typical: F64) -> Volume {
 
   // Events are missed whole, so the truth moves in steps that the smooth curve can fall between.
   step = max(typical - missed, 0.0) / 4.0
-  round_up(missed + deviations * variance.sqrt() + skew + step)
+  round_up(missed + deviations * variance.sqrt() + skew + step) + extra
 }
 
-// Many small events pull down the weight of a typical missed one, above all if they were sampled at
-// a finer rate, and can leave no room for a large one. So this takes it to be at least half of the
-// largest that may well be missed. With the rest of the margin, that leaves room for all of it.
-fn Tally.margin_for_any_mix(self, rate: Rate, own_rate: Rate) -> Volume {
-  @margin_above(rate, least_typical: @largest_missed(to_float(own_rate)) / 2.0)
-}
+// A typical missed event is taken to weigh at least this share of the largest. With the rest of the
+// margin, that leaves room for all of it.
+const share_of_largest = 0.5
 
-// A store that would usually just overfill escapes a thinning when unusually many events are
-// missed. So a range has two chances to end too low, one at each rate, and this cuts each to about
-// 1.5 in 100. Where a few large events may be missed, it also needs room for more of their size.
-fn Tally.margin_near_cap(self, rate: Rate) -> Volume {
-  (deviation, largest) = (@variance.sqrt(), @largest_missed(to_float(rate)))
-  least_typical = max(min(1.25 * deviation, largest), 0.625 * largest)
-  @margin_above(rate, least_typical) + round_up(more_deviations * deviation)
-}
+// Near the cap, it weighs at least this share of the largest, and at least this many standard
+// deviations unless that's more than the largest.
+const share_of_largest_near_cap = 0.625
+const typical_deviations_near_cap = 1.25
 
 // 1.5% of a normal distribution is more than this much further out than `deviations`.
-const more_deviations = 0.2
+const extra_deviations_near_cap = 0.2
+
+// Weights are whole bytes, so events of up to about 15 bytes can all be rounded down to their own
+// sizes, and show no variance though one was missed. This leaves room for that one.
+const least_missed = 4
+
+// A large event is seldom missed, and adds little to the unseen volume. Counted in full, the
+// supposed event would outweigh hundreds of them, and leave no room for one that's missed.
+const supposed_share = 0.125
 
 // Returns about the largest size at which events may well have been missed, and at least the rate.
-fn Tally.largest_missed(self, rate: F64) -> F64 {
+fn Tally.largest_missed(self, span: Span) -> F64 {
+  rate = to_float(span.coarsest)
+
   // If there's 1 chance in 25 that one was missed, they add 1/25 of their squared size to the
   // variance.
   most_squared = 25.0 * @variance
@@ -138,12 +156,15 @@ fn Tally.largest_missed(self, rate: F64) -> F64 {
 
 const e = 1.0.exp()
 
-// Weights are whole bytes, so events of up to about 15 bytes can all be rounded down to their own
-// sizes, and show no variance though one was missed. This leaves room for that one.
-const least_missed = 4
+// Returns the margin for one side of a difference being overestimated while the other is
+// underestimated. `missed` is the margin above the other.
+fn joint_margin(overestimated: Tally, missed: Volume) -> Volume {
+  // The two errors are independent, so their squares add up.
+  squares = deviations * deviations * overestimated.variance + to_float(missed) * to_float(missed)
 
-// A large event is seldom missed, and adds little to the unseen volume. Counted in full, the
-// supposed event would outweigh hundreds of them, and leave no room for one that's missed.
-const supposed_share = 0.125
+  // A side can't be over by more than its unseen volume. But it's over by just that whenever none
+  // of its events was missed, which may be most of the time, so that limit is added in full.
+  min(round_up(squares.sqrt()), overestimated.weight - overestimated.seen + missed)
+}
 
 fn round_up(bytes: F64) -> Volume { odds.whole_bytes(bytes.ceil()) }

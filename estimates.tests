@@ -5,26 +5,34 @@ fn repeated(count: Int, size: odds.ChosenSize, weight: Volume) -> Tally {
   Tally { weight: one.weight * count, seen: one.seen * count, variance: one.variance * F64(count) }
 }
 
+fn with_room(coarsest: Rate) -> Span { Span { coarsest, may_have_filled: false } }
+
+fn near_cap(coarsest: Rate) -> Span { Span { coarsest, may_have_filled: true } }
+
+fn difference_at(rate: Rate, added: Tally, released: Tally) -> Estimate {
+  difference(added, released, period: with_room(rate), whole_run: with_room(rate))
+}
+
 test "at a rate of 1 there's no error" {
-  expect "{repeated(3, 10, 10).estimate(1, may_have_filled: true)}" == "30 (30 to 30)"
-  expect "{repeated(3, 10, 10).estimate(1)}" == "30 (30 to 30)"
-  expect "{Tally {}.estimate(1)}" == "0 (0 to 0)"
-  expect "{difference(repeated(1, 10, 10), repeated(3, 10, 10), 1, 1)}" == "-20 (-20 to -20)"
+  expect "{repeated(3, 10, 10).estimate(near_cap(1))}" == "30 (30 to 30)"
+  expect "{repeated(3, 10, 10).estimate(with_room(1))}" == "30 (30 to 30)"
+  expect "{Tally {}.estimate(with_room(1))}" == "0 (0 to 0)"
+  expect "{difference_at(1, repeated(1, 10, 10), repeated(3, 10, 10))}" == "-20 (-20 to -20)"
 }
 
 test "a range starts no lower than the bytes that were seen" {
-  expect repeated(1, 16, 1000).estimate(1000).low == 16
-  expect repeated(1, 1_000_000, 1_000_000).estimate(1000).low == 1_000_000
+  expect repeated(1, 16, 1000).estimate(with_room(1000)).low == 16
+  expect repeated(1, 1_000_000, 1_000_000).estimate(with_room(1000)).low == 1_000_000
 }
 
 test "for small events, the top of a range is just above the exact Poisson limit" {
   (count, limit) = each((0, 3.689), (1, 5.572), (10, 18.390), (100, 121.627))
-  high = F64(repeated(count, 1, 1_000_000).estimate(1_000_000).high) / 1e6
+  high = F64(repeated(count, 1, 1_000_000).estimate(with_room(1_000_000)).high) / 1e6
   expect limit <= high <= limit + 0.25
 }
 
 test "with many samples, a range is about two standard deviations each way" {
-  estimate = repeated(10_000, 1, 1_000_000).estimate(1_000_000)
+  estimate = repeated(10_000, 1, 1_000_000).estimate(with_room(1_000_000))
   expect (F64(estimate.value - estimate.low) / 1e8).is_near(1.96, 0.001)
   expect (F64(estimate.high - estimate.value) / 1e8).is_near(1.98, 0.001)
 }
@@ -32,7 +40,7 @@ test "with many samples, a range is about two standard deviations each way" {
 test "with many samples, allowing for a full store widens a range by about 5%" {
   var tally = repeated(10_000, each(1, 500_000), 1_270_000)
   tally.add(repeated(each(0, 1), 1 << 40, 1 << 40))
-  estimate = tally.estimate(1_000_000, may_have_filled: true)
+  estimate = tally.estimate(near_cap(1_000_000))
   expect 4.1 <= F64(estimate.high - estimate.low) / tally.variance.sqrt() <= 4.2
 }
 
@@ -42,7 +50,7 @@ test "with many samples, the range of a difference is about two standard deviati
   var more = repeated(each(0, 10_000), 1, 1_000_000)
   more.add(repeated(each(0, 1), 1 << 40, 1 << 40))
   less = repeated(10_000, 500_000, 1_270_000)
-  change = difference(more, less, 1_000_000, 1_000_000)
+  change = difference_at(1_000_000, more, less)
   deviation = (more.variance + less.variance).sqrt()
   expect 3.92 <= F64(change.high - change.low) / deviation <= 4.0
 }
@@ -64,7 +72,7 @@ test "ranges hold the truth, whether samples are few or many" {
   size = each(10, 300, 2000, 4000, 8000)
   var rng = random.new(1), held = 0
   for _ in 0..1000 {
-    estimate = sampled(edit rng, count, size).estimate(test_rate)
+    estimate = sampled(edit rng, count, size).estimate(with_room(test_rate))
     held += Int(estimate.low <= count * size <= estimate.high)
   }
 
@@ -77,7 +85,7 @@ test "ranges of differences hold the truth" {
   var rng = random.new(1), held = 0
   for _ in 0..1000 {
     (added, released) = (sampled(edit rng, more, size), sampled(edit rng, less, size))
-    estimate = difference(added, released, test_rate, test_rate)
+    estimate = difference_at(test_rate, added, released)
     held += Int(estimate.low <= (more - less) * size <= estimate.high)
   }
 
@@ -144,10 +152,10 @@ test "ranges hold the truth at any rate, for events of any size, however seldom 
     var held = 0.0, difference_held = 0.0
     released = outcomes(rate, size, less)
     for (tally, chance) in outcomes(rate, size, more) {
-      estimate = tally.estimate(rate)
+      estimate = tally.estimate(with_room(rate))
       if estimate.low <= more * size <= estimate.high { held += chance }
       for (other, other_chance) in released {
-        change = difference(tally, other, rate, rate)
+        change = difference_at(rate, tally, other)
         if change.low <= (more - less) * size <= change.high {
           difference_held += chance * other_chance
         }
@@ -178,7 +186,7 @@ test "the range of a difference holds the truth whatever size each side's events
     others = outcomes(rate, released_size, released)
     for (tally, chance) in outcomes(rate, added_size, added) {
       for (other, other_chance) in others {
-        change = difference(tally, other, rate, rate)
+        change = difference_at(rate, tally, other)
         if change.low <= truth <= change.high { held += chance * other_chance }
       }
     }
@@ -237,7 +245,7 @@ test "the range of a difference holds the truth when each side mixes sizes and r
     var held = 0
     for _ in 0..4000 {
       (more, less) = (sample_mix(edit rng, added), sample_mix(edit rng, released))
-      change = difference(more, less, coarsest, more_rate: recent)
+      change = difference(more, less, period: with_room(recent), whole_run: with_room(coarsest))
       held += Int(change.low <= truth <= change.high)
     }
 
@@ -255,7 +263,7 @@ test "a range holds the truth for a mix of sizes and rates" {
 
     var held = 0
     for _ in 0..4000 {
-      estimate = sample_mix(edit rng, mix).estimate(coarsest)
+      estimate = sample_mix(edit rng, mix).estimate(with_room(coarsest))
       held += Int(estimate.low <= truth <= estimate.high)
     }
 
@@ -293,7 +301,7 @@ test "a range holds the truth when what was missed decides whether the store is 
       for (kept, kept_chance) in survivors {
         var tally = chosen_at(last_rate, size, kept)
         tally.add(small)
-        estimate = tally.estimate(last_rate, may_have_filled: true)
+        estimate = tally.estimate(near_cap(last_rate))
         if estimate.low <= truth <= estimate.high { held += chance * kept_chance }
       }
     }

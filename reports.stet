@@ -1,7 +1,7 @@
 // Turns a copy of a sampler's state into estimates for each label.
 part proofs/retention
 
-import ./estimates { Estimate, Tally }
+import ./estimates { Estimate, Span, Tally }
 import ./odds { Rate }
 import ./samples { Cap, Samples, Store }
 import ./labels { Names }
@@ -162,8 +162,6 @@ spec fn agree(one: Usage?, other: Usage?) -> Bool {
   one?.total.value == other?.total.value and one?.live.value == other?.live.value
 }
 
-// What a range has to allow for in the time when its events could have been missed.
-data Span { coarsest: Rate, may_have_filled: Bool }
 data Spans { total: Span, live: Span }
 
 fn Snapshot.whole_span(self) -> Span {
@@ -178,10 +176,8 @@ fn Snapshot.span_since(self, earlier: Snapshot) -> Span {
 // Whether other luck could have filled the store. A count's deviation is at most its square root.
 fn Snapshot.is_near_cap(self, count: Int) -> Bool { count >= @cap - 3 * @cap.isqrt() }
 
-fn Span.estimate(self, tally: Tally) -> Estimate { tally.estimate(@coarsest, @may_have_filled) }
-
 fn usage_of(total: Tally, live: Tally, spans: Spans) -> Usage {
-  Usage { total: spans.total.estimate(total), live: spans.live.estimate(live) }
+  Usage { total: total.estimate(spans.total), live: live.estimate(spans.live) }
 }
 
 // A snapshot that should be the earlier of two was taken later, or from another sampler.
@@ -219,7 +215,6 @@ pub fn Snapshot.growth_since(self, earlier: Snapshot) -> Report fails NotEarlier
   samples.Changes { added, released } = @samples.changes_since(earlier.samples, recorded.size)
     else fail NotEarlier {}
 
-  // An event that was released between the two could have been missed at any time before.
   spans = Spans { total: @span_since(earlier), live: @whole_span() }
   unseen = growth_of(Tally {}, Tally {}, Tally {}, spans)
   rows = List.filled_by(added.size, row => {
@@ -261,13 +256,8 @@ spec fn Snapshot.growth_in(self, earlier: Snapshot, row: Int) -> Int {
 
 fn growth_of(recorded: Tally, added: Tally, released: Tally, spans: Spans) -> Usage {
   Usage {
-    total: spans.total.estimate(recorded),
-    live: estimates.difference(
-      added,
-      released,
-      spans.live.coarsest,
-      more_rate: spans.total.coarsest,
-    ),
+    total: recorded.estimate(spans.total),
+    live: estimates.difference(added, released, period: spans.total, whole_run: spans.live),
   }
 }
 
