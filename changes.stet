@@ -54,7 +54,7 @@ pub fn Samples.changes_since(self, earlier: Samples, row_count: Size) -> Changes
 }
 
 // Whether these samples can be what `earlier` has become.
-pub fn Samples.can_follow(self, earlier: Samples) -> Bool {
+fn Samples.can_follow(self, earlier: Samples) -> Bool {
   @is_as_late_as(earlier) and not @has_event_gone_from(earlier)
 }
 
@@ -104,7 +104,8 @@ fn Samples.changes_by_sums(self, earlier: Samples, row_count: Size) -> Changes? 
     (serial, entry) = @ledger.at_place(place) else continue
     if serial >= end { continue }
 
-    // The two only differ if they're from copies of a sampler that went separate ways.
+    // This finishes the work of `can_follow`, which would have to visit these events again. The two
+    // entries only differ if they're from copies of a sampler that went separate ways.
     before = try earlier.ledger.get(serial)
 
     // An event that both have is no change. As a lemma, this isn't proved in an importer's project.
@@ -167,10 +168,21 @@ pub spec fn Samples.retained_in(self, start: Samples, end: Samples, row: Int) ->
     .sum(entry => if came_between(start, end, entry.key) { share(entry.value, row) } else { 0 })
 }
 
-pub fn Samples.retained_by_row(self, start: Samples, end: Samples, row_count: Size) -> List<Tally> {
-  claim result.size == row_count
-  claim every row, tally in result { tally.weight == @retained_in(start, end, row) }
+// Returns each row's samples that came between two earlier copies, or none if the three can't
+// follow one another.
+pub fn Samples.retained_between(
+  self,
+  start: Samples,
+  end: Samples,
+  row_count: Size,
+) -> List<Tally>? {
+  claim if result is some(rows) {
+    start.ledger.next_serial() <= end.ledger.next_serial() <= @ledger.next_serial()
+      and rows.size == row_count
+      and every row, tally in rows { tally.weight == @retained_in(start, end, row) }
+  }
 
+  if not (end.can_follow(start) and @can_follow(end)) { return none }
   @tally_by_row(row_count, (serial, sample) => {
     if came_between(start, end, serial) { sample } else { none }
   })

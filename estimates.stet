@@ -34,15 +34,19 @@ pub fn Tally.add(edit self, other: Tally) {
   @variance += other.variance
 }
 
-// Returns what's been added to an earlier tally, or none if this one can't have grown from it.
-pub fn Tally.since(self, earlier: Tally) -> Tally? {
-  added = Tally {
+// Returns what's been added to an earlier tally.
+pub inline fn Tally.since(self, earlier: Tally) -> Tally {
+  Tally {
     weight: @weight - earlier.weight,
     seen: @seen - earlier.seen,
     variance: @variance - earlier.variance,
   }
+}
 
-  if added.weight >= added.seen >= 0 and added.variance >= 0.0 { added } else { none }
+// Whether this tally can have grown from an earlier one.
+pub inline fn Tally.can_follow(self, earlier: Tally) -> Bool {
+  added = @since(earlier)
+  added.weight >= added.seen >= 0 and added.variance >= 0.0
 }
 
 // What a range has to allow for, in the time when its events could have been missed.

@@ -7,7 +7,7 @@ import ./samples { Cap, Samples, Store }
 import ./labels { Names }
 import ./ranking
 import ./sums
-import ./totals
+import ./totals { Totals, TotalsCopy }
 
 // `total` is all that was recorded, and `live` is the part that hasn't been released. They're
 // estimated separately, so after a thinning `live` can come out above `total`. In a report of
@@ -60,27 +60,17 @@ pub fn Report.usage(self, label: Str) -> Usage fails LabelPooled {
 }
 
 // A sampler's state at one moment, which later events don't change.
-pub type Snapshot {
-  samples: Samples,
-  stored: Size,
-  cap: Cap,
-  names: Names,
-  totals: List<Tally>,
-  exact_variances: List<i128>?,
-}
-  claim @totals.size == @names.count() + 1
-  claim @samples.are_counted_in(@totals)
+pub type Snapshot { samples: Samples, stored: Size, cap: Cap, totals: TotalsCopy }
+  claim @samples.are_counted_in(@totals.rows)
 
-pub fn snapshot(store: Store, totals: totals.Totals) -> Snapshot {
+pub fn snapshot(store: Store, totals: Totals) -> Snapshot {
   proved require store.samples.are_counted_in(totals.rows)
 
   Snapshot {
     samples: store.samples,
     stored: store.count(),
     cap: store.cap,
-    names: totals.labels.names,
-    totals: totals.rows,
-    exact_variances: totals.exact_variances,
+    totals: TotalsCopy.of(totals),
   }
 }
 
@@ -88,36 +78,36 @@ pub fn Snapshot.report(self) -> Report {
   claim @is_report(result)
 
   spans = Spans { total: @whole_span(), live: @whole_span() }
-  live = @samples.live_by_row(@totals.size)
+  live = @samples.live_by_row(@totals.rows.size)
   proof sums.rows_add_up(@samples.sums.samples, live)
-  proof if @totals[@names.count()].weight <= 0 {
-    samples.empty_row_weighs_nothing(@samples, @names.count())
+  proof if @totals.rows[@totals.names.count()].weight <= 0 {
+    samples.empty_row_weighs_nothing(@samples, @totals.names.count())
   }
 
   @arrange(
-    all: usage_of(sum(@totals), sum(live), spans),
-    rows: List.filled_by(live.size, row => usage_of(@totals[row], live[row], spans)),
+    all: usage_of(sum(@totals.rows), sum(live), spans),
+    rows: List.filled_by(live.size, row => usage_of(@totals.rows[row], live[row], spans)),
     unseen: usage_of(Tally {}, Tally {}, spans),
   )
 }
 
 spec fn Snapshot.is_report(self, report: Report) -> Bool {
-  pool = @names.count()
-  report.all.total.value == @totals.sum(row => row.weight)
+  pool = @totals.names.count()
+  report.all.total.value == @totals.rows.sum(row => row.weight)
     and report.all.live.value == @samples.live
     and report.rate == @samples.odds.rate
-    and report.names_just(@names)
+    and report.names_just(@totals.names)
     and report.is_in_order()
-    and (every label, usage in report.labels { @is_usage_of(@names.row_of(label), usage) })
+    and (every label, usage in report.labels { @is_usage_of(@totals.names.row_of(label), usage) })
     and if report.pooled is some(usage) {
-      @totals[pool].weight > 0 and @is_usage_of(pool, usage)
+      @totals.rows[pool].weight > 0 and @is_usage_of(pool, usage)
     } else {
-      @totals[pool].weight <= 0 and @samples.live_in(pool) == 0
+      @totals.rows[pool].weight <= 0 and @samples.live_in(pool) == 0
     }
 }
 
 spec fn Snapshot.is_usage_of(self, row: Int, usage: Usage) -> Bool {
-  @totals.get(row)?.weight == usage.total.value and usage.live.value == @samples.live_in(row)
+  @totals.rows.get(row)?.weight == usage.total.value and usage.live.value == @samples.live_in(row)
 }
 
 // Whether a report has each of these labels, and no other.
@@ -192,26 +182,30 @@ pub NotEarlier is Shown {
 // Both snapshots are weighed at the later one's rates, so an event that was live all along adds
 // neither growth nor error. Subtracting two reports would show each thinning as growth.
 pub fn Snapshot.growth_since(self, earlier: Snapshot) -> Report fails NotEarlier {
-  claim if succeeds { result.names_just(@names) and result.is_in_order() }
+  claim if succeeds { result.names_just(@totals.names) and result.is_in_order() }
   claim if succeeds {
-    every label, usage in result.labels { @is_growth_of(earlier, @names.row_of(label), usage) }
+    every label, usage in result.labels {
+      @is_growth_of(earlier, @totals.names.row_of(label), usage)
+    }
   }
 
   claim if succeeds {
-    (result.pooled is not none) == (@totals[@names.count()].weight > 0)
+    (result.pooled is not none) == (@totals.rows[@totals.names.count()].weight > 0)
   }
 
   claim if succeeds and result.pooled is some(usage) {
-    @is_growth_of(earlier, @names.count(), usage)
+    @is_growth_of(earlier, @totals.names.count(), usage)
   }
 
   claim if succeeds {
     result.rate == @samples.odds.rate
-      and result.all.total.value == range_list(0, @totals.size).sum(row => @gain_in(earlier, row))
-      and result.all.live.value == range_list(0, @totals.size).sum(row => @growth_in(earlier, row))
+      and result.all.total.value
+        == range_list(0, @totals.rows.size).sum(row => @totals.gain_in(earlier.totals, row))
+      and result.all.live.value
+        == range_list(0, @totals.rows.size).sum(row => @growth_in(earlier, row))
   }
 
-  recorded = @recorded_since(earlier)
+  recorded = @totals.gains_since(earlier.totals) else fail NotEarlier {}
   samples.Changes { added, released } = @samples.changes_since(earlier.samples, recorded.size)
     else fail NotEarlier {}
 
@@ -225,29 +219,9 @@ pub fn Snapshot.growth_since(self, earlier: Snapshot) -> Report fails NotEarlier
   @arrange(all: growth_of(sum(recorded), sum(added), sum(released), spans), rows, unseen)
 }
 
-// Returns what each row's total has gained.
-fn Snapshot.recorded_since(self, earlier: Snapshot) -> List<Tally> fails NotEarlier {
-  claim if succeeds {
-    result.size == @totals.size
-      and earlier.totals.size <= @totals.size
-      and every row, tally in result { tally.weight == @gain_in(earlier, row) }
-  }
-
-  if not @names.starts_with(earlier.names) { fail NotEarlier {} }
-  var gained = totals.gains(@totals, earlier.totals) else fail NotEarlier {}
-  if @exact_variances is some(now) and earlier.exact_variances is some(before) {
-    totals.restore_variances(edit gained, now, before)
-  }
-
-  gained
-}
-
 spec fn Snapshot.is_growth_of(self, earlier: Snapshot, row: Int, usage: Usage) -> Bool {
-  usage.total.value == @gain_in(earlier, row) and usage.live.value == @growth_in(earlier, row)
-}
-
-spec fn Snapshot.gain_in(self, earlier: Snapshot, row: Int) -> Int {
-  (@totals.get(row)?.weight else 0) - (earlier.totals.get(row)?.weight else 0)
+  usage.total.value == @totals.gain_in(earlier.totals, row)
+    and usage.live.value == @growth_in(earlier, row)
 }
 
 spec fn Snapshot.growth_in(self, earlier: Snapshot, row: Int) -> Int {
@@ -267,15 +241,9 @@ pub fn Snapshot.retention_between(self, start: Snapshot, end: Snapshot) -> Repor
   claim if succeeds { @is_retention(start, end, result) }
   claim if succeeds { start.is_no_later_than(end) and end.is_no_later_than(self) }
 
-  if not (end.samples.can_follow(start.samples) and @samples.can_follow(end.samples)) {
-    fail NotEarlier {}
-  }
-
-  // What came after the period isn't counted, but it has to fit, and its labels are listed.
-  _ = @recorded_since(end)
-  var recorded = end.recorded_since(start)
-  recorded.grow_to(@totals.size, Tally {})
-  retained = @samples.retained_by_row(start.samples, end.samples, @totals.size)
+  recorded = @totals.gains_between(start.totals, end.totals) else fail NotEarlier {}
+  retained = @samples.retained_between(start.samples, end.samples, recorded.size)
+    else fail NotEarlier {}
 
   spans = Spans { total: end.span_since(start), live: @span_since(start) }
   @arrange(
@@ -290,16 +258,18 @@ spec fn Snapshot.is_no_later_than(self, other: Snapshot) -> Bool {
 }
 
 spec fn Snapshot.is_retention(self, start: Snapshot, end: Snapshot, report: Report) -> Bool {
-  rows = range_list(0, @totals.size)
-  report.names_just(@names)
+  rows = range_list(0, @totals.rows.size)
+  report.names_just(@totals.names)
     and report.is_in_order()
     and report.rate == @samples.odds.rate
     and (every label, usage in report.labels {
-      @is_retention_of(start, end, @names.row_of(label), usage)
+      @is_retention_of(start, end, @totals.names.row_of(label), usage)
     })
-    and (report.pooled is not none) == (@totals[@names.count()].weight > 0)
-    and (if report.pooled is some(usage) { @is_retention_of(start, end, @names.count(), usage) })
-    and report.all.total.value == rows.sum(row => end.gain_in(start, row))
+    and (report.pooled is not none) == (@totals.rows[@totals.names.count()].weight > 0)
+    and (if report.pooled is some(usage) {
+      @is_retention_of(start, end, @totals.names.count(), usage)
+    })
+    and report.all.total.value == rows.sum(row => end.totals.gain_in(start.totals, row))
     and report.all.live.value
       == rows.sum(row => @samples.retained_in(start.samples, end.samples, row))
 }
@@ -311,20 +281,23 @@ spec fn Snapshot.is_retention_of(
   row: Int,
   usage: Usage,
 ) -> Bool {
-  usage.total.value == end.gain_in(start, row)
+  usage.total.value == end.totals.gain_in(start.totals, row)
     and usage.live.value == @samples.retained_in(start.samples, end.samples, row)
 }
 
 // Names each row's usage, and puts the largest first.
 fn Snapshot.arrange(self, all: Usage, rows: [Usage], unseen: Usage) -> Report {
-  proved require rows.size == @totals.size and unseen.total.value == 0 and unseen.live.value == 0
+  proved require rows.size == @totals.rows.size
+    and unseen.total.value == 0
+    and unseen.live.value == 0
 
   claim result.rate == @samples.odds.rate
-  claim result.all == all and result.names_just(@names) and result.is_in_order()
-  claim every label, usage in result.labels { rows.get(@names.row_of(label)) == usage }
-  claim result.pooled == if @totals[@names.count()].weight > 0 { rows.last() } else { none }
+  claim result.all == all and result.names_just(@totals.names) and result.is_in_order()
+  claim every label, usage in result.labels { rows.get(@totals.names.row_of(label)) == usage }
+  claim result.pooled
+    == if @totals.rows[@totals.names.count()].weight > 0 { rows.last() } else { none }
 
-  count = @names.count()
+  count = @totals.names.count()
   var labels = Map<Text, Usage>()
   labels.reserve(count)
   volumes = rows[..count].map(usage => (usage.live.value, usage.total.value))
@@ -333,13 +306,13 @@ fn Snapshot.arrange(self, all: Usage, rows: [Usage], unseen: Usage) -> Report {
   for done, row in order {
     invariant labels.size == done
     invariant every at, entry in labels.entry_list() {
-      @names.has_at(order[at], entry.key) and entry.value == rows[order[at]]
+      @totals.names.has_at(order[at], entry.key) and entry.value == rows[order[at]]
     }
 
-    labels.put(Text(@names.at(row)), rows[row])
+    labels.put(Text(@totals.names.at(row)), rows[row])
   }
 
-  pooled = if @totals[count].weight > 0 { some(rows[count]) } else { none }
+  pooled = if @totals.rows[count].weight > 0 { some(rows[count]) } else { none }
   Report { rate: @samples.odds.rate, all, labels, pooled, unseen }
 }
 

@@ -12,7 +12,7 @@ pub type Totals {
 
   // Each row's variance again, modulo 2^128. It's only kept if the rate can become finer, since
   // then a period can add too little to change the float that a burst has left in `rows`.
-  pub readonly exact_variances: List<i128>?,
+  exact_variances: List<i128>?,
 }
   claim @labels.names.count() <= @max_labels
   claim @rows.size == @labels.names.count() + 1
@@ -61,34 +61,77 @@ pub inline fn Totals.add(edit self, label: Str, row: Size, tally: Tally) {
   }
 }
 
-// Returns what each row has gained, or none if these rows can't have grown from `earlier`.
-pub fn gains(rows: [Tally], earlier: [Tally]) -> List<Tally>? {
-  claim if result is some(gained) {
-    gained.size == rows.size and every row, tally in gained {
-      tally.weight == rows[row].weight - (earlier.get(row)?.weight else 0)
-    }
+// What a snapshot keeps of the totals, which leaves out the index that finds a label's row.
+pub type TotalsCopy {
+  pub readonly names: Names,
+  pub readonly rows: List<Tally>,
+  exact_variances: List<i128>?,
+}
+  claim @rows.size == @names.count() + 1
+
+pub fn TotalsCopy.of(totals: Totals) -> TotalsCopy {
+  TotalsCopy {
+    names: totals.labels.names,
+    rows: totals.rows,
+    exact_variances: totals.exact_variances,
+  }
+}
+
+pub spec fn TotalsCopy.total_in(self, row: Int) -> Int { @rows.get(row)?.weight else 0 }
+
+pub spec fn TotalsCopy.gain_in(self, earlier: TotalsCopy, row: Int) -> Int {
+  @total_in(row) - earlier.total_in(row)
+}
+
+// Whether these totals can be what `earlier` has become.
+fn TotalsCopy.can_follow(self, earlier: TotalsCopy) -> Bool {
+  claim if result { earlier.rows.size <= @rows.size }
+
+  if not @names.starts_with(earlier.names) { return false }
+  for row, before in earlier.rows {
+    if not @rows[row].can_follow(before) { return false }
   }
 
-  var gained = copy rows
-  for row, before in earlier { gained[row] = try gained[row].since(before) }
-  gained
+  true
+}
+
+// Returns what each row has gained, or none if these totals can't follow `earlier`.
+pub fn TotalsCopy.gains_since(self, earlier: TotalsCopy) -> List<Tally>? {
+  claim if result is some(gains) {
+    gains.size == @rows.size
+      and earlier.rows.size <= @rows.size
+      and every row, gain in gains { gain.weight == @gain_in(earlier, row) }
+  }
+
+  if not @can_follow(earlier) { return none }
+  List.filled_by(@rows.size, row => @gain_since(earlier, row))
+}
+
+// Returns what each of these rows gained between two earlier copies, or none if the three can't
+// follow one another.
+pub fn TotalsCopy.gains_between(self, start: TotalsCopy, end: TotalsCopy) -> List<Tally>? {
+  claim if result is some(gains) {
+    gains.size == @rows.size and every row, gain in gains { gain.weight == end.gain_in(start, row) }
+  }
+
+  if not @can_follow(end) { return none }
+  var gains = try end.gains_since(start)
+  gains.grow_to(@rows.size, Tally {})
+  gains
 }
 
 // A gain in variance that's below this as a float is far from wrapping around in an i128. A larger
 // one isn't lost in a float.
 const unwrapped_limit = 2.0.powi(120)
 
-// Gives each row's gain the variance that its float may have lost.
-pub fn restore_variances(edit gained: List<Tally>, exact: [i128], earlier: [i128]) {
-  claim gained.size == old gained.size
-  claim every row, tally in gained { tally.weight == (old gained)[row].weight }
-
-  for row, now in exact {
-    added = now -% (earlier.get(row) else 0)
+inline fn TotalsCopy.gain_since(self, earlier: TotalsCopy, row: Size) -> Tally {
+  var gain = @rows[row].since(earlier.rows.get(row) else Tally {})
+  if @exact_variances is some(now) and earlier.exact_variances is some(before) {
+    exact = now[row] -% (before.get(row) else 0)
 
     // Copies of a sampler that went separate ways can make it negative.
-    if gained[row].variance < unwrapped_limit and added >= 0 {
-      gained[row].variance = to_float(added)
-    }
+    if gain.variance < unwrapped_limit and exact >= 0 { gain.variance = to_float(exact) }
   }
+
+  gain
 }

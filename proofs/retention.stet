@@ -35,7 +35,7 @@ internal proof fn all_is_retained(
 ) {
   (earlier, later) = (start.samples, now.samples)
 
-  require later.all_came_since(earlier), every total in start.totals { total.weight == 0 }
+  require later.all_came_since(earlier), every total in start.totals.rows { total.weight == 0 }
   require now.is_retention(start, now, retention), now.is_report(report)
 
   claim retention.has_values_of(report)
@@ -45,7 +45,7 @@ internal proof fn all_is_retained(
   }
 
   prove every row: Int { later.retained_in(earlier, later, row) == later.live_in(row) }
-  later.sums.all_rows_add_up(now.totals.size)
+  later.sums.all_rows_add_up(now.totals.rows.size)
   prove retention.all.live.value == report.all.live.value
   prove retention.all.total.value == report.all.total.value
   prove agree(retention.pooled, report.pooled)
