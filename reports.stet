@@ -1,5 +1,5 @@
 // Turns a copy of a sampler's state into estimates for each label.
-part proofs/retention
+part snapshots, report_specs, proofs/retention
 
 import ./estimates { Estimate, Span, Tally }
 import ./odds { Rate }
@@ -59,117 +59,6 @@ pub fn Report.usage(self, label: Str) -> Usage fails LabelPooled {
   @unseen
 }
 
-// A sampler's state at one moment, which later events don't change.
-pub type Snapshot { samples: Samples, stored: Size, cap: Cap, totals: TotalsCopy }
-  claim @samples.are_counted_in(@totals.rows)
-
-pub fn snapshot(store: Store, totals: Totals) -> Snapshot {
-  proved require store.samples.are_counted_in(totals.rows)
-
-  Snapshot {
-    samples: store.samples,
-    stored: store.count(),
-    cap: store.cap,
-    totals: TotalsCopy.of(totals),
-  }
-}
-
-pub fn Snapshot.report(self) -> Report {
-  claim @is_report(result)
-
-  spans = Spans { total: @whole_span(), live: @whole_span() }
-  live = @samples.live_by_row(@totals.rows.size)
-  proof sums.rows_add_up(@samples.sums.samples, live)
-  proof if @totals.rows[@totals.names.count()].weight <= 0 {
-    samples.empty_row_weighs_nothing(@samples, @totals.names.count())
-  }
-
-  @arrange(
-    all: usage_of(sum(@totals.rows), sum(live), spans),
-    rows: List.filled_by(live.size, row => usage_of(@totals.rows[row], live[row], spans)),
-    unseen: usage_of(Tally {}, Tally {}, spans),
-  )
-}
-
-spec fn Snapshot.is_report(self, report: Report) -> Bool {
-  pool = @totals.names.count()
-  report.all.total.value == @totals.rows.sum(row => row.weight)
-    and report.all.live.value == @samples.live
-    and report.rate == @samples.odds.rate
-    and report.names_just(@totals.names)
-    and report.is_in_order()
-    and (every label, usage in report.labels { @is_usage_of(@totals.names.row_of(label), usage) })
-    and if report.pooled is some(usage) {
-      @totals.rows[pool].weight > 0 and @is_usage_of(pool, usage)
-    } else {
-      @totals.rows[pool].weight <= 0 and @samples.live_in(pool) == 0
-    }
-}
-
-spec fn Snapshot.is_usage_of(self, row: Int, usage: Usage) -> Bool {
-  @totals.rows.get(row)?.weight == usage.total.value and usage.live.value == @samples.live_in(row)
-}
-
-// Whether a report has each of these labels, and no other.
-spec fn Report.names_just(self, names: Names) -> Bool {
-  every label: Text { @labels.has(label) == (names.row_of(label) < names.count()) }
-}
-
-spec fn Report.is_in_order(self) -> Bool {
-  entries = @labels.entry_list()
-  every at in 1..entries.size {
-    (above, below) = (entries[at - 1].value, entries[at].value)
-    above.live.value > below.live.value
-      or (above.live.value == below.live.value and above.total.value >= below.total.value)
-  }
-}
-
-// Whether three reports have the same rows, and this one's values are the sums of the others'.
-internal spec fn Report.is_sum_of(self, first: Report, second: Report) -> Bool {
-  add_up(first.all, second.all, @all)
-    and add_up(first.pooled, second.pooled, @pooled)
-    and every label: Text {
-      add_up(first.labels.get(label), second.labels.get(label), @labels.get(label))
-    }
-}
-
-spec fn add_up(first: Usage?, second: Usage?, both: Usage?) -> Bool {
-  if first is some(one) and second is some(other) and both is some(whole) {
-    one.total.value + other.total.value == whole.total.value
-      and one.live.value + other.live.value == whole.live.value
-  } else {
-    first is none and second is none and both is none
-  }
-}
-
-internal spec fn Report.has_values_of(self, other: Report) -> Bool {
-  agree(@all, other.all)
-    and agree(@pooled, other.pooled)
-    and every label: Text { agree(@labels.get(label), other.labels.get(label)) }
-}
-
-spec fn agree(one: Usage?, other: Usage?) -> Bool {
-  one?.total.value == other?.total.value and one?.live.value == other?.live.value
-}
-
-data Spans { total: Span, live: Span }
-
-fn Snapshot.whole_span(self) -> Span {
-  Span { coarsest: @samples.coarsest(), may_have_filled: @is_near_cap(@samples.ever_stored()) }
-}
-
-fn Snapshot.span_since(self, earlier: Snapshot) -> Span {
-  most = earlier.stored + @samples.ever_stored() - earlier.samples.ever_stored()
-  Span { coarsest: @samples.coarsest_since(earlier.samples), may_have_filled: @is_near_cap(most) }
-}
-
-// Whether other luck could have filled the store. A count's deviation is at most its square root.
-fn Snapshot.is_near_cap(self, count: Int) -> Bool { count >= @cap - 3 * @cap.isqrt() }
-
-fn usage_of(total: Tally, live: Tally, spans: Spans) -> Usage {
-  Usage { total: total.estimate(spans.total), live: live.estimate(spans.live) }
-}
-
 // A snapshot that should be the earlier of two was taken later, or from another sampler.
 pub data NotEarlier {}
 
@@ -177,33 +66,23 @@ pub NotEarlier is Shown {
   fn text(self) -> Text { "snapshots must be in order, and from the same sampler" }
 }
 
+// Reports each label's total and live volume.
+pub fn Snapshot.report(self) -> Report {
+  claim @is_report(result)
+
+  totals = @totals.rows
+  live = @samples.live_by_row(totals.size)
+  proof @samples.sums.all_rows_add_up(totals.size)
+  proof if not @has_pooled() { samples.empty_row_weighs_nothing(@samples, @pool_row()) }
+  @arrange_tallies(totals, live, Spans { total: @whole_span(), live: @whole_span() })
+}
+
 // Reports how much each label's total and live volume have changed since an earlier snapshot.
 //
 // Both snapshots are weighed at the later one's rates, so an event that was live all along adds
 // neither growth nor error. Subtracting two reports would show each thinning as growth.
 pub fn Snapshot.growth_since(self, earlier: Snapshot) -> Report fails NotEarlier {
-  claim if succeeds { result.names_just(@totals.names) and result.is_in_order() }
-  claim if succeeds {
-    every label, usage in result.labels {
-      @is_growth_of(earlier, @totals.names.row_of(label), usage)
-    }
-  }
-
-  claim if succeeds {
-    (result.pooled is not none) == (@totals.rows[@totals.names.count()].weight > 0)
-  }
-
-  claim if succeeds and result.pooled is some(usage) {
-    @is_growth_of(earlier, @totals.names.count(), usage)
-  }
-
-  claim if succeeds {
-    result.rate == @samples.odds.rate
-      and result.all.total.value
-        == range_list(0, @totals.rows.size).sum(row => @totals.gain_in(earlier.totals, row))
-      and result.all.live.value
-        == range_list(0, @totals.rows.size).sum(row => @growth_in(earlier, row))
-  }
+  claim if succeeds { @is_growth(earlier, result) }
 
   recorded = @totals.gains_since(earlier.totals) else fail NotEarlier {}
   samples.Changes { added, released } = @samples.changes_since(earlier.samples, recorded.size)
@@ -216,23 +95,12 @@ pub fn Snapshot.growth_since(self, earlier: Snapshot) -> Report fails NotEarlier
     if is_idle { unseen } else { growth_of(recorded[row], added[row], released[row], spans) }
   })
 
-  @arrange(all: growth_of(sum(recorded), sum(added), sum(released), spans), rows, unseen)
-}
-
-spec fn Snapshot.is_growth_of(self, earlier: Snapshot, row: Int, usage: Usage) -> Bool {
-  usage.total.value == @totals.gain_in(earlier.totals, row)
-    and usage.live.value == @growth_in(earlier, row)
-}
-
-spec fn Snapshot.growth_in(self, earlier: Snapshot, row: Int) -> Int {
-  @samples.added_in(earlier.samples, row) - @samples.released_in(earlier.samples, row)
-}
-
-fn growth_of(recorded: Tally, added: Tally, released: Tally, spans: Spans) -> Usage {
-  Usage {
-    total: recorded.estimate(spans.total),
-    live: estimates.difference(added, released, period: spans.total, whole_run: spans.live),
-  }
+  all = growth_of(sum(recorded), sum(added), sum(released), spans)
+  prove every row, usage in rows { usage.total.value == @totals.gain_in(earlier.totals, row) }
+  prove every row, usage in rows { usage.live.value == @growth_in(earlier, row) }
+  prove all.total.value == range_list(0, rows.size).sum(row => @totals.gain_in(earlier.totals, row))
+  prove all.live.value == range_list(0, rows.size).sum(row => @growth_in(earlier, row))
+  @arrange(all, rows, unseen)
 }
 
 // Reports what each label recorded between two earlier snapshots, and how much of that is still
@@ -246,43 +114,32 @@ pub fn Snapshot.retention_between(self, start: Snapshot, end: Snapshot) -> Repor
     else fail NotEarlier {}
 
   spans = Spans { total: end.span_since(start), live: @span_since(start) }
+  @arrange_tallies(recorded, retained, spans)
+}
+
+// What the ranges of a report's totals and of its live volumes have to allow for.
+data Spans { total: Span, live: Span }
+
+fn usage_of(total: Tally, live: Tally, spans: Spans) -> Usage {
+  Usage { total: total.estimate(spans.total), live: live.estimate(spans.live) }
+}
+
+fn growth_of(recorded: Tally, added: Tally, released: Tally, spans: Spans) -> Usage {
+  Usage {
+    total: recorded.estimate(spans.total),
+    live: estimates.difference(added, released, period: spans.total, whole_run: spans.live),
+  }
+}
+
+// Makes a report from each row's two tallies.
+fn Snapshot.arrange_tallies(self, totals: [Tally], live: [Tally], spans: Spans) -> Report {
+  proved require totals.size == live.size == @totals.rows.size
+
   @arrange(
-    all: usage_of(sum(recorded), sum(retained), spans),
-    rows: List.filled_by(retained.size, row => usage_of(recorded[row], retained[row], spans)),
+    all: usage_of(sum(totals), sum(live), spans),
+    rows: List.filled_by(live.size, row => usage_of(totals[row], live[row], spans)),
     unseen: usage_of(Tally {}, Tally {}, spans),
   )
-}
-
-spec fn Snapshot.is_no_later_than(self, other: Snapshot) -> Bool {
-  @samples.ledger.next_serial() <= other.samples.ledger.next_serial()
-}
-
-spec fn Snapshot.is_retention(self, start: Snapshot, end: Snapshot, report: Report) -> Bool {
-  rows = range_list(0, @totals.rows.size)
-  report.names_just(@totals.names)
-    and report.is_in_order()
-    and report.rate == @samples.odds.rate
-    and (every label, usage in report.labels {
-      @is_retention_of(start, end, @totals.names.row_of(label), usage)
-    })
-    and (report.pooled is not none) == (@totals.rows[@totals.names.count()].weight > 0)
-    and (if report.pooled is some(usage) {
-      @is_retention_of(start, end, @totals.names.count(), usage)
-    })
-    and report.all.total.value == rows.sum(row => end.totals.gain_in(start.totals, row))
-    and report.all.live.value
-      == rows.sum(row => @samples.retained_in(start.samples, end.samples, row))
-}
-
-spec fn Snapshot.is_retention_of(
-  self,
-  start: Snapshot,
-  end: Snapshot,
-  row: Int,
-  usage: Usage,
-) -> Bool {
-  usage.total.value == end.totals.gain_in(start.totals, row)
-    and usage.live.value == @samples.retained_in(start.samples, end.samples, row)
 }
 
 // Names each row's usage, and puts the largest first.
@@ -294,8 +151,7 @@ fn Snapshot.arrange(self, all: Usage, rows: [Usage], unseen: Usage) -> Report {
   claim result.rate == @samples.odds.rate
   claim result.all == all and result.names_just(@totals.names) and result.is_in_order()
   claim every label, usage in result.labels { rows.get(@totals.names.row_of(label)) == usage }
-  claim result.pooled
-    == if @totals.rows[@totals.names.count()].weight > 0 { rows.last() } else { none }
+  claim result.pooled == if @has_pooled() { rows.last() } else { none }
 
   count = @totals.names.count()
   var labels = Map<Text, Usage>()

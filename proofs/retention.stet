@@ -1,6 +1,34 @@
 // Why retention counts each event in just one period. proved.stet has the rules themselves.
 part of reports
 
+// Whether three reports have the same rows, and this one's values are the sums of the others'.
+internal spec fn Report.is_sum_of(self, first: Report, second: Report) -> Bool {
+  add_up(first.all, second.all, @all)
+    and add_up(first.pooled, second.pooled, @pooled)
+    and every label: Text {
+      add_up(first.labels.get(label), second.labels.get(label), @labels.get(label))
+    }
+}
+
+spec fn add_up(first: Usage?, second: Usage?, both: Usage?) -> Bool {
+  if first is some(one) and second is some(other) and both is some(whole) {
+    one.total.value + other.total.value == whole.total.value
+      and one.live.value + other.live.value == whole.live.value
+  } else {
+    first is none and second is none and both is none
+  }
+}
+
+internal spec fn Report.has_values_of(self, other: Report) -> Bool {
+  agree(@all, other.all)
+    and agree(@pooled, other.pooled)
+    and every label: Text { agree(@labels.get(label), other.labels.get(label)) }
+}
+
+spec fn agree(one: Usage?, other: Usage?) -> Bool {
+  one?.total.value == other?.total.value and one?.live.value == other?.live.value
+}
+
 internal proof fn periods_add_up(
   a: Snapshot,
   b: Snapshot,
