@@ -58,9 +58,9 @@ fn Samples.can_follow(self, earlier: Samples) -> Bool {
   @is_as_late_as(earlier) and not @has_event_gone_from(earlier)
 }
 
-// Whether the two started alike, and these have come at least as far.
+// Whether the two are from the same store, and these have come at least as far.
 fn Samples.is_as_late_as(self, earlier: Samples) -> Bool {
-  @eras.list[0].first_serial == earlier.eras.list[0].first_serial
+  @first_serial == earlier.first_serial
     and @ledger.next_serial() >= earlier.ledger.next_serial()
     and (@peaks.recoveries(), @odds.rate) >= (earlier.peaks.recoveries(), earlier.odds.rate)
 }
@@ -153,8 +153,8 @@ fn Samples.as_released(self, earlier: Samples, serial: Int) -> Sample? {
 
   if @ledger.get(serial) is not none { return none }
   sample = try earlier.ledger.get(serial)?.sample
-  from = max(earlier.odds.rate, earlier.peaks.since_event(serial))
-  to = max(@odds.rate, @peaks.since_event(serial))
+  from = earlier.peaks.own_rate(serial, earlier.odds.rate)
+  to = @peaks.own_rate(serial, @odds.rate)
   if to == from { return sample }
 
   own = if to == @odds.rate { @odds } else { Odds(to) }

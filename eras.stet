@@ -21,7 +21,13 @@ pub spec fn Eras.at(self, serial: Int) -> Odds {
 
   claim if serial >= @latest().first_serial { identical(result, @latest().odds) }
 
-  @list[@list.find_last_where(era => era.first_serial <= serial) else 0].odds
+  odds_in(@list, serial)
+}
+
+spec fn odds_in(list: [Era], serial: Int) -> Odds {
+  require list.size >= 1
+
+  list[list.find_last_where(era => era.first_serial <= serial) else 0].odds
 }
 
 pub fn Eras.odds_for(self, serial: Int) -> Odds {
@@ -41,21 +47,28 @@ pub fn Eras.begin(edit self, era: Era) {
   @list.push(era)
 }
 
-// Forgets all that these events don't need, except the first era, which tells stores apart.
-pub fn Eras.keep_only(edit self, serials: [Int]) {
-  claim @list.size <= serials.size + 1 and identical(@list[0], old @list[0])
-  claim every serial in serials { identical(@at(serial), (old self).at(serial)) }
-  claim @list.size == 1 or serials.has(@latest().first_serial)
+// Begins an era, and forgets the earlier ones but for what these events need of them.
+pub fn Eras.restart(edit self, era: Era, keeping: [Int]) {
+  proved require every serial in keeping { serial < era.first_serial }
 
-  var kept = Eras(@list[0])
-  sorted = serials.sorted()
+  claim @list.size <= keeping.size + 1 and identical(@latest(), era)
+  claim every serial in keeping { identical(@at(serial), (old self).at(serial)) }
+
+  var kept = List<Era>()
+  sorted = keeping.sorted()
   for done, serial in sorted {
-    invariant every at in 0..done { identical(kept.at(sorted[at]), @at(sorted[at])) }
-    invariant kept.list.size == 1 or any at in 0..done { sorted[at] == kept.latest().first_serial }
+    invariant kept.size <= done and (done == 0 or kept.size >= 1)
+    invariant every later in 0..kept.size {
+      every at in 0..later { kept[at].first_serial <= kept[later].first_serial }
+    }
+
+    invariant every earlier in kept { earlier.first_serial <= sorted[done - 1] }
+    invariant every at in 0..done { identical(odds_in(kept, sorted[at]), @at(sorted[at])) }
 
     odds = @odds_for(serial)
-    if odds.rate != kept.odds_for(serial).rate { kept.begin(Era { first_serial: serial, odds }) }
+    if kept.last()?.odds.rate != odds.rate { kept.push(Era { first_serial: serial, odds }) }
   }
 
-  self = kept
+  kept.push(era)
+  @list = kept
 }

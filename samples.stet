@@ -20,6 +20,9 @@ pub type Samples {
   pub readonly peaks: Peaks,
   eras: Eras,
 
+  // The number that the store's first event gets. It's random, so it also tells stores apart.
+  first_serial: Serial,
+
   // Each event that's ever been stored, as it was offered. Only `offer` writes to this.
   pub readonly events: ProofOnly<SpecMap<Int, Event>>,
 }
@@ -97,6 +100,7 @@ pub fn Store.new(cap: Cap, rate: Rate, first_serial: Serial) -> Store {
     sums: Sums(),
     peaks: Peaks(rate),
     eras: Eras(Era { first_serial, odds }),
+    first_serial,
     events: proof_only(SpecMap<Int, Event>()),
   }
 
@@ -299,7 +303,8 @@ fn Store.thin(edit self) {
     }
   }
 
-  @samples.odds = Odds(@samples.odds.rate * 2)
+  last_rate = @samples.odds.rate
+  @samples.odds = Odds(last_rate * 2)
   @samples.live = 0
   @samples.sums = Sums()
 
@@ -335,7 +340,7 @@ fn Store.thin(edit self) {
     serial = @order[rank]
     entry = @samples.ledger.get(serial) else panic("a ranked event is in the ledger")
     var sample = entry.sample
-    if @samples.peaks.since_event(serial) < @samples.odds.rate {
+    if @samples.peaks.own_rate(serial, last_rate) < @samples.odds.rate {
       event = event_of(@samples.ledger, @samples.eras, serial, sample)
       if not event.survives(@samples.odds) {
         @samples.ledger.remove(serial)
@@ -376,8 +381,7 @@ pub fn Store.recover(edit self) {
   next_serial = @samples.ledger.next_serial()
   @samples.peaks.add(next_serial, @samples.odds.rate)
   @samples.odds = Odds(@samples.peaks.start)
-  @samples.eras.keep_only(@order)
-  @samples.eras.begin(Era { first_serial: next_serial, odds: @samples.odds })
+  @samples.eras.restart(Era { first_serial: next_serial, odds: @samples.odds }, keeping: @order)
 }
 
 // This covers released events too, since growth weighs them as if they were still stored.
@@ -388,7 +392,7 @@ pub spec fn Samples.keep_own_rates(self, before: Samples) -> Bool {
 }
 
 // Returns how many events have ever been stored.
-pub fn Samples.ever_stored(self) -> Int { @ledger.next_serial() - @eras.list[0].first_serial }
+pub fn Samples.ever_stored(self) -> Int { @ledger.next_serial() - @first_serial }
 
 // Returns the coarsest rate that has ever been in force.
 pub fn Samples.coarsest(self) -> Rate { max(@odds.rate, @peaks.since_recovery(0)) }
