@@ -8,7 +8,7 @@
 
 pub module
 
-part proofs/arenas, proofs/growth
+part proofs/arenas, proofs/idle_labels
 
 import random
 import ./countdown { Countdown }
@@ -165,8 +165,10 @@ pub inline fn Sampler.release(edit self, ticket: Ticket) -> ignorable Volume {
     result == 0 and identical(self, old self)
   }
 
+  claim @store.samples.follow_removal((old self).store.samples, ticket.serial)
+
+  // These two follow from that. They're repeated in terms of `weight`, which an importer can name.
   claim @weight(ticket) is none
-    and @store.samples.follow_removal((old self).store.samples, ticket.serial)
   claim every other: Ticket {
     other == ticket or @weight(other) == (old self).weight(other)
   }
@@ -228,9 +230,7 @@ pub fn Sampler.release_label(edit self, label: Str) -> ignorable Volume fails La
     invariant recovered_just_if_due(before, self, done > 0)
     invariant if done == 0 { identical(self, before) }
 
-    spec last = @store.samples
     removed += @release(Ticket { serial })
-    proof samples.row_loses_weight(last, @store.samples, row, serial)
   }
 
   proof samples.empty_row_weighs_nothing(@store.samples, row)

@@ -82,9 +82,7 @@ pub fn release_both_ways(sampler: Sampler, label: Str, tickets: [Ticket]) -> Pro
       and removed
         == sampler.live_in(sampler.row_of(label)) - by_ticket.live_in(sampler.row_of(label))
 
-    spec last = by_ticket
     removed += by_ticket.release(ticket)
-    proof bytesample.label_loses_weight(last, by_ticket, sampler.row_of(label), ticket)
   }
 
   proof bytesample.label_is_emptied(sampler, by_ticket, label, tickets)

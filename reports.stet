@@ -72,7 +72,7 @@ pub fn Snapshot.report(self) -> Report {
 
   totals = @totals.rows
   live = @samples.live_by_row(totals.size)
-  proof @samples.sums.all_rows_add_up(totals.size)
+  proof @samples.sums.rows_add_up(totals.size)
   proof if not @has_pooled() { samples.empty_row_weighs_nothing(@samples, @pool_row()) }
   @arrange_tallies(totals, live, Spans { total: @whole_span(), live: @whole_span() })
 }
@@ -114,6 +114,10 @@ pub fn Snapshot.retention_between(self, start: Snapshot, end: Snapshot) -> Repor
     else fail NotEarlier {}
 
   spans = Spans { total: end.span_since(start), live: @span_since(start) }
+  prove recorded.sum(tally => tally.weight)
+    == range_list(0, recorded.size).sum(row => end.totals.gain_in(start.totals, row))
+  prove retained.sum(tally => tally.weight) == range_list(0, retained.size)
+    .sum(row => @samples.retained_in(start.samples, end.samples, row))
   @arrange_tallies(recorded, retained, spans)
 }
 

@@ -1,5 +1,5 @@
 // The chosen events that are still live, and what can be read from them. store.stet changes them.
-part store, store_specs, changes, proofs/store, proofs/idle
+part store, store_specs, changes, proofs/store, proofs/idle_rows
 
 import ./eras { Era, Eras }
 import ./estimates { Tally }

@@ -55,22 +55,14 @@ pub inline fn Store.offer(edit self, size: ChosenSize, row: Size, luck: Luck) ->
 
   proved require @samples.is_ready()
 
-  claim @samples.is_ready() and @cap == old @cap and @samples.odds.rate >= before.odds.rate
+  claim @samples.is_ready() and @cap == old @cap
   claim @samples.follow_offer(before, newcomer, result is not none)
   claim if result is some((serial, sample)) {
     serial == before.ledger.next_serial()
-      and @samples.ledger.next_serial() == serial + 1
-      and sample.size == size
-      and sample.row == row
       and identical(@samples.ledger.get(serial)?.sample, some(sample))
-  } else {
-    @samples.ledger.next_serial() == before.ledger.next_serial()
   }
 
-  claim every serial: Int {
-    result?.0 == serial or @samples.weight(serial) is none or before.weight(serial) is not none
-  }
-
+  // `follow_offer` doesn't know the cap, so this says that nothing is thinned while there's room.
   claim if old @order.size < @cap {
     result is not none and identical(@samples.odds, before.odds) and every serial: Int {
       result?.0 == serial or @samples.weight(serial) == before.weight(serial)
@@ -233,12 +225,9 @@ pub simd fn Store.remove(edit self, serial: Int) -> Volume? {
   spec before = old @samples
 
   claim result == before.weight(serial) and @samples.follow_removal(before, serial)
-  claim @samples.weight(serial) is none and @samples.live == before.live - (result else 0)
+  claim @samples.live == before.live - (result else 0)
   claim identical(@samples.odds, before.odds) and identical(@samples.peaks, before.peaks)
   claim if result is none { identical(self, old self) }
-  claim every other: Int {
-    other == serial or @samples.weight(other) == before.weight(other)
-  }
 
   entry = try @samples.ledger.remove(serial)
   last = @order.pop() else panic("an event in the ledger is ranked")

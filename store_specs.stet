@@ -64,6 +64,9 @@ pub spec fn Samples.follow_removal(self, before: Samples, serial: Int) -> Bool {
     and @ledger.next_serial() == before.ledger.next_serial()
     and identical(@sums.samples, before.sums.samples.without(serial))
     and not @has(serial)
+    and (every row: Int {
+      @live_in(row) == before.live_in(row) - share(before.ledger.get(serial)?.sample, row)
+    })
     and every other: Int {
       other == serial or @ledger.get(other)?.sample == before.ledger.get(other)?.sample
     }

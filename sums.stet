@@ -84,6 +84,10 @@ pub inline fn Sums.remove(edit self, serial: Int, sample: Sample) {
   claim identical(@samples, (old @samples).without(serial))
   claim @is_exact == old @is_exact
   claim weight_of(@samples) == weight_of(old @samples) - sample.weight
+  claim every row: Int {
+    weight_in(@samples, row)
+      == weight_in(old @samples, row) - if row == sample.row { sample.weight } else { 0 }
+  }
 
   @samples = proof_only(@samples.without(serial))
   if not @is_exact { return }
@@ -109,24 +113,7 @@ pub fn Sums.tallies(self, row_count: Size) -> List<Tally> {
   })
 }
 
-pub proof fn weight_in_without(samples: SpecMap<Int, Sample>, row: Int, serial: Int) {
-  claim weight_in(samples.without(serial), row)
-    == weight_in(samples, row)
-      - if samples.get(serial) is some(sample) and sample.row == row { sample.weight } else { 0 }
-}
-
-pub proof fn rows_add_up(samples: SpecMap<Int, Sample>, rows: [Tally]) {
-  require every _, sample in samples { sample.row < rows.size }
-  require every row, tally in rows { tally.weight == weight_in(samples, row) }
-
-  claim rows.sum(tally => tally.weight) == weight_of(samples)
-
-  prove every end in 0..rows.size + 1 {
-    rows[..end].sum(tally => tally.weight) == weight_below(samples, end)
-  }
-}
-
-pub proof fn Sums.all_rows_add_up(self, row_count: Size) {
+pub proof fn Sums.rows_add_up(self, row_count: Size) {
   require every _, sample in @samples { sample.row < row_count }
 
   claim range_list(0, row_count).sum(row => weight_in(@samples, row)) == weight_of(@samples)

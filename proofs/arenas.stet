@@ -29,17 +29,6 @@ internal spec fn Sampler.is_without(self, before: Sampler, tickets: [Ticket]) ->
   }
 }
 
-internal proof fn label_loses_weight(before: Sampler, after: Sampler, row: Int, ticket: Ticket) {
-  (was, now) = (before.store.samples, after.store.samples)
-
-  require now.follow_removal(was, ticket.serial)
-  require was.has_in(row, ticket.serial) or not was.has(ticket.serial)
-
-  claim after.live_in(row) == before.live_in(row) - (before.weight(ticket) else 0)
-
-  samples.row_loses_weight(was, now, row, ticket.serial)
-}
-
 internal proof fn label_is_emptied(
   before: Sampler,
   after: Sampler,

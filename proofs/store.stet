@@ -20,15 +20,6 @@ pub proof fn memory_is_capped(store: Store) {
   store.samples.ledger.small_if_it_fits(store.order, store.cap)
 }
 
-// With `weight` in place of `share`, this isn't proved in an importer's project.
-pub proof fn row_loses_weight(before: Samples, after: Samples, row: Int, serial: Int) {
-  require after.follow_removal(before, serial), before.has_in(row, serial) or not before.has(serial)
-
-  claim after.live_in(row) == before.live_in(row) - share(before.sums.samples.get(serial), row)
-
-  sums.weight_in_without(before.sums.samples, row, serial)
-}
-
 pub proof fn empty_row_weighs_nothing(samples: Samples, row: Int) {
   require not samples.has_any_in(row)
 

@@ -1,4 +1,5 @@
 // Why a row that nothing is recorded in or released from shows no change, whatever the rate does.
+// idle_labels.stet carries this over to a sampler's labels.
 part of samples
 
 // Whether none of a row's events is new, and any that's gone was thinned away.

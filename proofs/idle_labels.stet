@@ -1,4 +1,6 @@
 // Why a label that's idle stays so through other labels' calls. proved.stet has the rule itself.
+// Each lemma finds the label's row, and cites its counterpart in idle_rows.stet. The two halves are
+// apart because each reads fields that are private to its module.
 part of bytesample
 
 // Whether a ticket's event is stored, and is counted in this label's own row.
