@@ -1,5 +1,6 @@
-// The sampler as it was before it was tuned. The real one has to give exactly the same answers, so
-// this shares no code with it, and a change to a rule has to be made in both.
+// A slow, plain model of the whole sampler, which same.tests compares it with. The two have to give
+// exactly the same answers. This shares no code with it, so a change to a rule has to be made in
+// both.
 import bytesample { Estimate, Options, Usage, Volume }
 import random { Rng }
 

@@ -1,7 +1,7 @@
 // Counts how often growth's live range misses the truth, over more seeds than the tests have time
 // for. Each case releases events of some sizes between two snapshots, and records others.
 import bytesample { Estimate, Options, Sampler, Ticket }
-import ./misses { Batch, check, check_misses, median_width, seeds, volume }
+import ./range_checks { Batch, check, check_misses, median_width, seeds, volume }
 
 fn live_growth(seed: Int, options: Options, released: [Batch], recorded: [Batch]) -> Estimate {
   var sampler = Sampler.new(seed, options), tickets = List<Ticket>()
@@ -41,7 +41,7 @@ fn small_and_large() {
   ] {
     found = ranges(name, options, [Batch { ..small, label }], [large])
     check(median_width(found) <= 25_000_000, "the ranges stay narrow")
-    check(found[0].value == 12_587_134_456, "the first seed's value is as it always was")
+    check(found[0].value == 12_587_134_456, "seed 0 gives its known value")
   }
 
   exact = live_growth(0, Options { rate: 1 }, [small], [large])

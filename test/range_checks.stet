@@ -1,7 +1,7 @@
 // What the scripts that count missed ranges have in common.
 import bytesample { Estimate }
 
-// A script's argument gives the number of seeds. slow/mixes.sh asks for 10,000.
+// A script's argument gives the number of seeds. slow/ranges.sh asks for 10,000.
 pub fn seeds() -> Size {
   [count] = Env.args() else return 2000
   Size.of(count.to_int() else panic("the argument is a number")) else panic("it isn't negative")

@@ -1,7 +1,7 @@
 // Counts how often the ranges of reports and retention, and of growth's total, miss the truth, and
 // checks that they aren't made to hold by being wide.
 import bytesample { Estimate, Options, Sampler, Snapshot }
-import ./misses { Batch, check, check_misses, median_width, seeds, volume }
+import ./range_checks { Batch, check, check_misses, median_width, seeds, volume }
 
 fn record(edit sampler: Sampler, batch: Batch) {
   for _ in 0..batch.count { _ = sampler.record(batch.size, batch.label) }
@@ -89,12 +89,13 @@ fn pooled_and_overall() {
 
 fn first_seed() {
   for range in two_rates.five_ranges(0) {
-    check(range.value == 1_018_754_674 and range.low == 1_017_443_814, "only the top has moved")
+    check(range.value == 1_018_754_674, "seed 0 gives its known value")
+    check(range.low == 1_017_443_814, "seed 0 gives its known low end")
   }
 
   (start, end) = two_rates.run(0)
   grown = end.growth_since(start).usage("a").live
-  check(grown.low == 1_017_091_113 and grown.high == 1_021_189_196, "live growth is as it was")
+  check(grown.low == 1_017_091_113 and grown.high == 1_021_189_196, "seed 0 gives its known growth")
 
   exact = Workload { ..two_rates, options: Options { rate: 1, max_events: 20_000, recovery: true } }
   for range in exact.five_ranges(0) {
@@ -109,7 +110,8 @@ fn many_samples() {
     for batch in batches { record(edit sampler, batch) }
     report = sampler.snapshot().report()
     unused = report.usage("never used")
-    check("{unused.total}" == "0 (0 to 16000)" and unused.live == unused.total, "0 is as it was")
+    check("{unused.total}" == "0 (0 to 16000)", "an unused label reaches about 4 times the rate")
+    check(unused.live == unused.total, "an unused label's two ranges are alike")
     report.usage("a")
   })
 
