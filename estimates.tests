@@ -1,4 +1,5 @@
 import random { Rng }
+import ./tests/helpers { holds }
 
 fn repeated(count: Int, size: odds.ChosenSize, weight: Volume) -> Tally {
   one = Tally.of(Sample { size, weight, row: 0 })
@@ -73,7 +74,7 @@ test "ranges hold the truth, whether samples are few or many" {
   var rng = random.new(1), held = 0
   for _ in 0..1000 {
     estimate = sampled(edit rng, count, size).estimate(with_room(test_rate))
-    held += Int(estimate.low <= count * size <= estimate.high)
+    held += Int(holds(estimate, count * size))
   }
 
   expect held >= 940
@@ -86,7 +87,7 @@ test "ranges of differences hold the truth" {
   for _ in 0..1000 {
     (added, released) = (sampled(edit rng, more, size), sampled(edit rng, less, size))
     estimate = difference_at(test_rate, added, released)
-    held += Int(estimate.low <= (more - less) * size <= estimate.high)
+    held += Int(holds(estimate, (more - less) * size))
   }
 
   expect held >= 940
@@ -153,12 +154,10 @@ test "ranges hold the truth at any rate, for events of any size, however seldom 
     released = outcomes(rate, size, less)
     for (tally, chance) in outcomes(rate, size, more) {
       estimate = tally.estimate(with_room(rate))
-      if estimate.low <= more * size <= estimate.high { held += chance }
+      if holds(estimate, more * size) { held += chance }
       for (other, other_chance) in released {
         change = difference_at(rate, tally, other)
-        if change.low <= (more - less) * size <= change.high {
-          difference_held += chance * other_chance
-        }
+        if holds(change, (more - less) * size) { difference_held += chance * other_chance }
       }
     }
 
@@ -187,7 +186,7 @@ test "the range of a difference holds the truth whatever size each side's events
     for (tally, chance) in outcomes(rate, added_size, added) {
       for (other, other_chance) in others {
         change = difference_at(rate, tally, other)
-        if change.low <= truth <= change.high { held += chance * other_chance }
+        if holds(change, truth) { held += chance * other_chance }
       }
     }
 
@@ -246,7 +245,7 @@ test "the range of a difference holds the truth when each side mixes sizes and r
     for _ in 0..4000 {
       (more, less) = (sample_mix(edit rng, added), sample_mix(edit rng, released))
       change = difference(more, less, period: with_room(recent), whole_run: with_room(coarsest))
-      held += Int(change.low <= truth <= change.high)
+      held += Int(holds(change, truth))
     }
 
     expect F64(held) / 4000.0 >= 0.945
@@ -264,7 +263,7 @@ test "a range holds the truth for a mix of sizes and rates" {
     var held = 0
     for _ in 0..4000 {
       estimate = sample_mix(edit rng, mix).estimate(with_room(coarsest))
-      held += Int(estimate.low <= truth <= estimate.high)
+      held += Int(holds(estimate, truth))
     }
 
     expect F64(held) / 4000.0 >= 0.945
@@ -302,7 +301,7 @@ test "a range holds the truth when what was missed decides whether the store is 
         var tally = chosen_at(last_rate, size, kept)
         tally.add(small)
         estimate = tally.estimate(near_cap(last_rate))
-        if estimate.low <= truth <= estimate.high { held += chance * kept_chance }
+        if holds(estimate, truth) { held += chance * kept_chance }
       }
     }
 

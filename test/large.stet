@@ -1,9 +1,6 @@
 // Runs the package at sizes that the other tests don't reach.
 import bytesample { Options, Sampler }
-
-fn check(is_true: Bool, what: Str) {
-  if not is_true { panic("expected that {what}") }
-}
+import ../tests/helpers { check, holds, record_many, release_all }
 
 // Nothing is released and no label repeats, so only the caps keep memory down.
 fn endless_labels() {
@@ -17,7 +14,7 @@ fn endless_labels() {
   report = sampler.snapshot().report()
   check(report.labels.size == 10_000 and report.pooled is not none, "the labels keep to their cap")
   for estimate in [report.all.total, report.all.live] {
-    check(estimate.low <= events * 1000 <= estimate.high, "a range holds the truth")
+    check(holds(estimate, events * 1000), "a range holds the truth")
     check(estimate.high - estimate.low < events * 100, "a range is within 5% each way")
   }
 }
@@ -30,12 +27,12 @@ fn large_caps() {
   before = sampler.snapshot()
   check(before.report().all.live.value == cap * 10, "a rate of 1 is exact")
 
-  for _ in 0..cap { _ = sampler.record(10, "site 7") }
+  record_many(edit sampler, cap, 10, "site 7")
   growth = sampler.snapshot().growth_since(before)
   check(growth.rate > 1, "the events were thinned")
   check(growth.labels.count((_, usage) => usage.live.value != 0) == 1, "only one label grew")
 
-  for ticket in tickets { sampler.release(ticket) }
+  release_all(edit sampler, tickets)
   check(sampler.live() == growth.usage("site 7").live.value, "only the later events are live")
 }
 
@@ -50,7 +47,7 @@ fn large_recoveries() {
   for count in [4 * cap, 2 * cap, 8 * cap] {
     burst = List.filled_by(count, n => sampler.record_by(10, () => "burst {n}"))
     check(sampler.rate() > 1, "a burst is thinned")
-    for ticket in burst { sampler.release(ticket) }
+    release_all(edit sampler, burst)
     check(sampler.rate() == 1, "the rate returns")
   }
 
@@ -88,7 +85,7 @@ fn endless_waves() {
       ticket
     })
 
-    for ticket in tickets { sampler.release(ticket) }
+    release_all(edit sampler, tickets)
   }
 
   growth = sampler.snapshot().growth_since(before)

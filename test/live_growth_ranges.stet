@@ -1,19 +1,15 @@
 // Counts how often growth's live range misses the truth, over more seeds than the tests have time
 // for. Each case releases events of some sizes between two snapshots, and records others.
 import bytesample { Estimate, Options, Sampler, Ticket }
-import ./range_checks { Batch, check, check_misses, median_width, seeds, volume }
+import ../tests/helpers { check, release_all }
+import ./range_checks { Batch, check_misses, median_width, seeds, volume }
 
 fn live_growth(seed: Int, options: Options, released: [Batch], recorded: [Batch]) -> Estimate {
   var sampler = Sampler.new(seed, options), tickets = List<Ticket>()
-  for batch in released {
-    for _ in 0..batch.count { tickets.push(sampler.record(batch.size, batch.label)) }
-  }
-
+  for batch in released { tickets += batch.record_in(edit sampler) }
   before = sampler.snapshot()
-  for ticket in tickets { sampler.release(ticket) }
-  for batch in recorded {
-    for _ in 0..batch.count { _ = sampler.record(batch.size, batch.label) }
-  }
+  release_all(edit sampler, tickets)
+  for batch in recorded { batch.record_in(edit sampler) }
 
   growth = sampler.snapshot().growth_since(before)
   if options.max_labels == 0 {
@@ -84,9 +80,9 @@ fn two_rates() {
     var burst = List<Ticket>()
     start = sampler.snapshot()
     while sampler.rate() < 256 << 10 { burst.push(sampler.record(64 << 10, "burst")) }
-    for _ in 0..large.count { _ = sampler.record(large.size, "a") }
-    for ticket in burst { sampler.release(ticket) }
-    for _ in 0..small.count { _ = sampler.record(small.size, "a") }
+    large.record_in(edit sampler)
+    release_all(edit sampler, burst)
+    small.record_in(edit sampler)
 
     full = sampler.snapshot()
     sampler.release_label("a")

@@ -1,11 +1,8 @@
 // Counts how often the ranges of reports and retention, and of growth's total, miss the truth, and
 // checks that they aren't made to hold by being wide.
 import bytesample { Estimate, Options, Sampler, Snapshot }
-import ./range_checks { Batch, check, check_misses, median_width, seeds, volume }
-
-fn record(edit sampler: Sampler, batch: Batch) {
-  for _ in 0..batch.count { _ = sampler.record(batch.size, batch.label) }
-}
+import ../tests/helpers { check, release_all }
+import ./range_checks { Batch, check_misses, median_width, seeds, volume }
 
 // The large events come during a burst, and the small ones once it has been released.
 data Workload { options: Options, burst: Batch, large: Batch, small: Batch }
@@ -16,10 +13,10 @@ fn Workload.truth(self) -> Int { volume([@large, @small]) }
 fn Workload.run(self, seed: Int) -> (Snapshot, Snapshot) {
   var sampler = Sampler.new(seed, @options)
   start = sampler.snapshot()
-  burst = List.filled_by(@burst.count, _ => sampler.record(@burst.size, "burst"))
-  record(edit sampler, @large)
-  for ticket in burst { sampler.release(ticket) }
-  record(edit sampler, @small)
+  burst = @burst.record_in(edit sampler)
+  @large.record_in(edit sampler)
+  release_all(edit sampler, burst)
+  @small.record_in(edit sampler)
   (start, sampler.snapshot())
 }
 
@@ -49,7 +46,7 @@ fn Workload.check_five(self, name: Str) -> i128 {
 
 const two_rates = Workload {
   options: Options { rate: 4096, max_events: 2000, recovery: true },
-  burst: Batch { count: 6000, size: 65_536 },
+  burst: Batch { count: 6000, size: 65_536, label: "burst" },
   large: Batch { count: 450, size: 2_250_000 },
   small: Batch { count: 4000, size: 1500 },
 }
@@ -59,14 +56,14 @@ fn after_a_burst() {
 
   _ = Workload {
     options: Options { rate: 4096, recovery: true },
-    burst: Batch { count: 28_000, size: 65_536 },
+    burst: Batch { count: 28_000, size: 65_536, label: "burst" },
     large: Batch { count: 2400, size: 2_700_000 },
     small: Batch { count: 3000, size: 1500 },
   }.check_five("the default cap")
 
   _ = Workload {
     options: Options { max_events: 2000, recovery: true },
-    burst: Batch { count: 6000, size: 8 << 20 },
+    burst: Batch { count: 6000, size: 8 << 20, label: "burst" },
     large: Batch { count: 450, size: 288_000_000 },
     small: Batch { count: 4000, size: 192_000 },
   }.check_five("the default rate")
@@ -107,7 +104,7 @@ fn many_samples() {
   batches = [Batch { count: 2000, size: 1000 }, Batch { count: 10_000, size: 100 }]
   usages = List.filled_by(seeds(), seed => {
     var sampler = Sampler.new(seed, Options { rate: 4096 })
-    for batch in batches { record(edit sampler, batch) }
+    for batch in batches { batch.record_in(edit sampler) }
     report = sampler.snapshot().report()
     unused = report.usage("never used")
     check("{unused.total}" == "0 (0 to 16000)", "an unused label reaches about 4 times the rate")
@@ -125,10 +122,10 @@ fn burst_before_the_period() {
   leaked = Batch { count: 10_000, size: 100 }
   found = List.filled_by(seeds(), seed => {
     var sampler = Sampler.new(seed, two_rates.options)
-    burst = List.filled_by(6000, _ => sampler.record(65_536, "burst"))
-    for ticket in burst { sampler.release(ticket) }
+    burst = two_rates.burst.record_in(edit sampler)
+    release_all(edit sampler, burst)
     start = sampler.snapshot()
-    record(edit sampler, leaked)
+    leaked.record_in(edit sampler)
     end = sampler.snapshot()
     end.retention_between(start, end).usage("a").live
   })
@@ -150,7 +147,7 @@ fn near_the_cap() {
 
   _ = Workload {
     ..two_rates,
-    burst: Batch { count: 1512, size: 1 << 30 },
+    burst: Batch { count: 1512, size: 1 << 30, label: "burst" },
     large: Batch { count: 490, size: 1_950_000 },
   }.check_five("two over the cap")
 }
@@ -160,9 +157,9 @@ fn total_after_near_miss() {
   (first, second) = (Batch { count: 10_058, size: 22_000 }, Batch { count: 2000, size: 22_000 })
   found = List.filled_by(seeds(), seed => {
     var sampler = Sampler.new(seed, Options { rate: 4096 })
-    record(edit sampler, first)
+    first.record_in(edit sampler)
     sampler.release_label("a")
-    record(edit sampler, second)
+    second.record_in(edit sampler)
     sampler.snapshot().report().usage("a").total
   })
 

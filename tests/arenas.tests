@@ -1,10 +1,7 @@
 // Releases all of a label's events in one call.
 import bytesample { LabelPooled, NotEarlier, Options, Report, Sampler, Ticket, Volume }
 import random
-
-fn listed(report: Report) -> Text {
-  report.labels.map((label, usage) => "{label} {usage.total.value}/{usage.live.value}").join(", ")
-}
+import ./helpers { listed, record_many }
 
 test "a released label keeps its total and its place, and its later events are live" {
   var sampler = Sampler.new(1, Options { rate: 1, max_events: 100 })
@@ -74,7 +71,7 @@ test "a label with nothing stored doesn't bring the rate back, even if storage i
   var emptied = 0
   for seed in 0..20 {
     var sampler = Sampler.new(seed, Options { rate: 1, max_events: 1, recovery: true })
-    for _ in 0..2 { _ = sampler.record(1, "a") }
+    record_many(edit sampler, 2, 1, "a")
     if sampler.stored() > 0 { continue }
     emptied += 1
     expect sampler.release_label("a") == 0 and sampler.release_label("never used") == 0
@@ -109,9 +106,7 @@ test "a thousand labels are released with no ticket kept" {
   set_time_limit(120s)
   var sampler = Sampler.new(1, Options { rate: 4096, max_events: 100_000 })
   labels = List.filled_by(1000, n => "arena {n}")
-  for label in labels {
-    for _ in 0..1000 { _ = sampler.record(1000, label) }
-  }
+  for label in labels { record_many(edit sampler, 1000, 1000, label) }
 
   for label in labels[..999] { sampler.release_label(label) }
   report = sampler.snapshot().report()

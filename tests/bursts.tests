@@ -3,6 +3,7 @@
 // run.
 import bytesample { Estimate, Options, Rate, Sampler, Snapshot, Ticket }
 import random { Rng }
+import ./helpers { holds, record_many, release_all, variance_of }
 
 // A snapshot is taken after each of three periods, and each step records one batch of events.
 const steps_per_period = 3
@@ -55,24 +56,17 @@ data Run { snapshots: List<Snapshot> = [], rates: List<Rate> = [] }
 fn run_batches(seed: Int, options: Options, batches: [Batch]) -> Run {
   var sampler = Sampler.new(seed, options), run = Run {}, tickets = List<List<Ticket>>()
   for step, batch in batches {
-    tickets.push(List.filled_by(batch.count, _ => sampler.record(batch.size, batch.label)))
+    tickets.push(record_many(edit sampler, batch.count, batch.size, batch.label))
     run.rates.push(sampler.rate())
     for earlier, held in tickets {
       if batches[earlier].last_step != step { continue }
-      for ticket in held { sampler.release(ticket) }
+      release_all(edit sampler, held)
     }
 
     if (step + 1) % steps_per_period == 0 { run.snapshots.push(sampler.snapshot()) }
   }
 
   run
-}
-
-// The most variance that theory gives a batch. The runs can't be left to show it, since a small
-// event may be chosen in none of them.
-fn Batch.variance_at(self, rate: Rate) -> F64 {
-  miss = (1.0 - 1.0 / F64(rate)).powi(@size)
-  F64(@count * @size * @size) * miss / (1.0 - miss)
 }
 
 const run_count = 2000
@@ -95,13 +89,13 @@ test "through bursts and recoveries, every report is right on average, and its r
       is_total = measure is :total | :total_growth | :total_retained
       for run in runs {
         coarsest = run.rates[step..].max() else panic("each step has a rate")
-        variance += batch.variance_at(if is_total { run.rates[step] } else { coarsest })
+        weighed_at = if is_total { run.rates[step] } else { coarsest }
+        variance += F64(batch.count) * variance_of(batch.size, weighed_at)
       }
     }
 
     estimates = runs.map(run => measure.estimate(run.snapshots, "0"))
     expect F64(estimates.sum(estimate => estimate.value - truth)).abs() <= 4.0 * variance.sqrt()
-    expect estimates.count(estimate => estimate.low <= truth <= estimate.high)
-      >= run_count * 95 / 100
+    expect estimates.count(estimate => holds(estimate, truth)) >= run_count * 95 / 100
   }
 }

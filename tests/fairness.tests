@@ -1,6 +1,7 @@
 // Runs one workload, whose true volumes are known, with many seeds. The seeds are fixed, so these
 // tests can't fail by chance from one run to the next.
 import bytesample { Estimate, Options, Rate, Sampler, Ticket }
+import ./helpers { holds, record_many, release_all, variance_of }
 
 // `before` and `after` count the events on each side of the first snapshot. `released` counts those
 // from before it that are released halfway through the rest, and so between two thinnings.
@@ -22,13 +23,6 @@ table true_volume(measure: Measure, kind: Kind) -> Int {
   :live_growth  | _ => kind.size * (kind.after - kind.released)
 }
 
-// The variance that theory gives for one event. The runs can't be left to show it, because a large
-// event is missed so seldom that none of them may do so.
-fn variance_of(size: Int, rate: Rate) -> F64 {
-  miss = (1.0 - 1.0 / F64(rate)).powi(size)
-  F64(size * size) * miss / (1.0 - miss)
-}
-
 data Outcome { measure: Measure, kind: Kind, estimate: Estimate, variance: F64 }
 
 fn run_workload(seed: Int, options: Options) -> List<Outcome> {
@@ -45,9 +39,7 @@ fn run_workload(seed: Int, options: Options) -> List<Outcome> {
 
   before = sampler.snapshot()
   for n in 0..100 {
-    if n == 50 {
-      for ticket in to_release { sampler.release(ticket) }
-    }
+    if n == 50 { release_all(edit sampler, to_release) }
 
     for kind in Kind.all {
       if n >= kind.after { continue }
@@ -101,7 +93,7 @@ test "estimates are right on average, and 95% of their ranges hold the truth" {
     error = outcomes.sum(outcome => outcome.estimate.value - truth)
     expect F64(error).abs() <= 4.0 * outcomes.map(outcome => outcome.variance).sum().sqrt()
 
-    held = outcomes.count(outcome => outcome.estimate.low <= truth <= outcome.estimate.high)
+    held = outcomes.count(outcome => holds(outcome.estimate, truth))
     expect held >= runs * 95 / 100
   }
 }
@@ -111,7 +103,7 @@ test "a range is about as wide as the errors call for" {
   var squared_errors = 0.0, widths = 0.0
   for seed in 0..200 {
     var sampler = Sampler.new(seed, Options { rate: 10, max_events: 200 })
-    for _ in 0..2000 { _ = sampler.record(50, "a") }
+    record_many(edit sampler, 2000, 50, "a")
     live = sampler.snapshot().report().all.live
     squared_errors += F64(live.value - 100_000).powi(2)
     widths += F64(live.high - live.low)
@@ -128,7 +120,7 @@ test "the range of growth holds the truth when large events are replaced by as m
   var held = 0
   for seed in 0..runs {
     var sampler = Sampler.new(seed, Options { rate })
-    tickets = List.filled_by(count, _ => sampler.record(size, "buffer"))
+    tickets = record_many(edit sampler, count, size, "buffer")
     before = sampler.snapshot()
     for ticket in tickets {
       sampler.release(ticket)
@@ -136,7 +128,7 @@ test "the range of growth holds the truth when large events are replaced by as m
     }
 
     growth = sampler.snapshot().growth_since(before).usage("buffer").live
-    held += Int(growth.low <= 0 <= growth.high)
+    held += Int(holds(growth, 0))
   }
 
   expect held >= runs * 95 / 100

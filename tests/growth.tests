@@ -1,4 +1,5 @@
 import bytesample { NotEarlier, Options, Sampler, Ticket }
+import ./helpers { listed, record_many }
 
 test "growth is what was recorded and released between two snapshots" {
   var sampler = Sampler.new(1, Options { rate: 1 })
@@ -11,8 +12,7 @@ test "growth is what was recorded and released between two snapshots" {
   _ = sampler.record(7, "leak")
 
   growth = sampler.snapshot().growth_since(before)
-  expect growth.labels.map((label, usage) => (Text(label), usage.total.value, usage.live.value))
-    == [("leak", 7, 7), ("brief", 300, 0), ("steady", 0, 0), ("shrinking", 0, -50)]
+  expect listed(growth) == "leak 7/7, brief 300/0, steady 0/0, shrinking 0/-50"
   expect "{growth.all.total}, {growth.all.live}" == "307 (307 to 307), -43 (-43 to -43)"
 }
 
@@ -20,7 +20,7 @@ test "thinning isn't taken for growth" (seed: Int) {
   var sampler = Sampler.new(seed, Options { rate: 10, max_events: 50 })
   for n in 0..100 { _ = sampler.record(1 + n, "steady") }
   before = sampler.snapshot()
-  for _ in 0..500 { _ = sampler.record(100, "leak") }
+  record_many(edit sampler, 500, 100, "leak")
 
   growth = sampler.snapshot().growth_since(before)
   expect growth.rate > before.report().rate
@@ -30,7 +30,7 @@ test "thinning isn't taken for growth" (seed: Int) {
 
 test "a large steady volume doesn't widen the range of its growth" {
   var sampler = Sampler.new(1, Options { rate: 1001 })
-  for _ in 0..10_000 { _ = sampler.record(100, "steady") }
+  record_many(edit sampler, 10_000, 100, "steady")
   growth = sampler.snapshot().growth_since(sampler.snapshot())
   expect "{growth.usage("steady").live}" == "0 (-3908 to 3908)"
   expect growth.usage("never used") == growth.usage("steady")
@@ -103,7 +103,7 @@ test "snapshots that differ only by a skipped event are accepted in either order
 test "near the cap, a report's live range has a higher top than growth's" {
   var sampler = Sampler.new(0, Options { rate: 4096, max_events: 1000 })
   a = sampler.snapshot()
-  for _ in 0..1185 { _ = sampler.record(8192, "a") }
+  record_many(edit sampler, 1185, 8192, "a")
   b = sampler.snapshot()
   expect "{b.report().usage("a").live}" == "9939616 (9512970 to 10431756)"
   expect "{b.growth_since(a).usage("a").live}" == "9939616 (9511771 to 10388220)"

@@ -1,12 +1,5 @@
-import bytesample { Estimate, NotEarlier, Options, Sampler, Ticket }
-
-fn record_many(edit sampler: Sampler, count: Int, size: Size, label: Str) -> List<Ticket> {
-  List.filled_by(count, _ => sampler.record(size, label))
-}
-
-fn release_all(edit sampler: Sampler, tickets: [Ticket]) {
-  for ticket in tickets { sampler.release(ticket) }
-}
+import bytesample { NotEarlier, Options, Sampler, Ticket }
+import ./helpers { holds, record_many, release_all }
 
 // Fills storage with large events, and sets off a thinning with one that's dropped.
 fn overfill(edit sampler: Sampler) -> List<Ticket> {
@@ -104,7 +97,7 @@ test "a huge burst under the same label neither narrows nor widens a later perio
   burst = record_many(edit sampler, 20_000, 1 << each(20, 30, 40, 56), "a")
   release_all(edit sampler, burst)
   a = sampler.snapshot()
-  _ = record_many(edit sampler, 2000, 10, "a")
+  record_many(edit sampler, 2000, 10, "a")
   b = sampler.snapshot()
 
   // Nothing was released or thinned, so the total and the live volume have the same samples.
@@ -134,7 +127,7 @@ test "a small leak is found after a burst" {
     _ = burst_hiding(edit sampler, 0)
     expect sampler.rate() == 4096
     a = sampler.snapshot()
-    _ = record_many(edit sampler, 10_000, 100, "leak")
+    record_many(edit sampler, 10_000, 100, "leak")
     b = sampler.snapshot()
 
     retention = b.retention_between(a, b)
@@ -152,7 +145,7 @@ test "ranges allow for what a burst hid" {
   for seed in 0..400 {
     var sampler = Sampler.new(seed, Options { rate: 4096, max_events: 2000, recovery: true })
     hidden = burst_hiding(edit sampler, 5000)
-    _ = record_many(edit sampler, 10_000, 100, "leak")
+    record_many(edit sampler, 10_000, 100, "leak")
     b = sampler.snapshot()
     release_all(edit sampler, hidden)
 
@@ -163,8 +156,6 @@ test "ranges allow for what a burst hid" {
 
   expect report_held >= 370 and growth_held >= 370
 }
-
-fn holds(estimate: Estimate, truth: Int) -> Bool { estimate.low <= truth <= estimate.high }
 
 // Releases a burst, and expects no release to change the weight of another event.
 fn release_watching(edit sampler: Sampler, burst: [Ticket], others: [Ticket]) {

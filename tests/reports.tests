@@ -1,4 +1,5 @@
 import bytesample { LabelPooled, Options, Sampler }
+import ./helpers { listed, record_many }
 
 test "a report lists labels by live volume, and then by total" {
   var sampler = Sampler.new(1, Options { rate: 1 })
@@ -9,8 +10,7 @@ test "a report lists labels by live volume, and then by total" {
   sampler.release(sampler.record(30, "cache"))
 
   report = sampler.snapshot().report()
-  expect report.labels.map((label, usage) => (Text(label), usage.total.value, usage.live.value))
-    == [("cache", 100, 70), ("config", 10, 10), ("request", 900, 0), ("brief", 5, 0)]
+  expect listed(report) == "cache 100/70, config 10/10, request 900/0, brief 5/0"
   expect "{report.all.total}, {report.all.live}" == "1015 (1015 to 1015), 80 (80 to 80)"
   expect report.pooled is none
 }
@@ -41,13 +41,13 @@ test "a snapshot isn't changed by what comes after it" {
   ticket = sampler.record(10, "a")
   snapshot = sampler.snapshot()
   sampler.release(ticket)
-  for _ in 0..100 { _ = sampler.record(10, "b") }
+  record_many(edit sampler, 100, 10, "b")
   expect snapshot.report().labels.keys() == ["a"] and snapshot.report().all.live.value == 10
 }
 
 test "a total can go beyond an Int" {
   var sampler = Sampler.new(1)
-  for _ in 0..1024 { _ = sampler.record(1 << 56, "huge") }
+  record_many(edit sampler, 1024, 1 << 56, "huge")
   usage = sampler.snapshot().report().usage("huge")
   expect usage.total.value == i128(1) << 66 and usage.live.value == i128(1) << 66
 }
@@ -97,8 +97,7 @@ test "an event that its own thinning drops takes no place" {
   _ = sampler.record(1 << 30, "late")
 
   report = sampler.snapshot().report()
-  expect report.labels.map((label, usage) => (Text(label), usage.total.value, usage.live.value))
-    == [("large", 1 << 31, 1 << 30), ("late", 1 << 30, 1 << 30)]
+  expect listed(report) == "large {1 << 31}/{1 << 30}, late {1 << 30}/{1 << 30}"
   expect report.pooled is none
   small = report.usage("small")
   expect "{small.total}" == "0 (0 to 28)" and small.live == small.total
@@ -107,7 +106,7 @@ test "an event that its own thinning drops takes no place" {
 // With a cap of 100, the store counts as near it from 100 - 3 * 10 events on.
 test "tops rise at the very event that brings the store near its cap" {
   var sampler = Sampler.new(1, Options { rate: 1000, max_events: 100 })
-  for _ in 0..30 { _ = sampler.record(1000, "a") }
+  record_many(edit sampler, 30, 1000, "a")
   expect sampler.stored() == 18
   for _ in 0..51 { sampler.release(sampler.record(1 << 20, "b")) }
   before = sampler.snapshot().report().usage("a")

@@ -1,4 +1,5 @@
 import bytesample { LabelPooled, NotEarlier, Options, Report, Sampler, Snapshot, Ticket, Volume }
+import ./helpers { listed, record_many }
 
 fn three_snapshots(seed: Int, recovery: Bool) -> (Snapshot, Snapshot, Snapshot) {
   var sampler = Sampler.new(seed, Options { rate: 1, max_events: 100, recovery })
@@ -12,10 +13,6 @@ fn three_snapshots(seed: Int, recovery: Bool) -> (Snapshot, Snapshot, Snapshot) 
   _ = (sampler.record(7, "leak"), sampler.record(900, "late"))
   for ticket in [first, second, third] { sampler.release(ticket) }
   (a, b, sampler.snapshot())
-}
-
-fn listed(report: Report) -> Text {
-  report.labels.map((label, usage) => "{label} {usage.total.value}/{usage.live.value}").join(", ")
 }
 
 test "retention is what was recorded in a period, and how much of it is still live" {
@@ -80,10 +77,10 @@ test "labels that only replace their events retain nothing, so a leak stands out
     for n in 0..500 {
       label = "steady {n}"
       for ticket in held[n] { sampler.release(ticket) }
-      held[n] = List.filled_by(400, _ => sampler.record(1000, label))
+      held[n] = record_many(edit sampler, 400, 1000, label)
     }
 
-    for _ in 0..200 { _ = sampler.record(1000, "leak") }
+    record_many(edit sampler, 200, 1000, "leak")
     snapshots.push(sampler.snapshot())
   }
 
