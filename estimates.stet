@@ -34,19 +34,15 @@ pub fn Tally.add(edit self, other: Tally) {
   @variance += other.variance
 }
 
-// Returns what's been added to an earlier tally.
-pub inline fn Tally.since(self, earlier: Tally) -> Tally {
-  Tally {
+// Returns what's been added to an earlier tally, or none if this one can't have grown from it.
+pub inline fn Tally.since(self, earlier: Tally) -> Tally? {
+  added = Tally {
     weight: @weight - earlier.weight,
     seen: @seen - earlier.seen,
     variance: @variance - earlier.variance,
   }
-}
 
-// Whether this tally can have grown from an earlier one.
-pub inline fn Tally.can_follow(self, earlier: Tally) -> Bool {
-  added = @since(earlier)
-  added.weight >= added.seen >= 0 and added.variance >= 0.0
+  if added.weight >= added.seen >= 0 and added.variance >= 0.0 { added } else { none }
 }
 
 // What a range has to allow for, in the time when its events could have been missed.
@@ -93,7 +89,7 @@ fn Tally.margin_below(self) -> Volume {
 // interval (1997), this supposes that one more small event was only just missed, and takes the
 // unseen volume to have a gamma distribution. Its quantile is the normal one plus a term for skew,
 // which goes by the weight of a typical missed event.
-fn Tally.margin_above(self, span: Span, largest: F64) -> Volume {
+inline fn Tally.margin_above(self, span: Span, largest: F64) -> Volume {
   // Many small events pull down that typical weight, above all if they were sampled at a finer
   // rate, and can leave no room for a large one. So it has a floor.
   var least_typical = share_of_largest * largest, extra: Volume = 0
@@ -144,7 +140,7 @@ const least_missed = 4
 const supposed_share = 0.125
 
 // Returns about the largest size at which events may well have been missed, and at least the rate.
-fn Tally.largest_missed(self, span: Span) -> F64 {
+inline fn Tally.largest_missed(self, span: Span) -> F64 {
   rate = to_float(span.coarsest)
 
   // If there's 1 chance in 25 that one was missed, they add 1/25 of their squared size to the

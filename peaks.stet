@@ -25,17 +25,12 @@ pub fn Peaks.since_recovery(self, recoveries: Int) -> Rate {
 
 // Returns an event's own rate, which is the coarsest that has been in force since it was chosen.
 pub inline fn Peaks.own_rate(self, serial: Int, current: Rate) -> Rate {
+  proved require current >= @start
+
   claim result == max(current, @at(serial))
 
-  max(current, @since_event(serial))
-}
-
-// Returns the coarsest rate that has ended since an event was chosen, or else the starting rate.
-inline fn Peaks.since_event(self, serial: Int) -> Rate {
-  claim result == @at(serial)
-
-  at = @list.find_where(peak => serial < peak.end) else return @start
-  @list[at].rate
+  at = @list.find_where(peak => serial < peak.end) else return current
+  max(current, @list[at].rate)
 }
 
 pub spec fn Peaks.at(self, serial: Int) -> Rate {

@@ -2,9 +2,9 @@ test "a peak counts for the events before it, until a later one is as coarse" {
   var peaks = Peaks(3)
   peaks.add(end: 10, rate: 48)
   peaks.add(end: 20, rate: 6)
-  expect [9, 10, 19, 20].map(serial => peaks.since_event(serial)) == [48, 6, 6, 3]
+  expect [9, 10, 19, 20].map(serial => peaks.own_rate(serial, 3)) == [48, 6, 6, 3]
   peaks.add(end: 20, rate: 12)
-  expect [9, 10, 19, 20].map(serial => peaks.since_event(serial)) == [48, 12, 12, 3]
+  expect [9, 10, 19, 20].map(serial => peaks.own_rate(serial, 3)) == [48, 12, 12, 3]
   expect peaks.list.size == 2 and peaks.recoveries() == 3
 }
 
@@ -19,7 +19,7 @@ test "the few peaks that are kept answer as all of them would" (steps: List<(u8,
   }
 
   for serial in 0..=end {
-    expect peaks.since_event(serial) == coarsest(all.filter(peak => serial < peak.end))
+    expect peaks.own_rate(serial, 3) == coarsest(all.filter(peak => serial < peak.end))
   }
 
   for count in 0..=all.size { expect peaks.since_recovery(count) == coarsest(all[count..]) }

@@ -89,7 +89,7 @@ fn TotalsCopy.can_follow(self, earlier: TotalsCopy) -> Bool {
 
   if not @names.starts_with(earlier.names) { return false }
   for row, before in earlier.rows {
-    if not @rows[row].can_follow(before) { return false }
+    if @rows[row].since(before) is none { return false }
   }
 
   true
@@ -103,8 +103,18 @@ pub fn TotalsCopy.gains_since(self, earlier: TotalsCopy) -> List<Tally>? {
       and every row, gain in gains { gain.weight == @gain_in(earlier, row) }
   }
 
-  if not @can_follow(earlier) { return none }
-  List.filled_by(@rows.size, row => @gain_since(earlier, row))
+  // This makes the checks of `can_follow` as it goes, which saves a pass over the rows.
+  if not @names.starts_with(earlier.names) { return none }
+  var gains = copy @rows
+  for row, before in earlier.rows { gains[row] = try gains[row].since(before) }
+
+  if @exact_variances is some(now) and earlier.exact_variances is some(before) {
+    for row, edit gain in gains {
+      gain.variance = better_variance(gain.variance, now[row] -% (before.get(row) else 0))
+    }
+  }
+
+  gains
 }
 
 // Returns what each of these rows gained between two earlier copies, or none if the three can't
@@ -124,14 +134,8 @@ pub fn TotalsCopy.gains_between(self, start: TotalsCopy, end: TotalsCopy) -> Lis
 // one isn't lost in a float.
 const unwrapped_limit = 2.0.powi(120)
 
-inline fn TotalsCopy.gain_since(self, earlier: TotalsCopy, row: Size) -> Tally {
-  var gain = @rows[row].since(earlier.rows.get(row) else Tally {})
-  if @exact_variances is some(now) and earlier.exact_variances is some(before) {
-    exact = now[row] -% (before.get(row) else 0)
-
-    // Copies of a sampler that went separate ways can make it negative.
-    if gain.variance < unwrapped_limit and exact >= 0 { gain.variance = to_float(exact) }
-  }
-
-  gain
+// Returns the exact gain in a variance if that can be trusted, or else the float's. Copies of a
+// sampler that went separate ways can make the exact one negative.
+inline fn better_variance(rounded: F64, exact: i128) -> F64 {
+  if rounded < unwrapped_limit and exact >= 0 { to_float(exact) } else { rounded }
 }
