@@ -1,16 +1,18 @@
 # bytesample
-A package for profilers. You report each event's size and label, such as an allocation and where it
-was made. It keeps a random sample, by the byte, and estimates each label's total and still-live
-volume, with error ranges, and caps how many events and labels it stores. Large events are caught,
-small ones are estimated fairly, and most cost only a comparison and a subtraction.
+This package helps a profiler find out where its bytes go, without recording every allocation or
+transfer. You tell it each event's size and give it a label, such as where it was made. It keeps a
+random sample, and estimates how many bytes each label has recorded and how many are still live.
+Large events are caught, small ones are estimated fairly, and the sample never outgrows its cap.
 
-Add it to your program with `stet add DIR local/bytesample`, where DIR is this folder.
+## Getting started
+Add the package with `stet add DIR local/bytesample`, where DIR is this folder. Then record each
+event, release it when it's freed, and take a snapshot whenever you want a report.
 
 ```stet
 import local/bytesample { Options, Sampler }
 
 fn main() {
-  seed = Random.bytes(8).load_le64(0)
+  seed = 1  // Give each real sampler its own: Random.bytes(8).load_le64(0)
   var sampler = Sampler.new(seed, Options { rate: 4096, max_events: 1000 })
   _ = sampler.record(50_000_000, "index")
   before = sampler.snapshot()
@@ -32,8 +34,6 @@ fn main() {
 }
 ```
 
-It prints something like this. demo/main.stet is a longer example.
-
 ```text
 index: 50000000 (50000000 to 50064012) live, of 50000000 (50000000 to 50064012)
 session: 9876563 (9089337 to 10776735) live, of 10165114 (9611384 to 10808180)
@@ -41,10 +41,37 @@ buffer: 0 (0 to 64012) live, of 201272388 (198922584 to 203894090)
 session grew by 9876563 (9086739 to 10696405)
 ```
 
+Each estimate is a `value` in bytes, with a range from `low` to `high` that holds the truth about 95
+times in 100, or more. A report lists its `labels` with the most live bytes first, and adds them up
+in `all`. `report.usage(label)` looks one up. There's a longer example in demo/main.stet.
+
+**Each real sampler needs its own seed.** The examples use 1 so that they print just what's shown.
+Samplers with the same seed, and copies of a sampler, aren't told apart. One's ticket can release a
+different event in the other, and mixing their snapshots can give figures that mean nothing.
+
+You only need to keep a ticket if `ticket.was_chosen()`. If a label is costly to build, as a call
+stack is, use `record_by(size, () => label)`, which builds none for a skipped event.
+`stet doc bytesample -v` describes every call.
+
+## Options
+| Option | Default | Meaning |
+|-|-|-|
+| `rate` | 512 KiB | This is the mean number of bytes between samples, at the start. At 1, estimates are exact until a thinning. |
+| `max_events` | 10,000 | No more events than this are stored. |
+| `max_labels` | 10,000 | This many labels get a *place* of their own. Later ones are counted together in a report's `pooled`, and `usage` fails for them with `LabelPooled`. |
+| `recovery` | false | If it's true, the rate returns to `rate` when releasing a stored event leaves at most a quarter of `max_events`, rounded down. |
+
+An event of s bytes is chosen with a chance of 1 - (1 - 1/rate)^s, so one that's 40 times the rate
+is always chosen. Its *weight*, the bytes that it stands for, is s divided by that chance.
+
+A chosen event is stored until it's released. If the store is full, the sampler *thins* it: it
+doubles the rate and drops events at random, until the new one fits or is dropped itself. Without
+`recovery`, the rate never gets finer again. So if you only want totals, release each event at once.
+
 ## Hunting a leak
 In a program that runs for a long time, turn on `recovery`, so that one burst doesn't blind the
-sampler for good. Then ask for *retention*: how much of what was recorded between two snapshots is
-still live at a third.
+sampler for good. Then ask for *retention*, which is how much of what was recorded between two
+snapshots is still live at a third.
 
 ```stet
 import local/bytesample { Options, Sampler, Ticket }
@@ -57,7 +84,7 @@ fn serve(edit sampler: Sampler, edit cache: List<Ticket>) {
 }
 
 fn main() {
-  seed = Random.bytes(8).load_le64(0)
+  seed = 1  // Give each real sampler its own: Random.bytes(8).load_le64(0)
   var sampler = Sampler.new(seed, Options { rate: 4096, max_events: 2000, recovery: true })
   var cache = List<Ticket>()
 
@@ -78,27 +105,24 @@ fn main() {
 ```
 
 ```text
-session still holds 999111 (874499 to 1132016)
+session still holds 982530 (858956 to 1114399)
 ```
 
-**Prefer retention to growth** when many labels keep replacing their events, or after a burst.
-Growth subtracts one sample from another, so about one such label in 50 seems to grow by chance, and
-after a burst its live ranges stay wide. In retention, a label that has released the period's events
-has a live value of exactly 0, and a burst that ended before the period doesn't widen the ranges.
-
-Use growth for the net change, including what shrank, or when you can't wait for a third snapshot.
-Retention can't tell a leak from events that just haven't been released yet.
+**Prefer retention to growth** after a burst, or when many labels keep replacing their events. About
+one such label in 50 seems to grow by chance, but it retains exactly 0. Use growth for the net
+change, or when you can't wait, since retention can't tell a leak from an event that just hasn't
+been released yet. Both fail with `NotEarlier` if their snapshots are out of order, or from
+different samplers. Neighboring snapshots may be the same one.
 
 ## Freeing an arena
 An arena or a connection frees all its memory in one step. Give it a label that nothing else is
-using, and release that. The call can be refused, so this example has the chosen tickets to fall
-back on.
+using, and call `release_label`. The call can be refused, so this example falls back on its tickets.
 
 ```stet
 import local/bytesample { LabelPooled, Options, Sampler, Ticket }
 
 fn main() {
-  seed = Random.bytes(8).load_le64(0)
+  seed = 1  // Give each real sampler its own: Random.bytes(8).load_le64(0)
   var sampler = Sampler.new(seed, Options { rate: 4096 })
 
   // The arena is filled and freed for each request, and keeps its label.
@@ -120,182 +144,87 @@ fn main() {
 ```
 
 ```text
-arena: 0 live, of 20289176 (19731068 to 20855437)
+arena: 0 live, of 20482266 (19921507 to 21051177)
 ```
 
-**Reuse labels,** as in one for each worker or connection slot. If your whole program uses no more
-than `max_labels` different ones, the call is never refused, and it needs no tickets.
+**Reuse labels,** as in one for each worker. If your whole program uses no more than `max_labels` of
+them, the call is never refused, and you need no tickets.
 
-**A program that can't reuse labels has to keep its chosen tickets.** A released label keeps its
-place among the `max_labels`, so a new one for each connection uses them up. Later labels are
-pooled, and their events can only be released by ticket. While any pooled event is stored,
-`release_label` fails with `LabelPooled` for a label that has no place of its own, even one that was
-never used, and changes nothing.
+**If you can't reuse labels, keep the chosen tickets.** A released label keeps its place, so new
+ones use the places up. While any pooled event is stored, `release_label` fails with `LabelPooled`
+for every label that has no place. **Don't ignore that refusal.** The events would stay live, where
+they look like a leak, and they can keep the rate from recovering.
 
-**Don't just ignore the refusal.** Those events would stay live in reports and in retention, where
-they look like a leak, and they can keep the rate from recovering. With a new label for each of
-100,000 connections of 1 MiB, that left 93 GB looking live after they had all been closed.
+## Warnings and limits
+- A size outside 0 to 2^56 panics, and so does a `rate` or a `max_events` below 1.
+- `max_labels` counts labels and not their bytes, so shorten long ones. 10,000 labels of 10 KB take
+  100 MB.
+- After a burst, the ranges of ordinary reports and of live growth stay wide, even with recovery.
+  Retention's aren't widened by a burst that ended before its period.
+- A range leaves room for a large event to have been missed, so it can reach further above its value
+  than below. Ranges are approximate, and are cautious when samples are few.
+- Once about `max_events` events have been stored, even at different times, the tops of ranges are
+  higher. That makes them about 5% wider where samples are many, or more if a few huge events make
+  up nearly all of the volume.
+- **Growth's live range** is the one whose top isn't raised. It can miss about 7 times in 100 when
+  the events only just overfill the store.
+- Thinning changes live weights but not totals, so a label can show more live bytes than its total.
+- Growth weighs released events as if they had stayed stored, so that thinning doesn't look like
+  growth. After a thinning, it isn't exactly the difference of the two reports.
 
-## Calls
-| Call | What it does |
-|-|-|
-| `Sampler.new(seed, options)` | Makes a sampler. Give each its own seed, which is also how it tells its tickets and snapshots from another's. |
-| `record(size, label)` | Reports an event, and returns its `Ticket`. There's no need to keep one unless `ticket.was_chosen()`. |
-| `record_by(size, () => label)` | The same, but makes no label for a skipped event. Use it for a call stack, or any label that has to be built. |
-| `release(ticket)` | Reports that the event is no longer live, and returns the weight that was removed, or 0. |
-| `release_label(label)` | Releases every event recorded under exactly this label so far, as if by its ticket, and returns the weight that was removed, or 0. The label keeps its total. It fails with `LabelPooled` if a stored event that was pooled could be the label's. |
-| `weight(ticket)` | The volume that the event stands for now, or none if it isn't stored. |
-| `live()`, `rate()`, `stored()`, `max_events()` | The live total, the current rate, the number of stored events, and their cap. |
-| `snapshot()` | Keeps the stored events and the totals as they are now. |
-| `snapshot.report()` | Returns a `Report` of that moment. |
-| `snapshot.growth_since(earlier)` | Returns a `Report` of the change. It fails with `NotEarlier` if they're out of order or from different samplers. |
-| `snapshot.retention_between(start, end)` | Returns a `Report` of what was recorded from `start` to `end`, and how much of it is live in `snapshot`. Neighbors may be the same snapshot. It fails as `growth_since` does. |
+## Speed and memory
+A skipped event costs a comparison and a subtraction. With the defaults, the programs in bench/
+measured 0.5 ns for an average small event, about 35 ns for a chosen one, and 5 MB with both caps
+full.
 
-A `Report` has a `Usage` for each of its `labels`, with the most live volume first, one for `all`,
-and perhaps one for the `pooled` labels. `report.usage(label)` looks one up. A `Usage` has a `total`
-and a `live` estimate, each with a `value` and a 95% range from `low` to `high`, in bytes, as i128s.
+A report takes time for each label, and growth also for each event that's in both snapshots. Both
+visit every stored event once samples are very heavy, as 8,000 small ones are at a rate of 1 MiB.
+So does growth across a change of rate, and retention always does.
 
-| Option | Default | Meaning |
-|-|-|-|
-| `rate` | 512 KiB | The mean number of bytes between samples, at the start. At 1, estimates are exact until a thinning. |
-| `max_events` | 10,000 | The most events that are stored. If another is chosen, the rate doubles and the events are thinned, until it fits or is dropped itself. |
-| `max_labels` | 10,000 | The most labels that are told apart. Later ones are pooled, and `usage` fails with `LabelPooled` for those, as `release_label` may. |
-| `recovery` | false | Whether the rate returns to `rate` when releasing a stored event leaves at most a quarter of `max_events`, rounded down. |
-
-## What to expect
-- An event of s bytes is chosen with a chance of 1 - (1 - 1/rate)^s, and weighs s divided by that.
-  One that's 40 times the rate is always chosen.
-- Events stay in storage until they're released. If you only want totals, release each one at once,
-  and the rate will stay as it started. Without `recovery`, it never gets finer again.
-- Recovery brings no event back, and changes no weight or total. Each stored event is weighed at its
-  *own rate*, the coarsest since it was chosen, and is only thinned when the rate goes beyond that.
-- Ranges allow for what a coarse rate missed. So after a burst, an ordinary report's stay wide, and
-  so do growth's live ones. Retention's only allow for the rates since its first snapshot.
-- Ranges allow for any mix of sizes. They leave room for a large event among many small ones to have
-  been missed, so one can reach further above its value than below.
-- Whether the store is thinned depends on what was missed. So once about `max_events` events have
-  been stored, even at different times, the tops of ranges are higher. Where samples are many, that
-  makes them about 5% wider, or more if a few huge events make up nearly all of the volume. Growth's
-  live range doesn't allow for this, and can miss about 7 times in 100 if the events would only just
-  overfill the store.
-- Thinning changes live weights, but not totals. So a label that releases little can show more live
-  volume than total volume, by sampling error.
-- Growth thins and weighs released events as if they had stayed stored, so that thinning doesn't
-  look like growth. After a thinning, it therefore isn't exactly the difference of the two reports.
-- `max_labels` counts labels, and not their bytes: 10,000 labels of 10 KB take 100 MB. So shorten
-  long ones.
-- Copies of a sampler, and samplers with the same seed, aren't told apart. One's ticket can release
-  a different event in the other, and mixing their snapshots can give figures that mean nothing.
-
-## Speed
-- In bench/main.stet, with the defaults and events of up to 256 bytes, an event took 0.5 ns on
-  average, and a chosen one about 35 ns. A program that filled both default caps used 5 MB.
-  A skipped event costs the same with `recovery`.
-- bench/heap.stet records and releases 500 million allocations under 2,000 labels, with a snapshot,
-  a report and growth after every million. That took about 0.7 s with the defaults. With a rate of
-  4,096 and a cap of 100,000 it took about 3 s, and the sampler and its two snapshots used 9 MB.
-- A report takes time for each label, and growth also for each event that's in both snapshots. They
-  visit every stored event if a label's live variance has reached 2^53, as with 8,000 small events
-  at a rate of 1 MiB, and so does growth across a thinning or a recovery. bench/unusual.stet times
-  some such cases. Retention always visits every stored event.
-- `release_label` visits every stored event, and takes longer for one that has outlived those around
-  it, or weighs 4 GiB or more. bench/arenas.stet gave these times, with storage full:
-
-| Short-lived events between each two stored | Cap | For each stored event | More for each released |
-|-|-|-|-|
-| None, which is the best case | 10,000 or a million | 1 ns | 6 ns |
-| 10 | 10,000 | 5 ns | 17 ns |
-| 10 | A million | 27 ns | 110 ns |
+`release_label` also visits every stored event. That takes from 1 to 27 ns for each, and from 6 to
+110 ns more for each that it releases. It's slowest when the cap is large and the events have
+outlived those around them, and it's also slower for events that weigh 4 GiB or more.
 
 ## What's proved
-The sampler counts down a random *gap* of bytes, and chooses the event that the gap ends in. A label
-has a *place* if it's one of the `max_labels` that are told apart. The rules about several calls are
-in proved.stet. All the rules below have these limits:
-- They hold for calls that return, and for growth and retention, only if the snapshots are accepted.
-- `record_by` is proved for the closures that this project gives it, and not for yours. If a closure
-  has effects, it's proved that the event is counted under one label, and only tested that it's the
-  right one. Each rule about a label's events rests on that.
+These rules are proved for calls that return, and for snapshots that are accepted. `record_by` is
+proved for this project's closures and not for yours. If a closure has effects, it's only tested
+that the event is counted under the right label, and each rule about a label's events rests on that.
 
-**Caps**
-- A sampler starts empty, and never stores more than `max_events` events or `max_labels` labels.
-- However long it runs, and however often the rate rises and falls, what it keeps stays in
-  proportion to `max_events`: at most 3.5 × that + 1,152 entries for events, 3 × that + 512 for their
-  random numbers, and a quarter of that + 255 past rates. Their size in bytes was only measured.
-
-**Recording and releasing**
-- An event that fits within the gap only shortens it, whatever its label. After any other event, a
-  new gap is drawn from fresh random numbers, at the rate after any thinning.
-- Each stored event is weighed at the coarsest rate since it was chosen, and never weighs less than
-  its size. The live total is the sum of those weights.
-- Releasing a stored event takes exactly its present weight off the live total, and leaves the other
-  events and the labels' totals alone, even if the rate recovers. Releasing any other event changes
-  nothing, so none can be released twice.
-- With `recovery`, the rate returns to the starting one exactly when releasing a stored event leaves
-  at most a quarter of the cap. If that changes the rate, a new gap is drawn. Nothing else makes the
-  rate finer.
-
-**Releasing a label**
-- It fails exactly when the label has no place and a pooled event is stored. If it fails, or the
-  label has nothing stored, it changes nothing.
-- Otherwise it removes every stored event that was recorded under that label, and no other. The
-  other events' weights and all the totals stay as they were. The rate recovers by the rule above.
-- It returns the label's live value, and takes that off the live total. Releasing the events by
-  ticket, in any order, takes off the same and leaves the same events, at the same weights.
-
-**Thinning**
-- Nothing is thinned until storage is full, and the rate is only doubled again if the last doubling
-  dropped nothing.
-- An event stays exactly if it survives each doubling beyond its own rate. The event that set off the
-  thinning is stored exactly if it survives them all.
-- An event keeps its size, its random numbers and the rate that it was chosen at, and never moves to
-  another label.
-
-**Labels**
-- When an event is stored, its weight is added to its label's total, or to the pool's if the label
-  has no place. No other total changes.
-- A label gets a place when its first event is stored, unless `max_labels` others have one. It keeps
-  that place for good, and no other label's events are counted there.
-
-**Reports and growth**
-- A report lists exactly the labels that have a place, by live volume and then by total. It gives
-  each one's total and the sum of its stored events' weights, and the same for the pool. The overall
-  values are the sum of the totals, and the sampler's live total.
-- A label's growth in total is what its total has gained. Its live growth is the weight of its new
-  events that are still stored, less that of its older ones that were released, which are thinned and
-  weighed as if they had stayed. The same goes for the pool, which is listed whenever anything has
-  been pooled. The overall growth is their sum.
-- A label with no activity between two snapshots shows no growth, whatever the other labels do and
-  however the rate rises and falls.
-
-**Retention**
-- It gives the third snapshot's rate and pool, and lists its labels by live volume and then by total.
-  Each total is what was gained in the period, and each live value is the weight of the period's
-  events that are still stored. The overall values are their sums.
-- Seen from the same snapshot, the values for A to B and for B to C add up exactly to those for A to
-  C. From a new sampler's snapshot up to now, they are the ordinary report's values.
+- **Caps.** A sampler never stores more than `max_events` events or `max_labels` labels. However
+  long it runs, the number of entries that it keeps for events stays in proportion to `max_events`.
+- **Recording.** The sampler counts down a random gap of bytes. An event that fits in the gap only
+  shortens it, whatever its label. After any other event, a fresh gap is drawn at the current rate.
+- **Weights.** A stored event is weighed at the coarsest rate since it was chosen, and never weighs
+  less than its size. The live total is the sum of those weights.
+- **Releasing.** Releasing a stored event takes exactly its present weight off the live total, and
+  changes no other weight and no label's total. Releasing any other event changes nothing, so none
+  is released twice.
+- **Releasing a label.** This removes just that label's events, and takes off what their tickets
+  would have. It fails exactly when the label has no place and a pooled event is stored, and then it
+  changes nothing.
+- **Thinning.** Nothing is thinned until the store is full, and the rate is doubled no more than is
+  needed. An event stays exactly if it survives each doubling beyond the rate it's weighed at.
+- **Recovery.** The rate returns exactly when the option says, and nothing else makes it finer.
+- **Labels.** A stored event adds its weight to its own label's total, or to the pool's if the label
+  has no place, and to no other. A label that gets a place keeps it for good, and never shares it.
+- **Reports.** Every kind of report lists just the labels that have a place, by live value and then
+  by total. Each value is the right sum of weights for its label, the pool or the whole.
+- **Growth.** A label with no activity between two snapshots shows no growth, whatever else happens.
+- **Retention.** Seen from one snapshot, the values for A to B and for B to C add up to those for A
+  to C. Over a sampler's whole life, they are the ordinary report's values.
 
 ## What's only tested
-- The formulas for a chance, a weight and a gap, and for whether an event survives. The proofs show
-  that each is applied to the right event at the right rate, and not that it's the right formula.
-- All that involves chance: that an event's chance depends only on its size and the rate, that large
-  events are caught, that estimates are right on average, and that the ranges hold the truth at
-  least about 95% of the time. The ranges are approximate, and are cautious when samples are few.
-  How often they hold is worked out exactly for events of one size, also when they only just
-  overfill the store, and for growth that releases one size and records another. It's only sampled
-  for other mixes, and across recoveries. Growth's live range has the exception that's given above.
-- A new sampler's first gap, the ends of each range, which rate a range allows for and whether it
-  allows for a full store, and the order of labels whose live volumes and totals are both equal.
-- That `growth_since` and `retention_between` accept one sampler's snapshots in order, and refuse
-  them out of order.
-- That the ranges, and the choices that come later, are the same after releasing a label as after
-  releasing its tickets. A variance beyond 2^53 is rounded by the order of the releases, either way.
-- That the approximations for speed change no answer. Every weight, gap, range and order is compared
-  with those of a plain sampler, which is in tests/plain.tests.
-- That another sampler's tickets and snapshots are told apart. That rests on a random 62-bit number
-  from the seed, so it doesn't work for a copy of a sampler, or one with the same seed.
-- That valid calls end, and don't panic.
-- That a program which imports the package can be proved and released. test/importer.sh tries one.
-
-## What's checked at run time
-A size outside 0 to 2^56, or a `rate` or `max_events` below 1, panics. So would an index out of
-range or an overflow inside the package, and a report that found a gap in the stored events' ranks.
+- The formulas for a chance, a weight, a gap and an event's survival are tested. The proofs show
+  only that they're applied to the right event at the right rate, and leave out the first gap.
+- So is all that involves chance: that an event's chance depends only on its size and the rate, that
+  large events are caught, that estimates are right on average, and that ranges hold the truth.
+- The ends of every range are compared with a slow, plain sampler's, as are all weights and the
+  order of labels that tie.
+- Tests show that snapshots are accepted in order and refused out of order, and that another
+  sampler's tickets and snapshots are told apart, which rests on a random 62-bit number.
+- Tests show that releasing a label leaves the same ranges and later choices as releasing its
+  tickets. Either way, a variance beyond 2^53 is rounded by the order of the releases.
+- It's only tested that valid calls end and don't panic. Indexes, overflows and the order of stored
+  events are checked at run time, so a bug there would panic. Memory in bytes was only measured.
+- test/importer.sh checks that these examples print what's shown, and that a program which imports
+  the package can be proved and released.

@@ -4,14 +4,25 @@
 #
 # The program is the README's first example, and then the other calls, with claims that rest on
 # ours. The README's leak hunt is released after it, and then its arena is run, as it is and as a
-# user might adapt it.
+# user might adapt it. Each example has to print just what the README shows.
 set -eu
 package=$PWD
 project=$(mktemp -d)
 trap 'rm -rf "$project"' EXIT
 
-example() {
-  awk -v nth="$1" '/^```stet/ { on = ++seen == nth; next } /^```/ { on = 0 } on' "$package/README.md"
+# Prints the README's nth block in a language.
+block() {
+  awk -v start="\`\`\`$1" -v nth="$2" '$0 == start { on = ++seen == nth; next } /^```/ { on = 0 } on' \
+    "$package/README.md"
+}
+
+example() { block stet "$1"; }
+
+# Compares its input with what the README shows for the nth example.
+is_as_shown() {
+  block text "$1" > shown.txt
+  test -s shown.txt
+  diff shown.txt -
 }
 
 cd "$project"
@@ -61,14 +72,14 @@ pub fn usage(report: bytesample.Report, label: Str) -> bytesample.Usage {
 }
 END
 stet release
-out/main | grep -q '^session grew by '
+out/main | is_as_shown 1
 
 example 2 > src/main.stet
 stet release
-test "$(out/main | cut -d ' ' -f 1-3)" = 'session still holds'
+out/main | is_as_shown 2
 
 example 3 > src/main.stet
-stet run src/main.stet | grep -q '^arena: 0 live, of [1-9]'
+stet run src/main.stet | is_as_shown 3
 
 # Each connection has a new label, so the labels run out of places and releasing one is refused.
 example 3 | sed -e 's/Sampler.new(seed, .*/Sampler.new(1, Options { recovery: true })/' \
@@ -78,7 +89,7 @@ example 3 | sed -e 's/Sampler.new(seed, .*/Sampler.new(1, Options { recovery: tr
 stet build
 tmp/main | grep -q '^arena: 0 live, of 10[45][0-9]\{9\} '
 
-# Whichever labels a user gives it, the arena passes no failure on to end their program.
+# Whichever seed and labels a user gives it, the arena passes no failure on to end their program.
 example 3 | sed -e 's/^fn main() {/&\n  claim succeeds\n/' \
-  -e 's/("arena")/("{Random.below(100_000)}")/' > src/main.stet
+  -e 's/seed = 1 .*: /seed = /' -e 's/("arena")/("{Random.below(100_000)}")/' > src/main.stet
 stet prove
