@@ -57,6 +57,7 @@ pub fn Eras.restart(edit self, era: Era, keeping: [Int]) {
   var kept = List<Era>()
   sorted = keeping.sorted()
   for done, serial in sorted {
+    // The kept eras are in order, and give each event that's done the odds that it had.
     invariant kept.size <= done and (done == 0 or kept.size >= 1)
     invariant every later in 0..kept.size {
       every at in 0..later { kept[at].first_serial <= kept[later].first_serial }

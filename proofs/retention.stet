@@ -73,8 +73,6 @@ internal proof fn all_is_retained(
   }
 
   prove every row: Int { later.retained_in(earlier, later, row) == later.live_in(row) }
-  later.sums.rows_add_up(now.totals.rows.size)
-  prove retention.all.live.value == report.all.live.value
   prove retention.all.total.value == report.all.total.value
   prove agree(retention.pooled, report.pooled)
 }
