@@ -41,8 +41,8 @@
 - A range allows for the coarsest rate that could have missed its events. For a total in growth or
   retention, that's the coarsest between the first two snapshots, and for a live volume in
   retention, between the first and the third. For any other, it's the coarsest there has ever been.
-- The store counts as near its cap if the events that it began that same time with, and all that
-  were stored since, come to the cap less 3 times its square root, or more.
+- A range's top is raised, as README.md warns, if the events stored at the start of that same time,
+  and all that were stored since, come to the cap less 3 times its square root, or more.
 - A report's `rate` is the current rate of its latest snapshot, even if some events' own are coarser.
 - Snapshots that differ only by skipped events are alike, so they're accepted in either order.
 - Growth and retention both refuse with "snapshots must be in order, and from the same sampler".

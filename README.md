@@ -51,7 +51,7 @@ different event in the other, and mixing their snapshots can give figures that m
 
 You only need to keep a ticket if `ticket.was_chosen()`. If a label is costly to build, as a call
 stack is, use `record_by(size, () => label)`, which builds none for a skipped event.
-`stet doc bytesample -v` describes every call.
+`stet doc bytesample -v` describes every call, including `live()`, `rate()` and `weight(ticket)`.
 
 ## Options
 | Option | Default | Meaning |
@@ -191,7 +191,8 @@ proved for this project's closures and not for yours. If a closure has effects, 
 that the event is counted under the right label, and each rule about a label's events rests on that.
 
 - **Caps.** A sampler never stores more than `max_events` events or `max_labels` labels. However
-  long it runs, the number of entries that it keeps for events stays in proportion to `max_events`.
+  long it runs, it keeps at most 3.5 × `max_events` + 1,152 entries for events, 3 × that cap + 512 for
+  their random numbers, and a quarter of the cap + 255 past rates.
 - **Recording.** The sampler counts down a random gap of bytes. An event that fits in the gap only
   shortens it, whatever its label. After any other event, a fresh gap is drawn at the current rate.
 - **Weights.** A stored event is weighed at the coarsest rate since it was chosen, and never weighs
@@ -199,14 +200,16 @@ that the event is counted under the right label, and each rule about a label's e
 - **Releasing.** Releasing a stored event takes exactly its present weight off the live total, and
   changes no other weight and no label's total. Releasing any other event changes nothing, so none
   is released twice.
-- **Releasing a label.** This removes just that label's events, and takes off what their tickets
-  would have. It fails exactly when the label has no place and a pooled event is stored, and then it
-  changes nothing.
-- **Thinning.** Nothing is thinned until the store is full, and the rate is doubled no more than is
-  needed. An event stays exactly if it survives each doubling beyond the rate it's weighed at.
+- **Releasing a label.** This removes just that label's events, takes off what their tickets would
+  have, and leaves its total. It fails exactly when the label has no place and a pooled event is
+  stored, and then it changes nothing.
+- **Thinning.** Nothing is thinned until the store is full, and the rate is only doubled again if
+  the last doubling dropped nothing. An event stays, under the same label, exactly if it survives
+  each doubling beyond the rate that it's weighed at.
 - **Recovery.** The rate returns exactly when the option says, and nothing else makes it finer.
-- **Labels.** A stored event adds its weight to its own label's total, or to the pool's if the label
-  has no place, and to no other. A label that gets a place keeps it for good, and never shares it.
+- **Labels.** A label gets a place when its first event is stored, if one is free. It keeps that
+  place for good, and never shares it. A stored event adds its weight to its own label's total, or
+  to the pool's if the label has no place, and to no other.
 - **Reports.** Every kind of report lists just the labels that have a place, by live value and then
   by total. Each value is the right sum of weights for its label, the pool or the whole.
 - **Growth.** A label with no activity between two snapshots shows no growth, whatever else happens.
@@ -217,7 +220,8 @@ that the event is counted under the right label, and each rule about a label's e
 - The formulas for a chance, a weight, a gap and an event's survival are tested. The proofs show
   only that they're applied to the right event at the right rate, and leave out the first gap.
 - So is all that involves chance: that an event's chance depends only on its size and the rate, that
-  large events are caught, that estimates are right on average, and that ranges hold the truth.
+  large events are caught, that estimates are right on average, and that ranges hold the truth. How
+  often they do is worked out exactly for simple cases, and only sampled for mixes and recoveries.
 - The ends of every range are compared with a slow, plain sampler's, as are all weights and the
   order of labels that tie.
 - Tests show that snapshots are accepted in order and refused out of order, and that another
